@@ -1,0 +1,21 @@
+// The whole-number units that every layer shares.
+pub module
+
+import time
+
+// Angles are in millidegrees.
+pub const quarter_turn = 90_000
+pub const half_turn = 180_000
+pub const full_turn = 360_000
+
+pub type Azimuth = Int where 0 <= it < full_turn
+pub type AzimuthStep = Int where -half_turn < it <= half_turn
+pub type Elevation = Int where -quarter_turn <= it <= quarter_turn
+
+// Millidegrees per second.
+pub type Rate = Int where it >= 0
+
+// Milliseconds since 1970, in UTC.
+pub type Time = Int where time.min_millis <= it <= time.max_millis
+
+pub type Milliseconds = Int where it >= 0
