@@ -1,0 +1,73 @@
+// Turns looks in the shared frame into the azimuth and elevation of a station's mount.
+//
+// In each local frame, x is toward azimuth 0, y is toward azimuth 90, and z is down.
+pub module
+
+import vectors { Vec3, vec3 }
+import extra/space { Quat }
+import model/motion { Pointing }
+import model/plan { Location, Look, Orientation, Station }
+import model/units { Azimuth, Elevation, full_turn, half_turn, quarter_turn }
+
+// Returns a pointing for each look. `origin` is where the shared frame is.
+pub fn track(origin: Location, station: Station, looks: [Look]) -> List<Pointing> {
+  shared_to_horizon = horizon_to_earth(station.location).inverse().times(horizon_to_earth(origin))
+  horizon_to_mount = mount_to_horizon(station.orientation).inverse()
+  var pointings = looks.map(look => {
+    over_horizon = shared_to_horizon.rotate(direction(look.azimuth, look.elevation))
+    over_mount = horizon_to_mount.rotate(over_horizon)
+    Pointing {
+      time: look.time,
+      azimuth: azimuth_of(over_mount),
+      elevation: elevation_of(over_mount),
+      horizon_elevation: elevation_of(over_horizon),
+    }
+  })
+
+  hold_azimuth_at_poles(edit pointings)
+  pointings
+}
+
+// The earth's frame has x through latitude 0 and longitude 0, and z through the north pole.
+fn horizon_to_earth(location: Location) -> Quat<F64> {
+  Quat.from_euler(:zyx, location.longitude.to_radians(), (-90 - location.latitude).to_radians(), 0)
+}
+
+fn mount_to_horizon(angles: Orientation) -> Quat<F64> {
+  Quat.from_euler(
+    :zyx,
+    angles.yaw.to_radians(),
+    angles.pitch.to_radians(),
+    angles.roll.to_radians(),
+  )
+}
+
+fn direction(azimuth: F64, elevation: F64) -> Vec3<F64> {
+  around = space.direction_from_degrees(azimuth)
+  up = space.direction_from_degrees(elevation)
+  vec3(around.x * up.x, around.y * up.x, -up.y)
+}
+
+fn azimuth_of(toward: Vec3<F64>) -> Azimuth {
+  millidegrees(toward.y.atan2(toward.x)).floor_mod(full_turn)
+}
+
+fn elevation_of(toward: Vec3<F64>) -> Elevation {
+  millidegrees((-toward.z).atan2(toward.x.hypot(toward.y)))
+}
+
+fn millidegrees(radians: F64) -> Int {
+  (radians.to_degrees() * 1000).round().to_int(-half_turn, half_turn)
+    else panic("a finite direction has angles within half a turn")
+}
+
+// Along the mount's own axis, any azimuth will do, and the computed one is only rounding noise. So
+// the mount keeps the azimuth that it had, or starts at the first one that it will need.
+fn hold_azimuth_at_poles(edit pointings: List<Pointing>) {
+  var held: Azimuth = pointings.first_where(each => not is_at_pole(each))?.azimuth else 0
+  for edit pointing in pointings {
+    if is_at_pole(pointing) { pointing.azimuth = held } else { held = pointing.azimuth }
+  }
+}
+
+fn is_at_pole(pointing: Pointing) -> Bool { pointing.elevation.abs() == quarter_turn }

@@ -1,0 +1,68 @@
+import model/motion { Limits }
+
+const here = Location { latitude: 48, longitude: 11 }
+const level = Orientation { yaw: 0, pitch: 0, roll: 0 }
+
+fn station(location: Location, orientation: Orientation) -> Station {
+  limits = Limits { azimuth_rate: 0, elevation_rate: 0, mask: 0 }
+  Station { name: "a", location, orientation, limits }
+}
+
+fn look(azimuth: F64, elevation: F64) -> Look { Look { time: 0, azimuth, elevation } }
+
+fn axes(origin: Location, station: Station, look: Look) -> (Int, Int) {
+  pointing = track(origin, station, [look])[0]
+  (pointing.azimuth, pointing.elevation)
+}
+
+test "a level mount at the origin sees each look unchanged" (azimuth: Azimuth, up: Elevation) {
+  given = look(F64(azimuth) / 1000, F64(up) / 1000)
+  expected_azimuth = if up.abs() == 90_000 { 0 } else { azimuth }
+  expect axes(here, station(here, level), given) == (expected_azimuth, up)
+}
+
+test "an azimuth that rounds up to a full turn is 0" {
+  expect axes(here, station(here, level), look(359.9996, 10)) == (0, 10_000)
+}
+
+test "yaw turns the mount clockwise" {
+  turned = station(here, Orientation { ..level, yaw: 30 })
+  expect axes(here, turned, look(10, 20)) == (340_000, 20_000)
+}
+
+test "pitch leans the keyhole south, and roll leans it east" {
+  pitched = station(here, Orientation { ..level, pitch: 15 })
+  expect axes(here, pitched, look(180, 75)).1 == 90_000
+  expect axes(here, pitched, look(0, 90)) == (0, 75_000)
+
+  rolled = station(here, Orientation { ..level, roll: 15 })
+  expect axes(here, rolled, look(90, 75)).1 == 90_000
+  expect axes(here, rolled, look(0, 90)) == (270_000, 75_000)
+}
+
+test "yaw comes before pitch, and pitch before roll" {
+  tilted = station(here, Orientation { yaw: 90, pitch: 20, roll: 90 })
+  expect axes(here, tilted, look(90, 20)) == (0, 0)
+  expect axes(here, tilted, look(180, 0)).1 == 90_000
+}
+
+test "tilt doesn't move the horizon" {
+  pitched = station(here, Orientation { ..level, pitch: 15 })
+  pointing = track(here, pitched, [look(180, -5)])[0]
+  expect pointing.elevation == 10_000 and pointing.horizon_elevation == -5000
+}
+
+test "the origin's zenith leans back toward the origin" {
+  north = station(Location { ..here, latitude: 50 }, level)
+  expect axes(here, north, look(0, 90)) == (180_000, 88_000)
+
+  equator = Location { latitude: 0, longitude: 179 }
+  east = station(Location { ..equator, longitude: -178 }, level)
+  expect axes(equator, east, look(0, 90)) == (270_000, 87_000)
+}
+
+test "the azimuth holds still on the mount's axis" {
+  looks = [look(5, 90), look(200, 89), look(77, 90), look(20, 89), look(123, 90)]
+  azimuths = track(here, station(here, level), looks).map(pointing => pointing.azimuth)
+  expect azimuths == [200_000, 200_000, 200_000, 20_000, 20_000]
+}
