@@ -1,0 +1,96 @@
+const sample = """
+  # Two looks.
+  origin lat=48 lon=11
+  margin 2.5
+
+  station hill lon=-11.5 lat=48.25 yaw=1 pitch=2 roll=-3 az_rate=3.001 el_rate=2 mask=-0.5
+  pass one  # a comment
+  1970-01-01T00:00:01Z -10 5.00049
+  1970-01-01T01:00:01.001+01:00\t20 90
+  """
+
+// Returns the message for the sample with one change.
+fn refusal(from: Str, to: Str) -> Text {
+  _ = parse(sample.replace(from, to)) catch e { return "{e.line else 0}: {e.message}" }
+  "accepted"
+}
+
+test "reads each part of a plan" {
+  hill = Station {
+    name: "hill",
+    location: Location { latitude: 48.25, longitude: -11.5 },
+    orientation: Orientation { yaw: 1, pitch: 2, roll: -3 },
+    limits: Limits { azimuth_rate: 3001, elevation_rate: 2000, mask: -500 },
+  }
+
+  looks: List<Look> = [
+    Look { time: 1000, azimuth: -10, elevation: 5.00049 },
+    Look { time: 1001, azimuth: 20, elevation: 90 },
+  ]
+  expect parse(sample) == Plan {
+    origin: Location { latitude: 48, longitude: 11 },
+    margin: 2500,
+    stations: [hill],
+    passes: [Pass { name: "one", looks }],
+  }
+}
+
+test "a mount is level unless the plan says otherwise" {
+  level = parse(sample.replace("yaw=1 pitch=2 roll=-3", "")).stations[0]
+  expect level.orientation == Orientation { yaw: 0, pitch: 0, roll: 0 }
+}
+
+test "a file from Windows reads the same" {
+  expect parse("\u{feff}" + sample.replace("\n", "\r\n")) == parse(sample)
+}
+
+test "refuses a value that's out of range" {
+  expect refusal("lat=48 ", "lat=91 ") == `2: lat must be a number from -90 to 90, not "91"`
+  expect refusal("yaw=1", "yaw=nan") == `5: yaw must be a number from -360 to 360, not "nan"`
+  expect refusal("20 90", "20 90.1")
+    == `8: an elevation must be a number from -90 to 90, not "90.1"`
+  expect refusal("2.5", "-1")
+    == `3: the margin must be a number from 0 up, with at most 3 decimals, not "-1"`
+  expect refusal("3.001", "3.0005")
+    == `5: az_rate must be a number from 0 up, with at most 3 decimals, not "3.0005"`
+  expect refusal("-0.5", "90.001")
+    == `5: mask must be a number from -90 to 90, with at most 3 decimals, not "90.001"`
+}
+
+test "refuses times that aren't whole, rising milliseconds" {
+  expect refusal("01Z", "01")
+    == `7: a time must be like 2027-01-07T10:00:00.250Z, not "1970-01-01T00:00:01"`
+  expect refusal("01Z", "01.0005Z")
+    == `7: a time must be in whole milliseconds, not "1970-01-01T00:00:01.0005Z"`
+  expect refusal("01Z", each("01.001Z", "02Z"))
+    == "8: each look must be later than the one before it"
+}
+
+test "refuses a key that's unknown, repeated or missing" {
+  expect refusal("lon=11", "long=11") == `2: unknown key "long": the keys are lat, lon`
+  expect refusal("lon=11", "lon 11") == `2: expected key=value, not "lon"`
+  expect refusal("yaw=1", "roll=1") == "5: roll is given twice"
+  expect refusal("el_rate=2", "") == "5: el_rate= is missing"
+}
+
+test "refuses a line that's repeated or missing" {
+  expect refusal("# Two looks.", "origin lat=0 lon=0") == "2: the origin is given twice"
+  expect refusal("# Two looks.", "margin 0") == "3: the margin is given twice"
+  expect refusal("pass one", "station hill") == "6: there's already a station hill"
+  expect refusal("# Two looks.", "pass one") == "6: there's already a pass one"
+  expect refusal("origin", "#") == "0: the plan has no origin line"
+  expect refusal("margin", "#") == "0: the plan has no margin line"
+  expect refusal("station", "#") == "0: the plan has no station line"
+  expect refusal("pass one", "") == "7: a look needs a pass line above it"
+  expect refusal("1970-01-01T01", "#") == "6: pass one needs at least two looks"
+}
+
+test "refuses a line of the wrong shape" {
+  expect refusal("2.5", "2.5 s") == "3: expected: margin SECONDS"
+  expect refusal("hill", "") == "5: expected: station NAME key=value ..."
+  expect refusal("one", "one two") == "6: expected: pass NAME"
+  expect refusal("20 90", "20") == "8: expected: TIME AZIMUTH ELEVATION"
+  expect refusal("hill", "h\u{1b}ill") == "5: a name can't have a control character"
+  expect refusal("margin", "overlap")
+    == `3: expected origin, margin, station, pass or a time, not "overlap"`
+}
