@@ -27,6 +27,24 @@ pub fn azimuth_step(from: Azimuth, to: Azimuth) -> AzimuthStep {
   difference
 }
 
+// Returns the azimuths as one continuous angle, which may go below 0 or above a full turn.
+pub fn unwrapped_azimuths(pointings: [Pointing]) -> List<Int> {
+  claim result.size == pointings.size
+  claim every i in 0..result.size { (result[i] - pointings[i].azimuth) % 360_000 == 0 }
+  claim every i in 1..result.size { -180_000 < result[i] - result[i - 1] <= 180_000 }
+
+  var angles = List<Int>()
+  for i, here in pointings {
+    if i == 0 {
+      angles.push(here.azimuth)
+    } else {
+      angles.push(angles[i - 1] + azimuth_step(pointings[i - 1].azimuth, here.azimuth))
+    }
+  }
+
+  angles
+}
+
 // Returns the lowest whole rate that covers `angle` in `elapsed` milliseconds.
 fn rate_needed(angle: Int, elapsed: Int) -> Rate {
   require -half_turn <= angle <= half_turn, elapsed > 0
