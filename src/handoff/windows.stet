@@ -1,0 +1,80 @@
+// Finds the stretches of a pass that each station can follow.
+//
+// This layer names a moment of a pass by the position of its look. Step i goes from look i to look
+// i + 1.
+pub module
+
+import model/motion { Limits, Pointing }
+import model/units { Time }
+
+// A pass as one station sees it.
+pub data View { limits: Limits, pointings: List<Pointing> }
+
+// A pass as all the stations see it. A station is named by its position in `views`.
+pub data PassViews { times: List<Time>, views: List<View> }
+  where times.size >= 2
+    and (every i in 1..times.size { times[i - 1] < times[i] })
+    and every view in views {
+      view.pointings.size == times.size
+        and every i in 0..times.size { view.pointings[i].time == times[i] }
+    }
+
+pub type Obstacle = mask | azimuth_rate | elevation_rate
+
+// Looks that a station can follow without a break. `last` is one of them.
+internal data Window { station: Size, first: Size, last: Size }
+
+// Returns why the station can't follow this step, or none if it can.
+internal fn PassViews.obstacle(self, station: Size, step: Size) -> Obstacle? {
+  require station < @views.size, step + 1 < @times.size
+  claim (result is none) == can_follow_step(@views[station], step)
+
+  view = @views[station]
+  from = view.pointings[step]
+  to = view.pointings[step + 1]
+  if not (view.limits.can_see(from) and view.limits.can_see(to)) { return :mask }
+  if motion.azimuth_rate(from, to) > view.limits.azimuth_rate { return :azimuth_rate }
+  if motion.elevation_rate(from, to) > view.limits.elevation_rate { return :elevation_rate }
+  none
+}
+
+// Returns every station's longest windows, in the order that they end.
+internal fn PassViews.windows(self) -> List<Window> {
+  claim every window in result { can_follow(self, window.station, window.first, window.last) }
+  claim every i in 1..result.size { result[i - 1].last <= result[i].last }
+
+  var found = List<Window>()
+  for station in 0..@views.size { found.append(@windows_of(station)) }
+  found.sort_by(window => window.last)
+  found
+}
+
+fn PassViews.windows_of(self, station: Size) -> List<Window> {
+  require station < @views.size
+  claim every window in result { can_follow(self, window.station, window.first, window.last) }
+
+  final_look = @times.size - 1
+  var found = List<Window>(), first = 0
+  for look in 0..@times.size {
+    if look == final_look or @obstacle(station, look) is not none {
+      if first < look { found.push(Window { station, first, last: look }) }
+      first = look + 1
+    }
+  }
+
+  found
+}
+
+pub spec fn can_follow_step(view: View, step: Int) -> Bool {
+  0 <= step < view.pointings.size - 1
+    and motion.is_above_mask(view.limits, view.pointings[step])
+    and motion.is_above_mask(view.limits, view.pointings[step + 1])
+    and motion.is_within_rates(view.limits, view.pointings[step], view.pointings[step + 1])
+}
+
+// From look `first` to look `last`, the station stays above its mask and within its rate limits.
+pub spec fn can_follow(pass: PassViews, station: Int, first: Int, last: Int) -> Bool {
+  0 <= station < pass.views.size
+    and 0 <= first < last < pass.times.size
+    and every step in first..last { can_follow_step(pass.views[station], step) }
+}

@@ -1,0 +1,24 @@
+import ./sketches { sketch }
+
+fn spans(stations: [Str]) -> List<(Int, Int, Int)> {
+  sketch(stations).windows().map(window => (window.station, window.first, window.last))
+}
+
+test "names what stops a station at each step" {
+  pass = sketch([".0130^"])
+  expect pass.obstacle(0, 0) == :mask
+  expect pass.obstacle(0, 1) is none
+  expect pass.obstacle(0, 2) == :azimuth_rate
+  expect pass.obstacle(0, 4) == :elevation_rate
+}
+
+test "a window runs as far as the station can follow" {
+  expect spans(["0123"]) == [(0, 0, 3)]
+  expect spans([".0189."]) == [(0, 1, 2), (0, 3, 4)]
+}
+
+test "a single look isn't a window" { expect spans(["0.0.5", "....."]).is_empty() }
+
+test "windows come in the order that they end, and then by station" {
+  expect spans(["0000", "00..", "..00"]) == [(1, 0, 1), (0, 0, 3), (2, 2, 3)]
+}
