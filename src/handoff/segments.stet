@@ -1,0 +1,72 @@
+// Segments, and the rules for when one may come after another.
+pub module
+
+import model/units { Milliseconds }
+import ./windows { PassViews, Window }
+
+// A station carries the pass from look `first` to look `last`. It's on the satellite from look
+// `acquire`, which is earlier than `first` only for the overlap of a handoff.
+pub data Segment { station: Size, acquire: Size, first: Size, last: Size }
+
+pub spec fn is_flyable(pass: PassViews, segment: Segment) -> Bool {
+  segment.acquire <= segment.first < segment.last
+    and windows.can_follow(pass, segment.station, segment.acquire, segment.last)
+}
+
+// Either `next` takes over after both stations have tracked for the margin, or it starts after a
+// break. A break between two stations is at least the margin, or a tiny one would dodge the rule.
+pub spec fn may_come_after(
+  pass: PassViews,
+  margin: Milliseconds,
+  previous: Segment,
+  next: Segment,
+) -> Bool {
+  times = pass.times
+  if not (previous.first < next.first < times.size and next.acquire <= next.first) { return false }
+  if next.first <= previous.last {
+    next.station != previous.station
+      and previous.acquire <= next.acquire
+      and times[next.first] - times[next.acquire] >= margin
+  } else {
+    next.acquire == next.first
+      and (next.station == previous.station or times[next.first] - times[previous.last] >= margin)
+  }
+}
+
+// Returns the earliest way to go on from `previous` into `window`, whose station can be on the
+// satellite from look `ready`. That's a handoff if there's room for one.
+internal fn continuation(
+  pass: PassViews,
+  margin: Milliseconds,
+  previous: Segment,
+  window: Window,
+  ready: Size,
+) -> Segment? {
+  proved require is_flyable(pass, previous)
+  proved require windows.can_follow(pass, window.station, window.first, window.last)
+  require window.first <= ready <= window.last, previous.last < window.last
+  claim if result is some(next) {
+    is_flyable(pass, next) and may_come_after(pass, margin, previous, next)
+  }
+
+  Window { station, last, .. } = window
+  var after_break = previous.last + 1
+  if station != previous.station {
+    acquire = max(ready, previous.acquire)
+    handoff = max(look_after(pass, acquire, margin), previous.first + 1)
+    if handoff <= previous.last { return Segment { station, acquire, first: handoff, last } }
+    after_break = max(after_break, look_after(pass, previous.last, margin))
+  }
+
+  first = max(ready, after_break)
+  if first < last { Segment { station, acquire: first, first, last } } else { none }
+}
+
+// Returns the first look that's at least `wait` after `look`, or the number of looks if none is.
+fn look_after(pass: PassViews, look: Size, wait: Milliseconds) -> Size {
+  require look < pass.times.size
+  claim look <= result <= pass.times.size
+  claim every later in result..pass.times.size { pass.times[later] - pass.times[look] >= wait }
+
+  look + pass.times[look..].partition_point(time => time - pass.times[look] < wait)
+}
