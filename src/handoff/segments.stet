@@ -33,6 +33,13 @@ pub spec fn may_come_after(
   }
 }
 
+// The segments are in order, and each one ends no later than the next starts.
+pub spec fn is_chain(pass: PassViews, margin: Milliseconds, chain: [Segment]) -> Bool {
+  (every segment in chain { is_flyable(pass, segment) }) and every i in 1..chain.size {
+    chain[i - 1].last <= chain[i].first and may_come_after(pass, margin, chain[i - 1], chain[i])
+  }
+}
+
 // Returns the earliest way to go on from `previous` into `window`, whose station can be on the
 // satellite from look `ready`. That's a handoff if there's room for one.
 internal fn continuation(
@@ -46,7 +53,9 @@ internal fn continuation(
   proved require windows.can_follow(pass, window.station, window.first, window.last)
   require window.first <= ready <= window.last, previous.last < window.last
   claim if result is some(next) {
-    is_flyable(pass, next) and may_come_after(pass, margin, previous, next)
+    next.last == window.last
+      and is_flyable(pass, next)
+      and may_come_after(pass, margin, previous, next)
   }
 
   Window { station, last, .. } = window

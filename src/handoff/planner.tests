@@ -1,0 +1,94 @@
+import ./sketches { sketch }
+
+// Draws the plan with a character for each step: the station's letter, or a dash if it's uncovered.
+fn drawn(margin: Milliseconds, stations: [Str]) -> Text {
+  pass = sketch(stations)
+  var steps = List.filled(pass.times.size - 1, u8('-'))
+  for segment in choose_segments(pass, margin, pass.windows()) {
+    for step in segment.first..segment.last { steps[step] = u8('a' + segment.station) }
+  }
+
+  steps.utf8_lossy()
+}
+
+test "a pass that one station can follow isn't split" {
+  expect drawn(1000, ["0000999", "0123456"]) == "bbbbbb"
+}
+
+test "the station that's listed first wins a tie" { expect drawn(0, ["000", "000"]) == "aa" }
+
+test "a pass that nobody can see is uncovered" { expect drawn(0, ["...", "..."]) == "--" }
+
+test "another station bridges a keyhole, and hands the pass back" {
+  expect drawn(1000, ["00002222222", "..00000000."]) == "aaabbbaaaa"
+}
+
+test "a mount resumes only when it has had time to slew" {
+  expect drawn(0, ["0000000555555555"]) == "aaaaaa-----aaaa"
+}
+
+test "a mount waits on the far side of a keyhole if that covers more" {
+  expect drawn(0, ["000555555555"]) == "---aaaaaaaa"
+}
+
+test "a mount takes a pass back only when it has had time to slew" {
+  expect drawn(1000, ["000555555555", ".000000000.."]) == "aabbbbbbaaa"
+}
+
+test "a window that the mount can't reach in time is skipped" {
+  expect drawn(0, ["00009990000"]) == "aaa----aaa"
+}
+
+test "stations that can't overlap for the margin leave a break" {
+  expect drawn(2000, ["00000.....", "..00000000"]) == "aaaabbbbb"
+  expect drawn(2000, ["00000.....", "...0000000"]) == "aaaa--bbb"
+}
+
+test "a short window is passed over if using it would lose more" {
+  expect drawn(3000, ["00......", ".0000000"]) == "-bbbbbb"
+}
+
+test "uses as few handoffs as it can" {
+  expect drawn(1000, ["00000....", ".00000...", "..00000..", "...000000"]) == "aaaadddd"
+}
+
+// Whether each station is above its mask at each look. Nobody has to slew.
+type Sky = [[Bool; 10]; 3]
+
+fn lines(sky: Sky) -> List<Text> {
+  sky.map(row => row.map(is_up => if is_up { "0" } else { "." }).join(""))
+}
+
+// Tries every way to carry the pass on from `look` with no break. The station has been on the
+// satellite since `since`, and looks are a second apart.
+fn can_finish(sky: Sky, margin: Int, station: Int, since: Int, look: Int) -> Bool {
+  if look == 9 { return true }
+  if not (sky[station][look] and sky[station][look + 1]) { return false }
+  now = look + 1
+  for next in 0..3 {
+    if next == station {
+      if can_finish(sky, margin, station, since, now) { return true }
+    } else if now - margin >= since and sky[next][now - margin..now + 1].all(is_up => is_up) {
+      if can_finish(sky, margin, next, now - margin, now) { return true }
+    }
+  }
+
+  false
+}
+
+test "covers the whole pass exactly when an exhaustive search can" (outages: [[u8; 2]; 3]) {
+  var sky: Sky = [[true; 10]; 3]
+  for station, looks in outages {
+    for look in looks { sky[station][look % 10] = false }
+  }
+
+  margin = each(0..4)
+  is_possible = [0, 1, 2].any(station => can_finish(sky, margin, station, 0, 0))
+  expect drawn(margin * 1000, lines(sky).map(line => line[..])).contains("-") == not is_possible
+}
+
+test "with no margin, a step is uncovered only if nobody can follow it" (sky: Sky) {
+  for step, symbol in drawn(0, lines(sky).map(line => line[..])).bytes {
+    expect (symbol != '-') == sky.any(row => row[step] and row[step + 1])
+  }
+}
