@@ -1,0 +1,140 @@
+// The schedule of one pass, from its first look to its last. The spec's rules are claimed here.
+pub module
+
+import model/units { Milliseconds, Time }
+import ./planner
+import ./segments { Segment, is_chain, is_flyable }
+import ./windows { PassViews, View, can_follow_step }
+
+// This includes `start` and not `end`. It's uncovered if it has no segment.
+pub data Interval { start: Time, end: Time, segment: Segment? }
+
+pub fn schedule(pass: PassViews, margin: Milliseconds) -> List<Interval> {
+  claim is_tiled(result, pass.times[0], pass.times[pass.times.size - 1])
+  claim every interval in result { is_within_limits(pass, interval) }
+  claim every i in 1..result.size { is_safe_handoff(pass, margin, result[i - 1], result[i]) }
+
+  intervals = fill_gaps(pass, margin, planner.choose_segments(pass, margin, pass.windows()))
+  prove every interval in intervals { is_within_limits(pass, interval) } by {
+    if interval.segment is some(segment) {
+      tracks_between(pass, segment, interval.start, interval.end)
+    }
+  }
+
+  prove every i in 1..intervals.size {
+    is_safe_handoff(pass, margin, intervals[i - 1], intervals[i])
+  } by {
+    if intervals[i - 1].segment is some(outgoing) and intervals[i].segment is some(incoming) {
+      tracks_between(pass, outgoing, intervals[i].start - margin, intervals[i].start)
+      tracks_between(pass, incoming, intervals[i].start - margin, intervals[i].start)
+    }
+  }
+
+  intervals
+}
+
+fn fill_gaps(pass: PassViews, margin: Milliseconds, chain: [Segment]) -> List<Interval> {
+  proved require is_chain(pass, margin, chain)
+  claim is_tiled(result, pass.times[0], pass.times[pass.times.size - 1])
+  claim every interval in result { is_timed(pass, interval) }
+  claim every i in 1..result.size { is_linked(pass, margin, result[i - 1], result[i]) }
+
+  var intervals = List<Interval>(), reached = pass.times[0]
+  for at, segment in chain {
+    invariant if at == 0 {
+      intervals.is_empty() and reached == pass.times[0]
+    } else {
+      is_tiled(intervals, pass.times[0], reached)
+        and reached == pass.times[chain[at - 1].last]
+        and intervals[intervals.size - 1].segment == chain[at - 1]
+    }
+
+    invariant every interval in intervals { is_timed(pass, interval) }
+    invariant every i in 1..intervals.size {
+      is_linked(pass, margin, intervals[i - 1], intervals[i])
+    }
+
+    start = pass.times[segment.first]
+    if reached < start {
+      intervals.push(Interval { start: reached, end: start, segment: none })
+    }
+
+    reached = pass.times[segment.last]
+    intervals.push(Interval { start, end: reached, segment })
+  }
+
+  end = pass.times[pass.times.size - 1]
+  if reached < end {
+    intervals.push(Interval { start: reached, end, segment: none })
+  }
+
+  intervals
+}
+
+spec fn is_timed(pass: PassViews, interval: Interval) -> Bool {
+  if interval.segment is some(segment) {
+    is_flyable(pass, segment)
+      and interval.start == pass.times[segment.first]
+      and interval.end == pass.times[segment.last]
+  }
+}
+
+spec fn is_linked(
+  pass: PassViews,
+  margin: Milliseconds,
+  earlier: Interval,
+  later: Interval,
+) -> Bool {
+  if earlier.segment is some(outgoing) and later.segment is some(incoming) {
+    outgoing.last == incoming.first and segments.may_come_after(pass, margin, outgoing, incoming)
+  }
+}
+
+// The intervals run from `start` to `end` with no overlap and no gap, and none is empty.
+spec fn is_tiled(intervals: [Interval], start: Int, end: Int) -> Bool {
+  intervals.size > 0
+    and intervals[0].start == start
+    and intervals[intervals.size - 1].end == end
+    and (every interval in intervals { interval.start < interval.end })
+    and every i in 1..intervals.size { intervals[i - 1].end == intervals[i].start }
+}
+
+spec fn is_within_limits(pass: PassViews, interval: Interval) -> Bool {
+  if interval.segment is some(segment) {
+    tracks_throughout(pass, segment.station, interval.start, interval.end)
+  }
+}
+
+spec fn is_safe_handoff(
+  pass: PassViews,
+  margin: Milliseconds,
+  earlier: Interval,
+  later: Interval,
+) -> Bool {
+  if earlier.segment is some(outgoing) and later.segment is some(incoming) {
+    outgoing.station != incoming.station
+      and tracks_throughout(pass, outgoing.station, later.start - margin, later.start)
+      and tracks_throughout(pass, incoming.station, later.start - margin, later.start)
+  }
+}
+
+// These times are within the pass, and on every step that has any time between them, the station is
+// above its mask and within its rate limits.
+spec fn tracks_throughout(pass: PassViews, station: Int, start: Int, end: Int) -> Bool {
+  times = pass.times
+  0 <= station < pass.views.size
+    and times[0] <= start
+    and end <= times[times.size - 1]
+    and every step in 0..times.size - 1 {
+      if times[step] < end and start < times[step + 1] {
+        can_follow_step(pass.views[station], step)
+      }
+    }
+}
+
+// Times rise, so a step that has any time between these two is one of the segment's own.
+proof fn tracks_between(pass: PassViews, segment: Segment, start: Int, end: Int) {
+  require is_flyable(pass, segment)
+  require pass.times[segment.acquire] <= start, end <= pass.times[segment.last]
+  claim tracks_throughout(pass, segment.station, start, end)
+}
