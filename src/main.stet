@@ -5,6 +5,7 @@ import system
 import geometry/mounts
 import model/plan { Plan }
 import parsing/plan_file
+import ./network
 import ./report
 
 // Shares satellite passes among tracking antennas, within the limits of each mount. A plan is a
@@ -12,7 +13,8 @@ import ./report
 data Options { command: Command }
 
 type Command =
-  | track(plan: cli.FileOrDash)  // print each mount's angles and rates at every look
+  | schedule(plan: cli.FileOrDash)  // print the handoff schedule
+  | track(plan: cli.FileOrDash)     // print each mount's angles and rates at every look
 
 Options is cli.Cli { command as "COMMAND" }
 
@@ -35,6 +37,14 @@ fn print(text: Str) {
   }
 }
 
+fn print_schedule(plan: Plan) {
+  var separator = ""
+  for pass in plan.passes {
+    print(separator + report.schedule(plan.stations, network.schedule(plan, pass)))
+    separator = "\n"
+  }
+}
+
 fn print_tracks(plan: Plan) {
   var separator = ""
   for pass in plan.passes {
@@ -48,6 +58,7 @@ fn print_tracks(plan: Plan) {
 
 fn run(command: Command) {
   match command {
+    :schedule(file) => print_schedule(read_plan(file))
     :track(file) => print_tracks(read_plan(file))
   }
 }

@@ -37,6 +37,69 @@ test "track lists each mount's angles and rates" with scenarios {
   })
 }
 
+// It rises in the south and goes straight overhead, where the level mount would have to turn half
+// a circle in one step. The tilted mount has a higher mask.
+const overhead = """
+  origin lat=48 lon=11
+  margin 15
+  station level  lat=48 lon=11 az_rate=3 el_rate=3 mask=5
+  station tilted lat=48 lon=11 roll=20 az_rate=3 el_rate=3 mask=25
+  pass overhead
+  2027-01-07T10:00:00.000Z 180 0
+  2027-01-07T10:00:20.001Z 180 10
+  2027-01-07T10:00:40.000Z 180 30
+  2027-01-07T10:01:00.000Z 180 50
+  2027-01-07T10:01:20.000Z 180 70
+  2027-01-07T10:01:40.000Z 0 90
+  2027-01-07T10:02:00.000Z 0 70
+  2027-01-07T10:02:20.000Z 0 50
+  2027-01-07T10:02:40.000Z 0 30
+  2027-01-07T10:03:00.000Z 0 10
+  """
+
+test "a tilted mount carries an overhead pass through the keyhole" with scenarios {
+  stdout = """
+    pass overhead: 159.999 s of 180.000 s covered
+      uncovered  2027-01-07T10:00:00.000Z to 2027-01-07T10:00:20.001Z  level: mask; tilted: mask
+      segment    2027-01-07T10:00:20.001Z to 2027-01-07T10:01:00.000Z  level, peak az_rate 0.000, el_rate 1.001
+      handoff    2027-01-07T10:01:00.000Z  level to tilted, both tracking from 2027-01-07T10:00:40.000Z
+      segment    2027-01-07T10:01:00.000Z to 2027-01-07T10:02:20.000Z  tilted, peak az_rate 2.340, el_rate 0.799
+      handoff    2027-01-07T10:02:20.000Z  tilted to level, both tracking from 2027-01-07T10:02:00.000Z
+      segment    2027-01-07T10:02:20.000Z to 2027-01-07T10:03:00.000Z  level, peak az_rate 0.000, el_rate 1.000
+
+    """
+  with_plan(overhead, () => {
+    expect run_command("schedule plan") == CommandResult { stdout }
+  })
+}
+
+test "a level mount alone loses the keyhole, and the time that it takes to slew" with scenarios {
+  stdout = """
+    pass overhead: 99.999 s of 180.000 s covered
+      uncovered  2027-01-07T10:00:00.000Z to 2027-01-07T10:00:20.001Z  level: mask
+      segment    2027-01-07T10:00:20.001Z to 2027-01-07T10:01:40.000Z  level, peak az_rate 0.000, el_rate 1.001
+      uncovered  2027-01-07T10:01:40.000Z to 2027-01-07T10:02:40.000Z  level: az_rate, slew or margin
+      segment    2027-01-07T10:02:40.000Z to 2027-01-07T10:03:00.000Z  level, peak az_rate 0.000, el_rate 1.000
+
+    """
+  with_plan(overhead.replace("station tilted", "#"), () => {
+    expect run_command("schedule plan") == CommandResult { stdout }
+  })
+}
+
+test "with no room for the margin, one station carries what it can" with scenarios {
+  stdout = """
+    pass overhead: 120.000 s of 180.000 s covered
+      uncovered  2027-01-07T10:00:00.000Z to 2027-01-07T10:00:40.000Z  level: mask, slew or margin; tilted: mask
+      segment    2027-01-07T10:00:40.000Z to 2027-01-07T10:02:40.000Z  tilted, peak az_rate 2.340, el_rate 0.901
+      uncovered  2027-01-07T10:02:40.000Z to 2027-01-07T10:03:00.000Z  level: slew or margin; tilted: mask
+
+    """
+  with_plan(overhead.replace("margin 15", "margin 81"), () => {
+    expect run_command("schedule plan") == CommandResult { stdout }
+  })
+}
+
 fn refused(message: Str) -> CommandResult {
   CommandResult { exit_code: 2, stderr: "keyhole: {message}\n" }
 }

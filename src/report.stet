@@ -1,8 +1,69 @@
 // Writes results as text for the operator.
 import time
 import unicode
+import handoff/segments { Segment }
+import handoff/timeline { Interval }
+import handoff/windows { Obstacle, PassViews }
 import model/motion { Pointing }
+import model/plan { Station }
 import model/units { Time }
+import ./network { PassSchedule }
+
+// Gives a line to each segment, handoff and uncovered interval.
+pub fn schedule(stations: [Station], pass: PassSchedule) -> Text {
+  covered = pass.intervals.filter(each => each.segment is not none).sum(duration)
+  total = pass.intervals.sum(duration)
+  var text = "pass {pass.name}: {decimal(covered)} s of {decimal(total)} s covered\n"
+  for i, interval in pass.intervals {
+    span = "{timestamp(interval.start)} to {timestamp(interval.end)}"
+    some(segment) = interval.segment else {
+      text.add("  uncovered  {span}  {reasons(stations, pass.seen, interval)}\n")
+      continue
+    }
+
+    name = stations[segment.station].name
+    if i > 0 and pass.intervals[i - 1].segment is some(outgoing) {
+      who = "{stations[outgoing.station].name} to {name}"
+      since = timestamp(pass.seen.times[segment.acquire])
+      text.add("  handoff    {timestamp(interval.start)}  {who}, both tracking from {since}\n")
+    }
+
+    text.add("  segment    {span}  {name}, {peak_rates(pass.seen, segment)}\n")
+  }
+
+  text
+}
+
+fn duration(interval: Interval) -> Int { interval.end - interval.start }
+
+fn peak_rates(seen: PassViews, segment: Segment) -> Text {
+  pointings = seen.views[segment.station].pointings
+  var azimuth = 0, elevation = 0
+  for step in segment.first..segment.last {
+    azimuth = max(azimuth, motion.azimuth_rate(pointings[step], pointings[step + 1]))
+    elevation = max(elevation, motion.elevation_rate(pointings[step], pointings[step + 1]))
+  }
+
+  "peak az_rate {decimal(azimuth)}, el_rate {decimal(elevation)}"
+}
+
+// Says what stands in each station's way.
+fn reasons(stations: [Station], seen: PassViews, interval: Interval) -> Text {
+  var parts = List<Text>()
+  for at, station in stations {
+    obstacles = seen.obstacles(at, interval.start, interval.end)
+    parts.push("{station.name}: {obstacles.map(describe).join(", ")}")
+  }
+
+  parts.join("; ")
+}
+
+table describe(obstacle: Obstacle) -> Str {
+  :mask           => "mask"
+  :azimuth_rate   => "az_rate"
+  :elevation_rate => "el_rate"
+  :changeover     => "slew or margin"
+}
 
 // Lists a station's pointings. Each rate is for the step that ends on its row.
 pub fn track(pass: Str, station: Str, pointings: [Pointing]) -> Text {

@@ -19,7 +19,11 @@ pub data PassViews { times: List<Time>, views: List<View> }
         and every i in 0..times.size { view.pointings[i].time == times[i] }
     }
 
-pub type Obstacle = mask | azimuth_rate | elevation_rate
+pub type Obstacle =
+  | mask
+  | azimuth_rate
+  | elevation_rate
+  | changeover  // It could follow the step, but there's no time for a slew or for the margin.
 
 // Looks that a station can follow without a break. `last` is one of them.
 internal data Window { station: Size, first: Size, last: Size }
@@ -37,6 +41,18 @@ internal fn PassViews.obstacle(self, station: Size, step: Size) -> Obstacle? {
   if motion.elevation_rate(from, to) > view.limits.elevation_rate { return :elevation_rate }
   none
 }
+
+// Returns each kind of obstacle that the station meets in an uncovered interval.
+pub fn PassViews.obstacles(self, station: Size, start: Time, end: Time) -> List<Obstacle> {
+  var found = List<Obstacle>()
+  for step in @look_at(start)..@look_at(end) {
+    found.push_unique(@obstacle(station, step) else :changeover)
+  }
+
+  found
+}
+
+fn PassViews.look_at(self, time: Time) -> Size { @times.partition_point(each => each < time) }
 
 // Returns every station's longest windows, in the order that they end.
 internal fn PassViews.windows(self) -> List<Window> {

@@ -12,6 +12,13 @@ test "names what stops a station at each step" {
   expect pass.obstacle(0, 4) == :elevation_rate
 }
 
+test "lists each kind of obstacle in an interval once" {
+  pass = sketch(["..050^"])
+  expect pass.obstacles(0, 0, 4000) == [:mask, :azimuth_rate]
+  expect pass.obstacles(0, 4000, 5000) == [:elevation_rate]
+  expect sketch(["055"]).obstacles(0, 0, 2000) == [:azimuth_rate, :changeover]
+}
+
 test "a window runs as far as the station can follow" {
   expect spans(["0123"]) == [(0, 0, 3)]
   expect spans([".0189."]) == [(0, 1, 2), (0, 3, 4)]
