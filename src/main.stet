@@ -3,9 +3,9 @@ import cli
 import io
 import system
 import geometry/mounts
+import handoff/roster { Roster }
 import model/plan { Plan }
 import parsing/plan_file
-import ./network
 import ./report
 
 // Shares satellite passes among tracking antennas, within the limits of each mount. A plan is a
@@ -38,9 +38,11 @@ fn print(text: Str) {
 }
 
 fn print_schedule(plan: Plan) {
-  var separator = ""
+  var roster = Roster(plan.stations.map(station => station.limits), plan.margin), separator = ""
   for pass in plan.passes {
-    print(separator + report.schedule(plan.stations, network.schedule(plan, pass)))
+    tracks = plan.stations.map(station => mounts.track(plan.origin, station, pass.looks))
+    schedule = roster.add_pass(pass.looks.map(look => look.time), tracks)
+    print(separator + report.schedule(pass.name, plan.stations, schedule))
     separator = "\n"
   }
 }

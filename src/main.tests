@@ -100,6 +100,31 @@ test "with no room for the margin, one station carries what it can" with scenari
   })
 }
 
+test "the pass that's listed first gets a station that two passes want" with scenarios {
+  plan = """
+    origin lat=48 lon=11
+    margin 1
+    station only lat=48 lon=11 az_rate=3 el_rate=3 mask=5
+    pass urgent
+    2027-01-07T10:00:05Z 90 30
+    2027-01-07T10:00:15Z 91 30
+    pass routine
+    2027-01-07T10:00:00Z 270 30
+    2027-01-07T10:00:10Z 271 30
+    """
+  stdout = """
+    pass urgent: 10.000 s of 10.000 s covered
+      segment    2027-01-07T10:00:05.000Z to 2027-01-07T10:00:15.000Z  only, peak az_rate 0.100, el_rate 0.000
+
+    pass routine: 0.000 s of 10.000 s covered
+      uncovered  2027-01-07T10:00:00.000Z to 2027-01-07T10:00:10.000Z  only: busy
+
+    """
+  with_plan(plan, () => {
+    expect run_command("schedule plan") == CommandResult { stdout }
+  })
+}
+
 fn refused(message: Str) -> CommandResult {
   CommandResult { exit_code: 2, stderr: "keyhole: {message}\n" }
 }

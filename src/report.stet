@@ -1,19 +1,19 @@
 // Writes results as text for the operator.
 import time
 import unicode
+import handoff/roster { PassSchedule }
 import handoff/segments { Segment }
 import handoff/timeline { Interval }
 import handoff/windows { Obstacle, PassViews }
 import model/motion { Pointing }
 import model/plan { Station }
 import model/units { Time }
-import ./network { PassSchedule }
 
 // Gives a line to each segment, handoff and uncovered interval.
-pub fn schedule(stations: [Station], pass: PassSchedule) -> Text {
+pub fn schedule(pass_name: Str, stations: [Station], pass: PassSchedule) -> Text {
   covered = pass.intervals.filter(each => each.segment is not none).sum(duration)
   total = pass.intervals.sum(duration)
-  var text = "pass {pass.name}: {decimal(covered)} s of {decimal(total)} s covered\n"
+  var text = "pass {pass_name}: {decimal(covered)} s of {decimal(total)} s covered\n"
   for i, interval in pass.intervals {
     span = "{timestamp(interval.start)} to {timestamp(interval.end)}"
     some(segment) = interval.segment else {
@@ -62,6 +62,7 @@ table describe(obstacle: Obstacle) -> Str {
   :mask           => "mask"
   :azimuth_rate   => "az_rate"
   :elevation_rate => "el_rate"
+  :busy           => "busy"
   :changeover     => "slew or margin"
 }
 

@@ -140,7 +140,7 @@ fn first_reachable(
 // Returns the first look of the window that the mount has time to slew to from its release.
 fn first_ready_look(pass: PassViews, window: Window, release: Size?) -> Size? {
   some(released) = release else return window.first
-  View { limits, pointings } = pass.views[window.station]
+  View { limits, pointings, is_busy: _ } = pass.views[window.station]
 
   // Within a window the mount keeps up, so if it can reach one look, it can reach all later ones.
   if not limits.can_turn(pointings[released], pointings[window.last]) { return none }

@@ -12,6 +12,7 @@ pub fn sketch(stations: [Str]) -> PassViews {
   views = stations.map(line => View {
     limits,
     pointings: List.filled_by(line.size, i => pointing(times[i], line.bytes[i])),
+    is_busy: List.filled(line.size - 1, false),
   })
 
   PassViews { times: times.map(time => time), views }

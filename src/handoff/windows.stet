@@ -8,7 +8,11 @@ import model/motion { Limits, Pointing }
 import model/units { Time }
 
 // A pass as one station sees it.
-pub data View { limits: Limits, pointings: List<Pointing> }
+pub data View {
+  limits: Limits,
+  pointings: List<Pointing>,
+  is_busy: List<Bool>,  // for each step, whether another pass has the station, or needs it to slew
+}
 
 // A pass as all the stations see it. A station is named by its position in `views`.
 pub data PassViews { times: List<Time>, views: List<View> }
@@ -16,6 +20,7 @@ pub data PassViews { times: List<Time>, views: List<View> }
     and (every i in 1..times.size { times[i - 1] < times[i] })
     and every view in views {
       view.pointings.size == times.size
+        and view.is_busy.size == times.size - 1
         and every i in 0..times.size { view.pointings[i].time == times[i] }
     }
 
@@ -23,6 +28,7 @@ pub type Obstacle =
   | mask
   | azimuth_rate
   | elevation_rate
+  | busy
   | changeover  // It could follow the step, but there's no time for a slew or for the margin.
 
 // Looks that a station can follow without a break. `last` is one of them.
@@ -31,7 +37,8 @@ internal data Window { station: Size, first: Size, last: Size }
 // Returns why the station can't follow this step, or none if it can.
 internal fn PassViews.obstacle(self, station: Size, step: Size) -> Obstacle? {
   require station < @views.size, step + 1 < @times.size
-  claim (result is none) == can_follow_step(@views[station], step)
+  claim (result is none)
+    == (can_follow_step(@views[station], step) and not @views[station].is_busy[step])
 
   view = @views[station]
   from = view.pointings[step]
@@ -39,6 +46,7 @@ internal fn PassViews.obstacle(self, station: Size, step: Size) -> Obstacle? {
   if not (view.limits.can_see(from) and view.limits.can_see(to)) { return :mask }
   if motion.azimuth_rate(from, to) > view.limits.azimuth_rate { return :azimuth_rate }
   if motion.elevation_rate(from, to) > view.limits.elevation_rate { return :elevation_rate }
+  if view.is_busy[step] { return :busy }
   none
 }
 
