@@ -9,12 +9,20 @@ import model/motion { Pointing }
 import model/plan { Location, Look, Orientation, Station }
 import model/units { Azimuth, Elevation, full_turn, half_turn, quarter_turn }
 
+// These two define the WGS 84 ellipsoid.
+const equator_radius_km = 6378.137
+const flattening = 1.0 / 298.257223563
+
 // Returns a pointing for each look. `origin` is where the shared frame is.
 pub fn track(origin: Location, station: Station, looks: [Look]) -> List<Pointing> {
-  shared_to_horizon = horizon_to_earth(station.location).inverse().times(horizon_to_earth(origin))
+  shared_to_earth = horizon_to_earth(origin)
+  earth_to_horizon = horizon_to_earth(station.location).inverse()
+  station_to_origin = position_km(origin) - position_km(station.location)
   horizon_to_mount = mount_to_horizon(station.orientation).inverse()
   var pointings = looks.map(look => {
-    over_horizon = shared_to_horizon.rotate(direction(look.azimuth, look.elevation))
+    var toward = shared_to_earth.rotate(direction(look.azimuth, look.elevation))
+    if look.range_km is some(range) { toward = station_to_origin + toward * range }
+    over_horizon = earth_to_horizon.rotate(toward)
     over_mount = horizon_to_mount.rotate(over_horizon)
     Pointing {
       time: look.time,
@@ -31,6 +39,19 @@ pub fn track(origin: Location, station: Station, looks: [Look]) -> List<Pointing
 // The earth's frame has x through latitude 0 and longitude 0, and z through the north pole.
 fn horizon_to_earth(location: Location) -> Quat<F64> {
   Quat.from_euler(:zyx, location.longitude.to_radians(), (-90 - location.latitude).to_radians(), 0)
+}
+
+// Returns the place in the earth's frame.
+fn position_km(location: Location) -> Vec3<F64> {
+  latitude = space.direction_from_degrees(location.latitude)
+  longitude = space.direction_from_degrees(location.longitude)
+  eccentricity_squared = flattening * (2 - flattening)
+  normal = equator_radius_km / (1 - eccentricity_squared * latitude.y * latitude.y).sqrt()
+  height = location.height_m / 1000
+  Vec3.of(
+    longitude * ((normal + height) * latitude.x),
+    (normal * (1 - eccentricity_squared) + height) * latitude.y,
+  )
 }
 
 fn mount_to_horizon(angles: Orientation) -> Quat<F64> {

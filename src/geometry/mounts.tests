@@ -61,6 +61,24 @@ test "the origin's zenith leans back toward the origin" {
   expect axes(equator, east, look(0, 90)) == (270_000, 87_000)
 }
 
+test "places are on the WGS 84 ellipsoid" {
+  expect position_km(Location { latitude: 0, longitude: 90, height_m: 863 }).y.is_near(6379, 1e-9)
+  expect position_km(Location { latitude: -90, longitude: 0 }).z.is_near(-6356.752314, 1e-6)
+}
+
+test "a station above the origin sees a near satellite lower" {
+  tower = station(Location { ..here, height_m: 1000 }, level)
+  expect axes(here, tower, Look { ..look(30, 0), range_km: 1 }) == (30_000, -45_000)
+  expect axes(here, tower, look(30, 0)) == (30_000, 0)
+}
+
+test "a satellite over the origin is far from the zenith of a station a degree away" {
+  // In the equator's plane, the elevation is atan((r cos 1 - R) / (r sin 1)), for r = R + 500 km.
+  equator = Location { latitude: 0, longitude: 0 }
+  east = station(Location { ..equator, longitude: 1 }, level)
+  expect axes(equator, east, Look { ..look(0, 90), range_km: 500 }) == (270_000, 76_473)
+}
+
 test "the azimuth holds still on the mount's axis" {
   looks = [look(5, 90), look(200, 89), look(77, 90), look(20, 89), look(123, 90)]
   azimuths = track(here, station(here, level), looks).map(pointing => pointing.azimuth)

@@ -11,8 +11,8 @@ pub data Plan {
   passes: List<Pass>,
 }
 
-// A place on the WGS 84 ellipsoid. North and east are positive.
-pub data Location { latitude: F64, longitude: F64 }
+// A place on or above the WGS 84 ellipsoid. North and east are positive.
+pub data Location { latitude: F64, longitude: F64, height_m: F64 = 0 }
 
 // As for an aircraft: yaw turns the mount's zero azimuth clockwise from north, then pitch raises
 // that side, and then roll lowers the side at its azimuth 90.
@@ -20,8 +20,9 @@ pub data Orientation { yaw: F64, pitch: F64, roll: F64 }
 
 pub data Station { name: Text, location: Location, orientation: Orientation, limits: Limits }
 
-// A direction in the shared frame. Azimuth is clockwise from north.
-pub data Look { time: Time, azimuth: F64, elevation: F64 }
+// A direction in the shared frame. Azimuth is clockwise from north. With no range, the satellite is
+// taken to be so far away that it's in the same direction from every station.
+pub data Look { time: Time, azimuth: F64, elevation: F64, range_km: F64? = none }
 
 pub data Pass { name: Text, looks: List<Look> }
   where looks.size >= 2 and every i in 1..looks.size { looks[i - 1].time < looks[i].time }

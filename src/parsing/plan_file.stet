@@ -9,8 +9,11 @@ import ./fields { Field, Mistake, Settings }
 // `line` is none if something is missing from the plan as a whole.
 pub data Error { line: Int?, message: Text }
 
-const location_keys: List<Str> = ["lat", "lon"]
+const location_keys: List<Str> = ["lat", "lon", "height"]
 const mount_keys: List<Str> = ["yaw", "pitch", "roll", "az_rate", "el_rate", "mask"]
+
+// No real height or range comes near this. It keeps the geometry's floats finite.
+const farthest = 1e15
 
 // What has been read so far. Maps keep the order of the file.
 type Draft {
@@ -67,8 +70,15 @@ fn Draft.add_line(edit self, words: [Str], line: Int) {
 
 fn Draft.add_look(edit self, look: Look) {
   edit pass = @passes.last() else fail Mistake { message: "a look needs a pass line above it" }
-  if pass.looks.last() is some(previous) and look.time <= previous.time {
-    fail Mistake { message: "each look must be later than the one before it" }
+  if pass.looks.last() is some(previous) {
+    if look.time <= previous.time {
+      fail Mistake { message: "each look must be later than the one before it" }
+    }
+
+    // A mixture would make the satellite seem to jump.
+    if (look.range_km is none) != (previous.range_km is none) {
+      fail Mistake { message: "a pass must have a range on all of its looks, or on none" }
+    }
   }
 
   pass.looks.push(look)
@@ -106,6 +116,7 @@ fn parse_location(settings: Settings) -> Location {
   Location {
     latitude: settings.required("lat").number(-90, 90),
     longitude: settings.required("lon").angle(),
+    height_m: settings.optional("height", "0").number(-farthest, farthest),
   }
 }
 
@@ -128,11 +139,14 @@ fn parse_station(name: Str, words: [Str]) -> Station {
 }
 
 fn parse_look(words: [Str]) -> Look {
-  [time, azimuth, elevation] = words
-    else fail Mistake { message: "expected: TIME AZIMUTH ELEVATION" }
+  if words.size is not 3 | 4 {
+    fail Mistake { message: "expected: TIME AZIMUTH ELEVATION [RANGE]" }
+  }
+
   Look {
-    time: Field { name: "a time", text: time }.time(),
-    azimuth: Field { name: "an azimuth", text: azimuth }.angle(),
-    elevation: Field { name: "an elevation", text: elevation }.number(-90, 90),
+    time: Field { name: "a time", text: words[0] }.time(),
+    azimuth: Field { name: "an azimuth", text: words[1] }.angle(),
+    elevation: Field { name: "an elevation", text: words[2] }.number(-90, 90),
+    range_km: words.get(3).map(text => Field { name: "a range", text }.number(0.001, farthest)),
   }
 }

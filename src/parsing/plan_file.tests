@@ -40,6 +40,24 @@ test "a mount is level unless the plan says otherwise" {
   expect level.orientation == Orientation { yaw: 0, pitch: 0, roll: 0 }
 }
 
+test "reads heights and ranges" {
+  plan = parse(
+    sample
+      .replace("lon=11", "lon=11 height=-20.5")
+      .replace("049", " 900")
+      .replace("20 90", "20 90 400")
+  )
+  expect plan.origin.height_m == -20.5
+  expect plan.passes[0].looks.map(look => look.range_km) == [900, 400]
+}
+
+test "refuses a range that's zero, or on only some looks" {
+  expect refusal("20 90", "20 90 0")
+    == `8: a range must be a number from 0.001 to 1000000000000000, not "0"`
+  expect refusal("20 90", "20 90 400")
+    == "8: a pass must have a range on all of its looks, or on none"
+}
+
 test "a file from Windows reads the same" {
   expect parse("\u{feff}" + sample.replace("\n", "\r\n")) == parse(sample)
 }
@@ -67,7 +85,7 @@ test "refuses times that aren't whole, rising milliseconds" {
 }
 
 test "refuses a key that's unknown, repeated or missing" {
-  expect refusal("lon=11", "long=11") == `2: unknown key "long": the keys are lat, lon`
+  expect refusal("lon=11", "long=11") == `2: unknown key "long": the keys are lat, lon, height`
   expect refusal("lon=11", "lon 11") == `2: expected key=value, not "lon"`
   expect refusal("yaw=1", "roll=1") == "5: roll is given twice"
   expect refusal("el_rate=2", "") == "5: el_rate= is missing"
@@ -89,7 +107,7 @@ test "refuses a line of the wrong shape" {
   expect refusal("2.5", "2.5 s") == "3: expected: margin SECONDS"
   expect refusal("hill", "") == "5: expected: station NAME key=value ..."
   expect refusal("one", "one two") == "6: expected: pass NAME"
-  expect refusal("20 90", "20") == "8: expected: TIME AZIMUTH ELEVATION"
+  expect refusal("20 90", "20") == "8: expected: TIME AZIMUTH ELEVATION [RANGE]"
   expect refusal("hill", "h\u{1b}ill") == "5: a name can't have a control character"
   expect refusal("margin", "overlap")
     == `3: expected origin, margin, station, pass or a time, not "overlap"`
