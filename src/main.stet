@@ -7,6 +7,7 @@ import handoff/roster { Roster }
 import model/plan { Plan }
 import parsing/plan_file
 import ./report
+import ./sampling
 
 // Shares satellite passes among tracking antennas, within the limits of each mount. A plan is a
 // file of stations and passes, or - for standard input.
@@ -43,6 +44,10 @@ fn print_schedule(plan: Plan) {
     tracks = plan.stations.map(station => mounts.track(plan.origin, station, pass.looks))
     schedule = roster.add_pass(pass.looks.map(look => look.time), tracks)
     print(separator + report.schedule(pass.name, plan.stations, schedule))
+    if sampling.worst_detour(schedule) is some(detour) {
+      io.print_error("keyhole: {report.detour_warning(pass.name, plan.stations, detour)}")
+    }
+
     separator = "\n"
   }
 }

@@ -57,6 +57,9 @@ const overhead = """
   2027-01-07T10:03:00.000Z 0 10
   """
 
+// Those looks are 20 degrees apart, which is too few for the turn that the tilted mount makes.
+const overhead_warning = "keyhole: warning: pass overhead needs closer looks: after 2027-01-07T10:01:40.000Z, tilted may point 2.3 degrees off\n"
+
 test "a tilted mount carries an overhead pass through the keyhole" with scenarios {
   stdout = """
     pass overhead: 159.999 s of 180.000 s covered
@@ -69,7 +72,7 @@ test "a tilted mount carries an overhead pass through the keyhole" with scenario
 
     """
   with_plan(overhead, () => {
-    expect run_command("schedule plan") == CommandResult { stdout }
+    expect run_command("schedule plan") == CommandResult { stdout, stderr: overhead_warning }
   })
 }
 
@@ -96,7 +99,7 @@ test "with no room for the margin, one station carries what it can" with scenari
 
     """
   with_plan(overhead.replace("margin 15", "margin 81"), () => {
-    expect run_command("schedule plan") == CommandResult { stdout }
+    expect run_command("schedule plan") == CommandResult { stdout, stderr: overhead_warning }
   })
 }
 
@@ -122,6 +125,25 @@ test "the pass that's listed first gets a station that two passes want" with sce
     """
   with_plan(plan, () => {
     expect run_command("schedule plan") == CommandResult { stdout }
+  })
+}
+
+test "looks that are far enough apart to hide a keyhole get a warning" with scenarios {
+  plan = """
+    origin lat=48 lon=11
+    margin 1
+    station only lat=48 lon=11 az_rate=3 el_rate=3 mask=5
+    pass sparse
+    2027-01-07T10:00:00Z 180 30
+    2027-01-07T10:01:00Z 180 65
+    2027-01-07T10:02:00Z 0 65
+    """
+  with_plan(plan, () => {
+    ran = run_command("schedule plan")
+    expect ran.exit_code == 0 and ran.stdout.starts_with("pass sparse: 120.000 s of 120.000 s")
+    expect ran.stderr
+      == "keyhole: warning: pass sparse needs closer looks: "
+        + "after 2027-01-07T10:01:00.000Z, only may point 25.0 degrees off\n"
   })
 }
 

@@ -8,6 +8,7 @@ import handoff/windows { Obstacle, PassViews }
 import model/motion { Pointing }
 import model/plan { Station }
 import model/units { Time }
+import ./sampling { Detour }
 
 // Gives a line to each segment, handoff and uncovered interval.
 pub fn schedule(pass_name: Str, stations: [Station], pass: PassSchedule) -> Text {
@@ -64,6 +65,11 @@ table describe(obstacle: Obstacle) -> Str {
   :elevation_rate => "el_rate"
   :busy           => "busy"
   :changeover     => "slew or margin"
+}
+
+pub fn detour_warning(pass_name: Str, stations: [Station], detour: Detour) -> Text {
+  miss = "{stations[detour.station].name} may point {detour.degrees.to_fixed(1)} degrees off"
+  "warning: pass {pass_name} needs closer looks: after {timestamp(detour.start)}, {miss}"
 }
 
 // Lists a station's pointings. Each rate is for the step that ends on its row.

@@ -36,6 +36,22 @@ pub fn track(origin: Location, station: Station, looks: [Look]) -> List<Pointing
   pointings
 }
 
+// Returns the degrees between a mount that turns evenly on each axis and a satellite that goes
+// straight across the sky, when both are halfway between two pointings.
+pub fn midway_error(from: Pointing, to: Pointing) -> F64 {
+  azimuth = F64(from.azimuth) + F64(motion.azimuth_step(from.azimuth, to.azimuth)) / 2
+  elevation = F64(from.elevation + to.elevation) / 2
+  mount = direction(azimuth / 1000, elevation / 1000)
+
+  // Between opposite directions, the satellite could have gone any way around.
+  satellite = (boresight(from) + boresight(to)).normalize() else return 180
+  space.angle_between(mount, satellite).to_degrees()
+}
+
+fn boresight(pointing: Pointing) -> Vec3<F64> {
+  direction(F64(pointing.azimuth) / 1000, F64(pointing.elevation) / 1000)
+}
+
 // The earth's frame has x through latitude 0 and longitude 0, and z through the north pole.
 fn horizon_to_earth(location: Location) -> Quat<F64> {
   Quat.from_euler(:zyx, location.longitude.to_radians(), (-90 - location.latitude).to_radians(), 0)

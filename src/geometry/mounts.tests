@@ -84,3 +84,15 @@ test "the azimuth holds still on the mount's axis" {
   azimuths = track(here, station(here, level), looks).map(pointing => pointing.azimuth)
   expect azimuths == [200_000, 200_000, 200_000, 20_000, 20_000]
 }
+
+fn error_between(from: Look, to: Look) -> F64 {
+  pointings = track(here, station(here, level), [from, to])
+  midway_error(pointings[0], pointings[1])
+}
+
+test "a mount strays when it swings around its axis, and not along a great circle" {
+  expect error_between(look(180, 70), look(0, 70)).is_near(20, 1e-9)
+  expect error_between(look(180, 0), look(0, 0)) == 180
+  expect error_between(look(350, 0), look(40, 0)) < 1e-9
+  expect error_between(look(20, 10), look(20, 80)) < 1e-9
+}
