@@ -25,3 +25,17 @@
 5. An antenna is never wanted in two places at once, and always has time to turn from the end of
    one segment to the start of its next, within its limits.
 6. A pass that one free station can follow from end to end is neither split nor left uncovered.
+
+## Other rules that a user would notice
+- A look that's exactly at the mask counts as above it, and a rate that's exactly at the limit is
+  allowed.
+- Mount angles are rounded to the nearest millidegree, and rates are then rounded up. Rate limits,
+  masks and the margin may have at most three decimals.
+- On the mount's own axis, the azimuth stays where it was.
+- The planner prefers more time covered, and then fewer segments. Of stations that could each follow
+  a whole pass, it takes the one that's listed first.
+- A handoff comes as early as it can, which gives the outgoing mount the most time to slew.
+- Between segments, a mount slews the shorter way around at its rate limits. Acceleration isn't
+  modeled, and a mount can be anywhere for its first segment.
+- A pass has a range on all of its looks or on none. Names are single words, and no two stations or
+  two passes share one.

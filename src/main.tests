@@ -147,6 +147,15 @@ test "looks that are far enough apart to hide a keyhole get a warning" with scen
   })
 }
 
+const example_plan: Str = embed "../examples/overhead.plan"
+const example_schedule: Str = embed "../examples/overhead.schedule"
+
+test "the README's example" with scenarios {
+  with_plan(example_plan, () => {
+    expect run_command("schedule plan") == CommandResult { stdout: example_schedule }
+  })
+}
+
 fn refused(message: Str) -> CommandResult {
   CommandResult { exit_code: 2, stderr: "keyhole: {message}\n" }
 }
