@@ -35,8 +35,8 @@ origin lat=48.000 lon=11.000 height=600
 margin 10
 station roof lat=48.004 lon=11.006 height=630 yaw=10 roll=20 az_rate=3 el_rate=2 mask=15
 pass overhead
-2027-01-07T10:04:30Z 193.280 63.074 555.7  # a comment
-2027-01-07T10:04:40Z 194.701 70.558 527.8
+2027-01-07T10:04:30Z 193.280 63.074 555.6  # a comment
+2027-01-07T10:04:40Z 194.701 70.558 527.9
 ```
 
 | Line | What it gives |
