@@ -147,6 +147,72 @@ test "looks that are far enough apart to hide a keyhole get a warning" with scen
   })
 }
 
+test "the warning covers the overlap before a station takes over" with scenarios {
+  // The level mount's only wide swing is while the other one still carries the pass.
+  plan = """
+    origin lat=48 lon=11
+    margin 60
+    station south lat=48 lon=11 pitch=80 az_rate=3 el_rate=3 mask=-20
+    station level lat=48 lon=11 az_rate=3 el_rate=3 mask=25
+    pass sparse
+    2027-01-07T10:00:00Z 180 20
+    2027-01-07T10:01:00Z 180 65
+    2027-01-07T10:02:00Z 0 65
+    2027-01-07T10:03:00Z 0 30
+    """
+  stdout = """
+    pass sparse: 180.000 s of 180.000 s covered
+      segment    2027-01-07T10:00:00.000Z to 2027-01-07T10:02:00.000Z  south, peak az_rate 0.000, el_rate 0.834
+      handoff    2027-01-07T10:02:00.000Z  south to level, both tracking from 2027-01-07T10:01:00.000Z
+      segment    2027-01-07T10:02:00.000Z to 2027-01-07T10:03:00.000Z  level, peak az_rate 0.000, el_rate 0.584
+
+    """
+  stderr = "keyhole: warning: pass sparse needs closer looks: "
+    + "after 2027-01-07T10:01:00.000Z, level may point 25.0 degrees off\n"
+  with_plan(plan, () => {
+    expect run_command("schedule plan") == CommandResult { stdout, stderr }
+  })
+}
+
+test "the warning starts at one degree" with scenarios {
+  // Across the zenith, a level mount strays by as much as the two looks are below it.
+  plan = """
+    origin lat=48 lon=11
+    margin 1
+    station only lat=48 lon=11 az_rate=3 el_rate=3 mask=5
+    pass high
+    2027-01-07T10:00:00Z 180 ELEVATION
+    2027-01-07T10:01:00Z 0 ELEVATION
+    """
+  with_plan("", () => {
+    expect run_command("schedule -", input: plan.replace("ELEVATION", "89.001")).stderr == ""
+    expect run_command("schedule -", input: plan.replace("ELEVATION", "88.999")).stderr
+      == "keyhole: warning: pass high needs closer looks: "
+        + "after 2027-01-07T10:00:00.000Z, only may point 1.0 degrees off\n"
+  })
+}
+
+test "an uncovered interval names the limit that stops each station" with scenarios {
+  plan = """
+    origin lat=48 lon=11
+    margin 1
+    station stiff_az lat=48 lon=11 az_rate=1.999 el_rate=3 mask=5
+    station stiff_el lat=48 lon=11 az_rate=2 el_rate=2.999 mask=5
+    station walled   lat=48 lon=11 az_rate=2 el_rate=3 mask=30.001
+    pass fast
+    2027-01-07T10:00:00Z 90 30
+    2027-01-07T10:00:01Z 92 33
+    """
+  stdout = """
+    pass fast: 0.000 s of 1.000 s covered
+      uncovered  2027-01-07T10:00:00.000Z to 2027-01-07T10:00:01.000Z  stiff_az: az_rate; stiff_el: el_rate; walled: mask
+
+    """
+  with_plan(plan, () => {
+    expect run_command("schedule plan") == CommandResult { stdout }
+  })
+}
+
 const example_plan: Str = embed "../examples/overhead.plan"
 const example_schedule: Str = embed "../examples/overhead.schedule"
 

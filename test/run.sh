@@ -29,6 +29,12 @@ END
 expect_exit 0 "$PROGRAM" track - < plan
 expect_text out 361.000
 
+# Standard output is closed, so all that's printed is lost.
+for command in schedule track; do
+  expect_exit 3 sh -c '"$@" >&-' sh "$PROGRAM" "$command" plan
+  expect_text err 'keyhole: the output is incomplete'
+done
+
 expect_exit 2 "$PROGRAM" track missing
 expect_text err 'no such file or folder'
 
