@@ -119,7 +119,7 @@ spec fn is_safe_handoff(
 }
 
 // These times are within the pass, and on every step that has any time between them, the station is
-// above its mask and within its rate limits.
+// free, above its mask and within its rate limits.
 spec fn tracks_throughout(pass: PassViews, station: Int, start: Int, end: Int) -> Bool {
   times = pass.times
   0 <= station < pass.views.size

@@ -37,8 +37,7 @@ internal data Window { station: Size, first: Size, last: Size }
 // Returns why the station can't follow this step, or none if it can.
 internal fn PassViews.obstacle(self, station: Size, step: Size) -> Obstacle? {
   require station < @views.size, step + 1 < @times.size
-  claim (result is none)
-    == (can_follow_step(@views[station], step) and not @views[station].is_busy[step])
+  claim (result is none) == can_follow_step(@views[station], step)
 
   view = @views[station]
   from = view.pointings[step]
@@ -91,12 +90,14 @@ fn PassViews.windows_of(self, station: Size) -> List<Window> {
 
 pub spec fn can_follow_step(view: View, step: Int) -> Bool {
   0 <= step < view.pointings.size - 1
+    and step < view.is_busy.size
+    and not view.is_busy[step]
     and motion.is_above_mask(view.limits, view.pointings[step])
     and motion.is_above_mask(view.limits, view.pointings[step + 1])
     and motion.is_within_rates(view.limits, view.pointings[step], view.pointings[step + 1])
 }
 
-// From look `first` to look `last`, the station stays above its mask and within its rate limits.
+// From look `first` to look `last`, the station is free, above its mask and within its rate limits.
 pub spec fn can_follow(pass: PassViews, station: Int, first: Int, last: Int) -> Bool {
   0 <= station < pass.views.size
     and 0 <= first < last < pass.times.size
