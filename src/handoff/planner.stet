@@ -179,6 +179,8 @@ spec fn are_linked(pass: PassViews, margin: Milliseconds, routes: [Route]) -> Bo
       and if route.previous is some(previous) {
         previous < routes.size
           and may_come_after(pass, margin, routes[previous].segment, route.segment)
+      } else {
+        route.segment.acquire == route.segment.first
       }
   }
 }

@@ -33,11 +33,14 @@ pub spec fn may_come_after(
   }
 }
 
-// The segments are in order, and each one ends no later than the next starts.
+// The segments are in order, and each one ends no later than the next starts. The first has nobody
+// to overlap with.
 pub spec fn is_chain(pass: PassViews, margin: Milliseconds, chain: [Segment]) -> Bool {
-  (every segment in chain { is_flyable(pass, segment) }) and every i in 1..chain.size {
-    chain[i - 1].last <= chain[i].first and may_come_after(pass, margin, chain[i - 1], chain[i])
-  }
+  (chain.size == 0 or chain[0].acquire == chain[0].first)
+    and (every segment in chain { is_flyable(pass, segment) })
+    and every i in 1..chain.size {
+      chain[i - 1].last <= chain[i].first and may_come_after(pass, margin, chain[i - 1], chain[i])
+    }
 }
 
 // Returns the earliest way to go on from `previous` into `window`, whose station can be on the

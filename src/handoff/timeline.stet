@@ -11,13 +11,17 @@ pub data Interval { start: Time, end: Time, segment: Segment? }
 
 pub fn schedule(pass: PassViews, margin: Milliseconds) -> List<Interval> {
   claim is_tiled(result, pass.times[0], pass.times[pass.times.size - 1])
-  claim every interval in result { is_within_limits(pass, interval) }
+  claim every interval in result {
+    is_timed(pass, interval) and is_within_limits(pass, interval)
+  }
+
   claim every i in 1..result.size { is_safe_handoff(pass, margin, result[i - 1], result[i]) }
+  claim has_clean_breaks(margin, result)
 
   intervals = fill_gaps(pass, margin, planner.choose_segments(pass, margin, pass.windows()))
   prove every interval in intervals { is_within_limits(pass, interval) } by {
     if interval.segment is some(segment) {
-      tracks_between(pass, segment, interval.start, interval.end)
+      tracks_between(pass, segment, pass.times[segment.acquire], interval.end)
     }
   }
 
@@ -25,8 +29,9 @@ pub fn schedule(pass: PassViews, margin: Milliseconds) -> List<Interval> {
     is_safe_handoff(pass, margin, intervals[i - 1], intervals[i])
   } by {
     if intervals[i - 1].segment is some(outgoing) and intervals[i].segment is some(incoming) {
-      tracks_between(pass, outgoing, intervals[i].start - margin, intervals[i].start)
-      tracks_between(pass, incoming, intervals[i].start - margin, intervals[i].start)
+      windows.times_rise(pass, outgoing.acquire, incoming.acquire)
+      tracks_between(pass, outgoing, pass.times[incoming.acquire], intervals[i].start)
+      tracks_between(pass, incoming, pass.times[incoming.acquire], intervals[i].start)
     }
   }
 
@@ -38,6 +43,7 @@ fn fill_gaps(pass: PassViews, margin: Milliseconds, chain: [Segment]) -> List<In
   claim is_tiled(result, pass.times[0], pass.times[pass.times.size - 1])
   claim every interval in result { is_timed(pass, interval) }
   claim every i in 1..result.size { is_linked(pass, margin, result[i - 1], result[i]) }
+  claim has_clean_breaks(margin, result)
 
   var intervals = List<Interval>(), reached = pass.times[0]
   for at, segment in chain {
@@ -50,6 +56,7 @@ fn fill_gaps(pass: PassViews, margin: Milliseconds, chain: [Segment]) -> List<In
     }
 
     invariant every interval in intervals { is_timed(pass, interval) }
+    invariant has_clean_breaks(margin, intervals)
     invariant every i in 1..intervals.size {
       is_linked(pass, margin, intervals[i - 1], intervals[i])
     }
@@ -71,6 +78,7 @@ fn fill_gaps(pass: PassViews, margin: Milliseconds, chain: [Segment]) -> List<In
   intervals
 }
 
+// The looks that a segment names are the ones at its interval's start and end.
 spec fn is_timed(pass: PassViews, interval: Interval) -> Bool {
   if interval.segment is some(segment) {
     is_flyable(pass, segment)
@@ -99,12 +107,17 @@ spec fn is_tiled(intervals: [Interval], start: Int, end: Int) -> Bool {
     and every i in 1..intervals.size { intervals[i - 1].end == intervals[i].start }
 }
 
+// This goes back to when the station acquires the satellite, which may be before the interval.
 spec fn is_within_limits(pass: PassViews, interval: Interval) -> Bool {
   if interval.segment is some(segment) {
-    tracks_throughout(pass, segment.station, interval.start, interval.end)
+    segment.acquire < pass.times.size
+      and pass.times[segment.acquire] <= interval.start
+      and tracks_throughout(pass, segment.station, pass.times[segment.acquire], interval.end)
   }
 }
 
+// The overlap starts when the incoming station acquires the satellite. That's at least the margin
+// before the handoff, and both stations are on the satellite from then on.
 spec fn is_safe_handoff(
   pass: PassViews,
   margin: Milliseconds,
@@ -113,8 +126,25 @@ spec fn is_safe_handoff(
 ) -> Bool {
   if earlier.segment is some(outgoing) and later.segment is some(incoming) {
     outgoing.station != incoming.station
-      and tracks_throughout(pass, outgoing.station, later.start - margin, later.start)
-      and tracks_throughout(pass, incoming.station, later.start - margin, later.start)
+      and outgoing.acquire <= incoming.acquire < pass.times.size
+      and pass.times[incoming.acquire] <= later.start - margin
+      and tracks_throughout(pass, outgoing.station, pass.times[incoming.acquire], later.start)
+      and tracks_throughout(pass, incoming.station, pass.times[incoming.acquire], later.start)
+  }
+}
+
+// An uncovered interval runs all the way to the next segment, whose station isn't on the satellite
+// before then. If it separates two different stations, it lasts for at least the margin.
+spec fn has_clean_breaks(margin: Milliseconds, intervals: [Interval]) -> Bool {
+  every i in 1..intervals.size {
+    gap = intervals[i - 1]
+    if gap.segment is none {
+      intervals[i].segment is some(next)
+        and next.acquire == next.first
+        and if i >= 2 and intervals[i - 2].segment is some(previous) {
+          previous.station == next.station or gap.end - gap.start >= margin
+        }
+    }
   }
 }
 

@@ -103,3 +103,8 @@ pub spec fn can_follow(pass: PassViews, station: Int, first: Int, last: Int) -> 
     and 0 <= first < last < pass.times.size
     and every step in first..last { can_follow_step(pass.views[station], step) }
 }
+
+pub proof fn times_rise(pass: PassViews, earlier: Int, later: Int) {
+  require 0 <= earlier <= later < pass.times.size
+  claim pass.times[later] - pass.times[earlier] >= later - earlier
+}
