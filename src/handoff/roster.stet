@@ -24,12 +24,22 @@ pub fn Roster.add_pass(
   require tracks.size == @diaries.size
 
   var views = List<View>()
-  for station, pointings in take tracks { views.push(view_of(@diaries[station], pointings)) }
+  for station, pointings in take tracks {
+    invariant views.size == station
+      and every s in 0..station { views[s].limits == @diaries[s].limits }
+
+    views.push(view_of(@diaries[station], pointings))
+  }
+
   seen = PassViews { times, views }
 
   intervals = timeline.schedule(seen, @margin)
   for interval in intervals {
+    invariant @diaries.size == seen.views.size
+    invariant every s in 0..@diaries.size { seen.views[s].limits == @diaries[s].limits }
+
     segment = interval.segment else continue
+    proof windows.following_reaches(seen, segment.station, segment.acquire, segment.last)
     pointings = seen.views[segment.station].pointings
     visit = Visit { from: pointings[segment.acquire], to: pointings[segment.last] }
 

@@ -108,3 +108,36 @@ pub proof fn times_rise(pass: PassViews, earlier: Int, later: Int) {
   require 0 <= earlier <= later < pass.times.size
   claim pass.times[later] - pass.times[earlier] >= later - earlier
 }
+
+// The station's mount has time to turn from where it points at one look to where it has to at
+// another.
+pub spec fn can_reach(pass: PassViews, station: Int, from: Int, to: Int) -> Bool {
+  0 <= station < pass.views.size
+    and 0 <= from <= to < pass.times.size
+    and motion.is_within_rates(
+      pass.views[station].limits,
+      pass.views[station].pointings[from],
+      pass.views[station].pointings[to],
+    )
+}
+
+pub proof fn reaches_join(pass: PassViews, station: Int, from: Int, via: Int, to: Int) {
+  require can_reach(pass, station, from, via), can_reach(pass, station, via, to)
+  claim can_reach(pass, station, from, to)
+
+  view = pass.views[station]
+  motion.moves_join(view.limits, view.pointings[from], view.pointings[via], view.pointings[to])
+}
+
+// A mount that can follow the satellite between two looks can also go straight there.
+pub proof fn following_reaches(pass: PassViews, station: Int, from: Int, to: Int) {
+  require 0 <= station < pass.views.size, 0 <= from <= to < pass.times.size
+  require every step in from..to { can_follow_step(pass.views[station], step) }
+  claim can_reach(pass, station, from, to)
+  decreases to - from
+
+  if from < to {
+    following_reaches(pass, station, from, to - 1)
+    reaches_join(pass, station, from, to - 1, to)
+  }
+}

@@ -95,3 +95,10 @@ pub spec fn is_within_rates(limits: Limits, from: Pointing, to: Pointing) -> Boo
 pub spec fn is_above_mask(limits: Limits, pointing: Pointing) -> Bool {
   pointing.elevation >= limits.mask and pointing.horizon_elevation >= limits.mask
 }
+
+// A mount that can get somewhere in two moves can also go straight there.
+pub proof fn moves_join(limits: Limits, from: Pointing, via: Pointing, to: Pointing) {
+  claim if is_within_rates(limits, from, via) and is_within_rates(limits, via, to) {
+    is_within_rates(limits, from, to)
+  }
+}
