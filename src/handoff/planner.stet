@@ -3,8 +3,8 @@
 // It keeps the best route that it has found to the end of each window. Taking the windows in the
 // order that they end, it extends each one's route to the next window that each station can reach.
 import model/units { Milliseconds }
-import ./segments { Segment, is_flyable, may_come_after }
-import ./windows { PassViews, View, Window, can_follow }
+import ./segments { Segment, is_flyable, leaves_time_to_slew, may_come_after }
+import ./windows { PassViews, View, Window, can_follow, can_reach }
 
 // A route's final segment, which runs to the end of its window, and totals for the whole route.
 type Route {
@@ -28,17 +28,23 @@ internal fn choose_segments(
   proved require every w in windows { can_follow(pass, w.station, w.first, w.last) }
   proved require every i in 1..windows.size { windows[i - 1].last <= windows[i].last }
   claim segments.is_chain(pass, margin, result)
+  claim segments.has_time_for_slews(pass, result)
 
-  routes = find_routes(pass, margin, windows)
+  (routes, releases) = find_routes(pass, margin, windows)
   best = routes.find_min_by(route => (-route.covered, route.segment_count)) else return []
-  trace_back(pass, margin, routes, best)
+  trace_back(pass, margin, routes, proof_only(releases), best)
 }
 
-// Returns a route for each window.
-fn find_routes(pass: PassViews, margin: Milliseconds, windows: [Window]) -> List<Route> {
+// Returns a route for each window, and its releases.
+fn find_routes(
+  pass: PassViews,
+  margin: Milliseconds,
+  windows: [Window],
+) -> (List<Route>, List<Releases>) {
   proved require every w in windows { can_follow(pass, w.station, w.first, w.last) }
   proved require every i in 1..windows.size { windows[i - 1].last <= windows[i].last }
-  claim are_linked(pass, margin, result)
+  claim are_linked(pass, margin, result.0)
+  claim result.1.size == result.0.size and are_releases(pass, result.0, result.1)
 
   var routes = windows.map(window => Route {
     segment: Segment {
@@ -63,14 +69,18 @@ fn find_routes(pass: PassViews, margin: Milliseconds, windows: [Window]) -> List
       if route.previous is some(previous) { previous < at }
     }
 
+    invariant every i in 0..routes.size { routes[i].segment.last == windows[i].last }
+    invariant releases.size == at and are_releases(pass, routes, releases)
+
     _ = waiting[window.station].pop_front()
     route = routes[at]
     releases.push(releases_after(pass, routes, releases, route))
-    for station, candidates in waiting {
+    for candidates in waiting {
       invariant routes.size == windows.size and are_linked(pass, margin, routes)
       invariant every r in routes { (r.previous else -1) <= at }
       invariant every i in 0..routes.size { routes[i].segment.last == windows[i].last }
       invariant routes[at] == route
+      invariant are_releases(pass, routes, releases)
 
       (target, next) = first_reachable(
         pass,
@@ -78,8 +88,9 @@ fn find_routes(pass: PassViews, margin: Milliseconds, windows: [Window]) -> List
         route.segment,
         windows,
         candidates,
-        releases[at][station],
+        releases[at],
       ) else continue
+      prove at < target
       offer = Route {
         segment: next,
         previous: at,
@@ -93,11 +104,14 @@ fn find_routes(pass: PassViews, margin: Milliseconds, windows: [Window]) -> List
     }
   }
 
-  routes
+  (routes, releases)
 }
 
 // `earlier` has the releases of each route that this one may extend.
 fn releases_after(pass: PassViews, routes: [Route], earlier: [Releases], route: Route) -> Releases {
+  proved require every each in earlier { each.size == pass.views.size }
+  claim are_releases_of(pass, routes, earlier, route, result)
+
   var releases: Releases = List.filled(pass.views.size, none)
   if route.previous is some(previous) {
     outgoing = routes[previous].segment
@@ -116,7 +130,7 @@ fn first_reachable(
   from: Segment,
   windows: [Window],
   candidates: Deque<Size>,
-  release: Size?,
+  releases: Releases,
 ) -> (Size, Segment)? {
   proved require is_flyable(pass, from)
   proved require every w in windows { can_follow(pass, w.station, w.first, w.last) }
@@ -125,12 +139,13 @@ fn first_reachable(
       and from.last < next.last == windows[at].last
       and is_flyable(pass, next)
       and may_come_after(pass, margin, from, next)
+      and is_ready(pass, releases, next)
   }
 
   for at in candidates {
     window = windows[at]
     if window.last <= from.last { continue }
-    ready = first_ready_look(pass, window, release) else continue
+    ready = first_ready_look(pass, window, releases[window.station]) else continue
     if segments.continuation(pass, margin, from, window, ready) is some(next) { return (at, next) }
   }
 
@@ -139,6 +154,14 @@ fn first_reachable(
 
 // Returns the first look of the window that the mount has time to slew to from its release.
 fn first_ready_look(pass: PassViews, window: Window, release: Size?) -> Size? {
+  proved require can_follow(pass, window.station, window.first, window.last)
+  claim if result is some(ready) {
+    window.first <= ready <= window.last
+      and if release is some(released) {
+        every look in ready..window.last { can_reach(pass, window.station, released, look) }
+      }
+  }
+
   some(released) = release else return window.first
   View { limits, pointings, is_busy: _ } = pass.views[window.station]
 
@@ -147,13 +170,28 @@ fn first_ready_look(pass: PassViews, window: Window, release: Size?) -> Size? {
   too_soon = pointings[window.first..window.last].partition_point(
     target => not limits.can_turn(pointings[released], target)
   )
-  window.first + too_soon
+  ready = window.first + too_soon
+  prove can_reach(pass, window.station, released, ready)
+  prove every look in ready..window.last { can_reach(pass, window.station, released, look) } by {
+    windows.following_reaches(pass, window.station, ready, look)
+    windows.reaches_join(pass, window.station, released, ready, look)
+  }
+
+  ready
 }
 
 // Lists a route's segments, with each one cut short where the next takes over.
-fn trace_back(pass: PassViews, margin: Milliseconds, routes: [Route], end: Size) -> List<Segment> {
+fn trace_back(
+  pass: PassViews,
+  margin: Milliseconds,
+  routes: [Route],
+  releases: ProofOnly<List<Releases>>,
+  end: Size,
+) -> List<Segment> {
   proved require are_linked(pass, margin, routes) and end < routes.size
+  proved require releases.size == routes.size and are_releases(pass, routes, releases)
   claim segments.is_chain(pass, margin, result)
+  claim segments.has_time_for_slews(pass, result)
 
   var chain: List<Segment> = [routes[end].segment], at = end
   while routes[at].previous is some(previous) {
@@ -165,8 +203,26 @@ fn trace_back(pass: PassViews, margin: Milliseconds, routes: [Route], end: Size)
       chain[i].last <= chain[i - 1].first and may_come_after(pass, margin, chain[i], chain[i - 1])
     }
 
+    invariant every earlier in 0..chain.size {
+      every later in 0..earlier { leaves_time_to_slew(pass, chain[earlier], chain[later]) }
+    }
+
+    invariant every segment in chain {
+      segment.station == routes[at].segment.station or is_ready(pass, releases[at], segment)
+    }
+
     outgoing = routes[previous].segment
-    chain.push(Segment { ..outgoing, last: min(outgoing.last, routes[at].segment.first) })
+    cut = Segment { ..outgoing, last: min(outgoing.last, routes[at].segment.first) }
+    spec current = chain[chain.size - 1]
+    prove is_ready(pass, releases[previous], current)
+    prove every i in 0..chain.size - 1 {
+      if chain[i].station == current.station { is_ready(pass, releases[previous], chain[i]) }
+    } by {
+      stays_ready(pass, releases[previous], current, chain[i])
+    }
+
+    prove every segment in chain { leaves_time_to_slew(pass, cut, segment) }
+    chain.push(cut)
     at = previous
   }
 
@@ -182,5 +238,66 @@ spec fn are_linked(pass: PassViews, margin: Milliseconds, routes: [Route]) -> Bo
       } else {
         route.segment.acquire == route.segment.first
       }
+  }
+}
+
+// The segment's station has time to slew to it from where it was released, if it has been used.
+spec fn is_ready(pass: PassViews, releases: [Size?], segment: Segment) -> Bool {
+  segment.station < releases.size
+    and if releases[segment.station] is some(released) {
+      can_reach(pass, segment.station, released, segment.acquire)
+    }
+}
+
+// The first routes have their releases, and every route has time to slew from those of the route
+// that it extends.
+spec fn are_releases(pass: PassViews, routes: [Route], releases: [Releases]) -> Bool {
+  releases.size <= routes.size
+    and (every at in 0..releases.size {
+      are_releases_of(pass, routes, releases, routes[at], releases[at])
+    })
+    and every route in routes {
+      if route.previous is some(previous) {
+        previous < releases.size and is_ready(pass, releases[previous], route.segment)
+      }
+    }
+}
+
+// A route lets go of its own station at its end, and of the one before when its own takes over.
+spec fn are_releases_of(
+  pass: PassViews,
+  routes: [Route],
+  earlier: [Releases],
+  route: Route,
+  releases: [Size?],
+) -> Bool {
+  releases.size == pass.views.size and every station in 0..releases.size {
+    if station == route.segment.station {
+      releases[station] == route.segment.last
+    } else if route.previous is some(previous) {
+      previous < routes.size
+        and previous < earlier.size
+        and station < earlier[previous].size
+        and if station == routes[previous].segment.station {
+          releases[station] == min(routes[previous].segment.last, route.segment.first)
+        } else {
+          releases[station] == earlier[previous][station]
+        }
+    } else {
+      releases[station] is none
+    }
+  }
+}
+
+// A station that's ready for one segment is also ready for any that it can go on to from there.
+proof fn stays_ready(pass: PassViews, releases: [Size?], segment: Segment, later: Segment) {
+  require is_ready(pass, releases, segment), is_flyable(pass, segment)
+  require later.station == segment.station, leaves_time_to_slew(pass, segment, later)
+  claim is_ready(pass, releases, later)
+
+  if releases[segment.station] is some(released) {
+    windows.following_reaches(pass, segment.station, segment.acquire, segment.last)
+    windows.reaches_join(pass, segment.station, released, segment.acquire, segment.last)
+    windows.reaches_join(pass, segment.station, released, segment.last, later.acquire)
   }
 }

@@ -43,6 +43,18 @@ pub spec fn is_chain(pass: PassViews, margin: Milliseconds, chain: [Segment]) ->
     }
 }
 
+// If two segments have the same station, it can slew from the end of one to the start of the other.
+pub spec fn leaves_time_to_slew(pass: PassViews, earlier: Segment, later: Segment) -> Bool {
+  earlier.station != later.station
+    or windows.can_reach(pass, later.station, earlier.last, later.acquire)
+}
+
+pub spec fn has_time_for_slews(pass: PassViews, chain: [Segment]) -> Bool {
+  every later in 0..chain.size {
+    every earlier in 0..later { leaves_time_to_slew(pass, chain[earlier], chain[later]) }
+  }
+}
+
 // Returns the earliest way to go on from `previous` into `window`, whose station can be on the
 // satellite from look `ready`. That's a handoff if there's room for one.
 internal fn continuation(
@@ -56,7 +68,9 @@ internal fn continuation(
   proved require windows.can_follow(pass, window.station, window.first, window.last)
   require window.first <= ready <= window.last, previous.last < window.last
   claim if result is some(next) {
-    next.last == window.last
+    next.station == window.station
+      and ready <= next.acquire
+      and next.last == window.last
       and is_flyable(pass, next)
       and may_come_after(pass, margin, previous, next)
   }

@@ -113,7 +113,8 @@ pub proof fn times_rise(pass: PassViews, earlier: Int, later: Int) {
 // another.
 pub spec fn can_reach(pass: PassViews, station: Int, from: Int, to: Int) -> Bool {
   0 <= station < pass.views.size
-    and 0 <= from <= to < pass.times.size
+    and 0 <= from < pass.times.size
+    and 0 <= to < pass.times.size
     and motion.is_within_rates(
       pass.views[station].limits,
       pass.views[station].pointings[from],
