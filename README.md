@@ -72,10 +72,8 @@ These hold for any pass, given its mount angles in whole millidegrees:
 - At every handoff, both stations are above their masks and within their rate limits for the whole
   margin.
 - Every azimuth step is above -180,000 millidegrees and at most 180,000, and ends at the right azimuth.
-
-**Checked on every run:** each segment is booked in its antenna's diary, and the program stops if it
-doesn't fit. A diary is proved never to have two bookings at once, or too little time to slew between
-them.
+- An antenna is never wanted in two places at once, and always has time to slew between its segments,
+  in one pass or in different ones. That includes the overlap before it takes over.
 
 **Only tested:** reading the plan, the rotations that give the mount angles, the warning, and the
 printing. So is how much gets covered. A pass that one free station can follow is never split, and

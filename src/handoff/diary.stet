@@ -22,7 +22,7 @@ internal type Diary { internal readonly limits: Limits, internal readonly visits
 internal fn Diary.new(limits: Limits) -> Diary { Diary { limits } }
 
 internal fn Diary.has_room(self, visit: Visit) -> Bool {
-  claim result == fits(self, visit)
+  claim result == is_free(self, visit.from, visit.to)
 
   at = @position(visit)
   prove if at > 0 and is_within_rates(@limits, @visits[at - 1].to, visit.from) {
@@ -48,7 +48,7 @@ internal fn Diary.has_room(self, visit: Visit) -> Bool {
 }
 
 internal fn Diary.book(edit self, visit: Visit) {
-  require @has_room(visit)
+  proved require is_free(self, visit.from, visit.to)
   proved require is_within_rates(@limits, visit.from, visit.to)
   claim @visits.has(visit) and every earlier in old @visits { @visits.has(earlier) }
   claim every booked in @visits { booked == visit or (old @visits).has(booked) }
@@ -64,11 +64,21 @@ fn Diary.position(self, visit: Visit) -> Size {
   @visits.partition_point(booked => booked.from.time < visit.from.time)
 }
 
-// One visit comes after the other, with time to slew in between.
-internal spec fn can_make_both(limits: Limits, one: Visit, other: Visit) -> Bool {
-  is_within_rates(limits, one.to, other.from) or is_within_rates(limits, other.to, one.from)
+// The stretch from `from` to `to` comes before or after the booking, with time to slew in between.
+internal spec fn is_clear_of(limits: Limits, booked: Visit, from: Pointing, to: Pointing) -> Bool {
+  is_within_rates(limits, booked.to, from) or is_within_rates(limits, to, booked.from)
 }
 
-internal spec fn fits(diary: Diary, visit: Visit) -> Bool {
-  every booked in diary.visits { can_make_both(diary.limits, booked, visit) }
+internal spec fn is_free(diary: Diary, from: Pointing, to: Pointing) -> Bool {
+  every booked in diary.visits { is_clear_of(diary.limits, booked, from, to) }
+}
+
+// A booking takes some time, so it can't hide between two steps that are both clear of it.
+internal proof fn free_steps_join(diary: Diary, pointings: [Pointing], first: Int, last: Int) {
+  require 0 <= first < last < pointings.size
+  require every step in first..last { is_free(diary, pointings[step], pointings[step + 1]) }
+  claim is_free(diary, pointings[first], pointings[last])
+  decreases last - first
+
+  if first + 1 < last { free_steps_join(diary, pointings, first, last - 1) }
 }

@@ -3,7 +3,8 @@ pub module
 
 import model/motion { Limits, Pointing }
 import model/units { Milliseconds, Time }
-import ./diary { Diary, Visit }
+import ./diary { Diary, Visit, free_steps_join, is_free }
+import ./segments { Segment }
 import ./timeline { Interval }
 import ./windows { PassViews, View }
 
@@ -12,6 +13,11 @@ pub type Roster { margin: Milliseconds, diaries: List<Diary> }
 pub data PassSchedule { seen: PassViews, intervals: List<Interval> }
 
 pub fn Roster.new(stations: [Limits], margin: Milliseconds) -> Roster {
+  claim result.margin == margin and result.diaries.size == stations.size
+  claim every station, diary in result.diaries {
+    diary.limits == stations[station] and diary.visits.is_empty()
+  }
+
   Roster { margin, diaries: stations.map(limits => Diary(limits)) }
 }
 
@@ -23,38 +29,118 @@ pub fn Roster.add_pass(
 ) -> PassSchedule {
   require tracks.size == @diaries.size
 
+  // The schedule is for the pass that was given, so all of timeline's claims hold of it.
+  claim result.seen.times == times and are_views(old @diaries, result.seen.views)
+  claim every station, view in result.seen.views { view.pointings == (old tracks)[station] }
+  claim result.intervals == timeline.schedule(result.seen, @margin)
+
+  // No segment clashes with an earlier pass, and later passes will find each one booked.
+  claim every interval in result.intervals { is_clear(old @diaries, result.seen, interval) }
+  claim are_booked(old @diaries, @diaries, result.seen, result.intervals)
+  claim @margin == old @margin
+
   var views = List<View>()
   for station, pointings in take tracks {
-    invariant views.size == station
-      and every s in 0..station { views[s].limits == @diaries[s].limits }
+    invariant are_views(@diaries[..station], views)
+    invariant every s, view in views { view.pointings == (old tracks)[s] }
 
     views.push(view_of(@diaries[station], pointings))
   }
 
   seen = PassViews { times, views }
-
   intervals = timeline.schedule(seen, @margin)
-  for interval in intervals {
-    invariant @diaries.size == seen.views.size
-    invariant every s in 0..@diaries.size { seen.views[s].limits == @diaries[s].limits }
-
-    segment = interval.segment else continue
-    proof windows.following_reaches(seen, segment.station, segment.acquire, segment.last)
-    pointings = seen.views[segment.station].pointings
-    visit = Visit { from: pointings[segment.acquire], to: pointings[segment.last] }
-
-    // allow(slow-guard): the check is one binary search, and it catches a slew that was planned wrong.
-    @diaries[segment.station].book(visit)
+  prove every interval in intervals { is_clear(@diaries, seen, interval) } by {
+    if interval.segment is some(segment) {
+      free_steps_join(
+        @diaries[segment.station],
+        seen.views[segment.station].pointings,
+        segment.acquire,
+        segment.last,
+      )
+    }
   }
 
+  book_segments(edit @diaries, seen, intervals)
   PassSchedule { seen, intervals }
 }
 
 fn view_of(diary: Diary, take pointings: List<Pointing>) -> View {
+  claim is_view(diary, result) and result.pointings == old pointings
+
   is_busy = List.filled_by(pointings.size - 1, step => not diary.has_room(Visit {
     from: pointings[step],
     to: pointings[step + 1],
   }))
 
   View { limits: diary.limits, pointings, is_busy }
+}
+
+fn book_segments(edit diaries: List<Diary>, seen: PassViews, intervals: [Interval]) {
+  proved require are_views(diaries, seen.views) and timeline.has_time_for_slews(seen, intervals)
+  proved require every interval in intervals {
+    timeline.is_timed(seen, interval) and is_clear(diaries, seen, interval)
+  }
+
+  claim are_booked(old diaries, diaries, seen, intervals)
+
+  for at, interval in intervals {
+    invariant are_booked(old diaries, diaries, seen, intervals[..at])
+    invariant every later in at..intervals.size { is_clear(diaries, seen, intervals[later]) }
+
+    segment = interval.segment else continue
+    pointings = seen.views[segment.station].pointings
+    visit = Visit { from: pointings[segment.acquire], to: pointings[segment.last] }
+    proof windows.following_reaches(seen, segment.station, segment.acquire, segment.last)
+    diaries[segment.station].book(visit)
+  }
+}
+
+// A step is busy exactly when some booking is in its way.
+spec fn is_view(diary: Diary, view: View) -> Bool {
+  view.limits == diary.limits
+    and view.is_busy.size == view.pointings.size - 1
+    and every step, is_busy in view.is_busy {
+      is_busy == not is_free(diary, view.pointings[step], view.pointings[step + 1])
+    }
+}
+
+spec fn are_views(diaries: [Diary], views: [View]) -> Bool {
+  views.size == diaries.size and every station, view in views { is_view(diaries[station], view) }
+}
+
+spec fn is_clear(diaries: [Diary], seen: PassViews, interval: Interval) -> Bool {
+  if interval.segment is some(segment) {
+    segment.station < diaries.size
+      and segments.is_flyable(seen, segment)
+      and is_free(
+        diaries[segment.station],
+        seen.views[segment.station].pointings[segment.acquire],
+        seen.views[segment.station].pointings[segment.last],
+      )
+  }
+}
+
+// Each diary has what it had before and its station's segments, and nothing else.
+spec fn are_booked(
+  before: [Diary],
+  after: [Diary],
+  seen: PassViews,
+  intervals: [Interval],
+) -> Bool {
+  after.size == before.size and every station, diary in after {
+    diary.limits == before[station].limits and every visit: Visit {
+      diary.visits.has(visit)
+        == (before[station].visits.has(visit)
+          or any interval in intervals { is_visit(seen, interval, station, visit) })
+    }
+  }
+}
+
+// The visit is all the time for which the interval has this station on the satellite.
+spec fn is_visit(seen: PassViews, interval: Interval, station: Int, visit: Visit) -> Bool {
+  interval.segment is some(segment)
+    and segment.station == station
+    and segments.is_flyable(seen, segment)
+    and visit.from == seen.views[station].pointings[segment.acquire]
+    and visit.to == seen.views[station].pointings[segment.last]
 }

@@ -3,7 +3,7 @@ pub module
 
 import model/units { Milliseconds, Time }
 import ./planner
-import ./segments { Segment, is_chain, is_flyable }
+import ./segments { Segment, is_chain, is_flyable, leaves_time_to_slew }
 import ./windows { PassViews, View, can_follow_step }
 
 // This includes `start` and not `end`. It's uncovered if it has no segment.
@@ -17,6 +17,7 @@ pub fn schedule(pass: PassViews, margin: Milliseconds) -> List<Interval> {
 
   claim every i in 1..result.size { is_safe_handoff(pass, margin, result[i - 1], result[i]) }
   claim has_clean_breaks(margin, result)
+  claim has_time_for_slews(pass, result)
 
   intervals = fill_gaps(pass, margin, planner.choose_segments(pass, margin, pass.windows()))
   prove every interval in intervals { is_within_limits(pass, interval) } by {
@@ -39,11 +40,12 @@ pub fn schedule(pass: PassViews, margin: Milliseconds) -> List<Interval> {
 }
 
 fn fill_gaps(pass: PassViews, margin: Milliseconds, chain: [Segment]) -> List<Interval> {
-  proved require is_chain(pass, margin, chain)
+  proved require is_chain(pass, margin, chain) and segments.has_time_for_slews(pass, chain)
   claim is_tiled(result, pass.times[0], pass.times[pass.times.size - 1])
   claim every interval in result { is_timed(pass, interval) }
   claim every i in 1..result.size { is_linked(pass, margin, result[i - 1], result[i]) }
   claim has_clean_breaks(margin, result)
+  claim has_time_for_slews(pass, result)
 
   var intervals = List<Interval>(), reached = pass.times[0]
   for at, segment in chain {
@@ -57,6 +59,13 @@ fn fill_gaps(pass: PassViews, margin: Milliseconds, chain: [Segment]) -> List<In
 
     invariant every interval in intervals { is_timed(pass, interval) }
     invariant has_clean_breaks(margin, intervals)
+    invariant has_time_for_slews(pass, intervals)
+    invariant every interval in intervals {
+      if interval.segment is some(earlier) {
+        every later in at..chain.size { leaves_time_to_slew(pass, earlier, chain[later]) }
+      }
+    }
+
     invariant every i in 1..intervals.size {
       is_linked(pass, margin, intervals[i - 1], intervals[i])
     }
@@ -79,7 +88,7 @@ fn fill_gaps(pass: PassViews, margin: Milliseconds, chain: [Segment]) -> List<In
 }
 
 // The looks that a segment names are the ones at its interval's start and end.
-spec fn is_timed(pass: PassViews, interval: Interval) -> Bool {
+pub spec fn is_timed(pass: PassViews, interval: Interval) -> Bool {
   if interval.segment is some(segment) {
     is_flyable(pass, segment)
       and interval.start == pass.times[segment.first]
@@ -144,6 +153,16 @@ spec fn has_clean_breaks(margin: Milliseconds, intervals: [Interval]) -> Bool {
         and if i >= 2 and intervals[i - 2].segment is some(previous) {
           previous.station == next.station or gap.end - gap.start >= margin
         }
+    }
+  }
+}
+
+pub spec fn has_time_for_slews(pass: PassViews, intervals: [Interval]) -> Bool {
+  every later in 0..intervals.size {
+    every earlier in 0..later {
+      if intervals[earlier].segment is some(from) and intervals[later].segment is some(to) {
+        leaves_time_to_slew(pass, from, to)
+      }
     }
   }
 }
