@@ -30,6 +30,11 @@ internal fn choose_segments(
   claim segments.is_chain(pass, margin, result)
   claim segments.has_time_for_slews(pass, result)
 
+  // No one window would cover more, and the pass is only split if that covers more than any.
+  claim every w in windows {
+    beats_window(pass, segments.covered_time(pass, result), result.size, w)
+  }
+
   (routes, releases) = find_routes(pass, margin, windows)
   best = routes.find_min_by(route => (-route.covered, route.segment_count)) else return []
   trace_back(pass, margin, routes, proof_only(releases), best)
@@ -45,6 +50,7 @@ fn find_routes(
   proved require every i in 1..windows.size { windows[i - 1].last <= windows[i].last }
   claim are_linked(pass, margin, result.0)
   claim result.1.size == result.0.size and are_releases(pass, result.0, result.1)
+  claim are_tallied(pass, result.0) and beat_their_windows(pass, result.0, windows)
 
   var routes = windows.map(window => Route {
     segment: Segment {
@@ -71,6 +77,7 @@ fn find_routes(
 
     invariant every i in 0..routes.size { routes[i].segment.last == windows[i].last }
     invariant releases.size == at and are_releases(pass, routes, releases)
+    invariant are_tallied(pass, routes) and beat_their_windows(pass, routes, windows)
 
     _ = waiting[window.station].pop_front()
     route = routes[at]
@@ -81,6 +88,7 @@ fn find_routes(
       invariant every i in 0..routes.size { routes[i].segment.last == windows[i].last }
       invariant routes[at] == route
       invariant are_releases(pass, routes, releases)
+      invariant are_tallied(pass, routes) and beat_their_windows(pass, routes, windows)
 
       (target, next) = first_reachable(
         pass,
@@ -190,8 +198,11 @@ fn trace_back(
 ) -> List<Segment> {
   proved require are_linked(pass, margin, routes) and end < routes.size
   proved require releases.size == routes.size and are_releases(pass, routes, releases)
+  proved require are_tallied(pass, routes)
   claim segments.is_chain(pass, margin, result)
   claim segments.has_time_for_slews(pass, result)
+  claim segments.covered_time(pass, result) == routes[end].covered
+  claim result.size == routes[end].segment_count
 
   var chain: List<Segment> = [routes[end].segment], at = end
   while routes[at].previous is some(previous) {
@@ -211,6 +222,12 @@ fn trace_back(
       segment.station == routes[at].segment.station or is_ready(pass, releases[at], segment)
     }
 
+    invariant chain.size + routes[at].segment_count == routes[end].segment_count + 1
+    invariant segments.covered_time(pass, chain)
+        + routes[at].covered
+        - segments.duration(pass, routes[at].segment)
+      == routes[end].covered
+
     outgoing = routes[previous].segment
     cut = Segment { ..outgoing, last: min(outgoing.last, routes[at].segment.first) }
     spec current = chain[chain.size - 1]
@@ -222,6 +239,12 @@ fn trace_back(
     }
 
     prove every segment in chain { leaves_time_to_slew(pass, cut, segment) }
+    prove segments.duration(pass, cut)
+        + segments.duration(pass, routes[at].segment)
+        - segments.duration(pass, outgoing)
+      == routes[at].covered - routes[previous].covered
+    prove segments.covered_time(pass, chain + [cut])
+      == segments.covered_time(pass, chain) + segments.duration(pass, cut)
     chain.push(cut)
     at = previous
   }
@@ -299,5 +322,40 @@ proof fn stays_ready(pass: PassViews, releases: [Size?], segment: Segment, later
     windows.following_reaches(pass, segment.station, segment.acquire, segment.last)
     windows.reaches_join(pass, segment.station, released, segment.acquire, segment.last)
     windows.reaches_join(pass, segment.station, released, segment.last, later.acquire)
+  }
+}
+
+// Each route's totals are those of the route that it extends, plus what its own segment adds.
+spec fn are_tallied(pass: PassViews, routes: [Route]) -> Bool {
+  every route in routes {
+    if route.previous is some(previous) {
+      previous < routes.size
+        and route.segment_count == routes[previous].segment_count + 1
+        and route.covered
+          == routes[previous].covered + windows.time_between(
+            pass,
+            max(route.segment.first, routes[previous].segment.last),
+            route.segment.last,
+          )
+    } else {
+      route.segment_count == 1 and route.covered == segments.duration(pass, route.segment)
+    }
+  }
+}
+
+// So many segments cover more time than the window alone would, or else as much in one segment.
+internal spec fn beats_window(
+  pass: PassViews,
+  covered: Int,
+  segment_count: Int,
+  window: Window,
+) -> Bool {
+  alone = windows.time_between(pass, window.first, window.last)
+  covered > alone or (covered == alone and segment_count <= 1)
+}
+
+spec fn beat_their_windows(pass: PassViews, routes: [Route], windows: [Window]) -> Bool {
+  routes.size == windows.size and every at, route in routes {
+    beats_window(pass, route.covered, route.segment_count, windows[at])
   }
 }

@@ -96,3 +96,11 @@ fn look_after(pass: PassViews, look: Size, wait: Milliseconds) -> Size {
 
   look + pass.times[look..].partition_point(time => time - pass.times[look] < wait)
 }
+
+pub spec fn duration(pass: PassViews, segment: Segment) -> Int {
+  windows.time_between(pass, segment.first, segment.last)
+}
+
+pub spec fn covered_time(pass: PassViews, chain: [Segment]) -> Int {
+  chain.sum(segment => duration(pass, segment))
+}

@@ -4,7 +4,7 @@ pub module
 import model/units { Milliseconds, Time }
 import ./planner
 import ./segments { Segment, is_chain, is_flyable, leaves_time_to_slew }
-import ./windows { PassViews, View, can_follow_step }
+import ./windows { PassViews, View, can_follow, can_follow_step }
 
 // This includes `start` and not `end`. It's uncovered if it has no segment.
 pub data Interval { start: Time, end: Time, segment: Segment? }
@@ -19,7 +19,39 @@ pub fn schedule(pass: PassViews, margin: Milliseconds) -> List<Interval> {
   claim has_clean_breaks(margin, result)
   claim has_time_for_slews(pass, result)
 
-  intervals = fill_gaps(pass, margin, planner.choose_segments(pass, margin, pass.windows()))
+  // At least as much is covered as any one station could follow without a break.
+  claim every station in 0..pass.views.size {
+    every last in 0..pass.times.size {
+      every first in 0..last {
+        if can_follow(pass, station, first, last) {
+          covered_time(result) >= pass.times[last] - pass.times[first]
+        }
+      }
+    }
+  }
+
+  // A pass that one free station can follow is neither split nor left uncovered.
+  claim every station in 0..pass.views.size {
+    if can_follow(pass, station, 0, pass.times.size - 1) {
+      result.size == 1 and result[0].segment is not none
+    }
+  }
+
+  found = pass.windows()
+  chain = planner.choose_segments(pass, margin, found)
+  intervals = fill_gaps(pass, margin, chain)
+  prove every window in found {
+    every first in window.first..window.last { pass.times[window.first] <= pass.times[first] }
+  } by {
+    windows.times_rise(pass, window.first, first)
+  }
+
+  prove every window in found {
+    every last in window.first..window.last { pass.times[last] <= pass.times[window.last] }
+  } by {
+    windows.times_rise(pass, last, window.last)
+  }
+
   prove every interval in intervals { is_within_limits(pass, interval) } by {
     if interval.segment is some(segment) {
       tracks_between(pass, segment, pass.times[segment.acquire], interval.end)
@@ -46,6 +78,12 @@ fn fill_gaps(pass: PassViews, margin: Milliseconds, chain: [Segment]) -> List<In
   claim every i in 1..result.size { is_linked(pass, margin, result[i - 1], result[i]) }
   claim has_clean_breaks(margin, result)
   claim has_time_for_slews(pass, result)
+  claim covered_time(result) == segments.covered_time(pass, chain)
+  claim if covered_time(result) >= pass.times[pass.times.size - 1] - pass.times[0] {
+    covered_time(result) == pass.times[pass.times.size - 1] - pass.times[0]
+      and result.size == chain.size
+      and every interval in result { interval.segment is not none }
+  }
 
   var intervals = List<Interval>(), reached = pass.times[0]
   for at, segment in chain {
@@ -60,6 +98,12 @@ fn fill_gaps(pass: PassViews, margin: Milliseconds, chain: [Segment]) -> List<In
     invariant every interval in intervals { is_timed(pass, interval) }
     invariant has_clean_breaks(margin, intervals)
     invariant has_time_for_slews(pass, intervals)
+    invariant covered_time(intervals) == segments.covered_time(pass, chain[..at])
+    invariant covered_time(intervals) <= reached - pass.times[0]
+    invariant if covered_time(intervals) == reached - pass.times[0] {
+      intervals.size == at and every interval in intervals { interval.segment is not none }
+    }
+
     invariant every interval in intervals {
       if interval.segment is some(earlier) {
         every later in at..chain.size { leaves_time_to_slew(pass, earlier, chain[later]) }
@@ -165,6 +209,10 @@ pub spec fn has_time_for_slews(pass: PassViews, intervals: [Interval]) -> Bool {
       }
     }
   }
+}
+
+spec fn covered_time(intervals: [Interval]) -> Int {
+  intervals.sum(each => if each.segment is none { 0 } else { each.end - each.start })
 }
 
 // These times are within the pass, and on every step that has any time between them, the station is

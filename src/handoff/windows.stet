@@ -65,9 +65,15 @@ fn PassViews.look_at(self, time: Time) -> Size { @times.partition_point(each => 
 internal fn PassViews.windows(self) -> List<Window> {
   claim every window in result { can_follow(self, window.station, window.first, window.last) }
   claim every i in 1..result.size { result[i - 1].last <= result[i].last }
+  claim every station in 0..@views.size { has_every_stretch(self, result, station, @times.size) }
 
   var found = List<Window>()
-  for station in 0..@views.size { found.append(@windows_of(station)) }
+  for station in 0..@views.size {
+    invariant every done in 0..station { has_every_stretch(self, found, done, @times.size) }
+
+    found.append(@windows_of(station))
+  }
+
   found.sort_by(window => window.last)
   found
 }
@@ -75,10 +81,15 @@ internal fn PassViews.windows(self) -> List<Window> {
 fn PassViews.windows_of(self, station: Size) -> List<Window> {
   require station < @views.size
   claim every window in result { can_follow(self, window.station, window.first, window.last) }
+  claim has_every_stretch(self, result, station, @times.size)
 
   final_look = @times.size - 1
   var found = List<Window>(), first = 0
   for look in 0..@times.size {
+    invariant first <= look and (look < @times.size or first == look)
+    invariant first == 0 or not can_follow_step(@views[station], first - 1)
+    invariant has_every_stretch(self, found, station, first)
+
     if look == final_look or @obstacle(station, look) is not none {
       if first < look { found.push(Window { station, first, last: look }) }
       first = look + 1
@@ -140,5 +151,28 @@ pub proof fn following_reaches(pass: PassViews, station: Int, from: Int, to: Int
   if from < to {
     following_reaches(pass, station, from, to - 1)
     reaches_join(pass, station, from, to - 1, to)
+  }
+}
+
+// A spec has to have a value for any input, so a look that isn't in the pass counts as 0.
+pub spec fn time_between(pass: PassViews, first: Int, last: Int) -> Int {
+  (pass.times.get(last) else 0) - (pass.times.get(first) else 0)
+}
+
+// Every stretch that the station can follow, before look `end`, is inside one of the windows.
+internal spec fn has_every_stretch(
+  pass: PassViews,
+  found: [Window],
+  station: Int,
+  end: Int,
+) -> Bool {
+  every last in 0..end {
+    every first in 0..last {
+      if can_follow(pass, station, first, last) {
+        any window in found {
+          window.station == station and window.first <= first and last <= window.last
+        }
+      }
+    }
   }
 }
