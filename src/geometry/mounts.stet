@@ -15,6 +15,8 @@ const flattening = 1.0 / 298.257223563
 
 // Returns a pointing for each look. `origin` is where the shared frame is.
 pub fn track(origin: Location, station: Station, looks: [Look]) -> List<Pointing> {
+  claim result.size == looks.size and every i, pointing in result { pointing.time == looks[i].time }
+
   shared_to_earth = horizon_to_earth(origin)
   earth_to_horizon = horizon_to_earth(station.location).inverse()
   station_to_origin = position_km(origin) - position_km(station.location)

@@ -4,7 +4,7 @@
 // order that they end, it extends each one's route to the next window that each station can reach.
 import model/units { Milliseconds }
 import ./segments { Segment, is_flyable, leaves_time_to_slew, may_come_after }
-import ./windows { PassViews, View, Window, can_follow, can_reach }
+import ./windows { PassViews, View, Window, can_follow, can_reach, times_rise }
 
 // A route's final segment, which runs to the end of its window, and totals for the whole route.
 type Route {
@@ -48,9 +48,17 @@ fn find_routes(
 ) -> (List<Route>, List<Releases>) {
   proved require every w in windows { can_follow(pass, w.station, w.first, w.last) }
   proved require every i in 1..windows.size { windows[i - 1].last <= windows[i].last }
+  claim never panics
   claim are_linked(pass, margin, result.0)
   claim result.1.size == result.0.size and are_releases(pass, result.0, result.1)
   claim are_tallied(pass, result.0) and beat_their_windows(pass, result.0, windows)
+
+  prove every window in windows {
+    pass.times[0] <= pass.times[window.first] <= pass.times[window.last]
+  } by {
+    times_rise(pass, 0, window.first)
+    times_rise(pass, window.first, window.last)
+  }
 
   var routes = windows.map(window => Route {
     segment: Segment {
@@ -66,7 +74,14 @@ fn find_routes(
 
   // Each station's windows that haven't been taken yet.
   var waiting = List.filled(pass.views.size, Deque<Size>())
-  for at, window in windows { waiting[window.station].push_back(at) }
+  for at, window in windows {
+    invariant waiting.size == pass.views.size
+    invariant every queue in waiting {
+      every each in queue.items() { each < windows.size }
+    }
+
+    waiting[window.station].push_back(at)
+  }
 
   var releases = List<Releases>()
   for at, window in windows {
@@ -77,6 +92,12 @@ fn find_routes(
 
     invariant every i in 0..routes.size { routes[i].segment.last == windows[i].last }
     invariant releases.size == at and are_releases(pass, routes, releases)
+    invariant every each in releases { are_looks(pass, each) }
+    invariant waiting.size == pass.views.size
+    invariant every queue in waiting {
+      every each in queue.items() { each < windows.size }
+    }
+
     invariant are_tallied(pass, routes) and beat_their_windows(pass, routes, windows)
 
     _ = waiting[window.station].pop_front()
@@ -99,6 +120,8 @@ fn find_routes(
         releases[at],
       ) else continue
       prove at < target
+      proof times_rise(pass, route.segment.last, max(next.first, route.segment.last))
+      proof times_rise(pass, max(next.first, route.segment.last), next.last)
       offer = Route {
         segment: next,
         previous: at,
@@ -117,7 +140,14 @@ fn find_routes(
 
 // `earlier` has the releases of each route that this one may extend.
 fn releases_after(pass: PassViews, routes: [Route], earlier: [Releases], route: Route) -> Releases {
-  proved require every each in earlier { each.size == pass.views.size }
+  proved require every each in earlier { are_looks(pass, each) }
+  proved require is_flyable(pass, route.segment)
+  proved require if route.previous is some(previous) {
+    previous < earlier.size <= routes.size and is_flyable(pass, routes[previous].segment)
+  }
+
+  claim never panics
+  claim are_looks(pass, result)
   claim are_releases_of(pass, routes, earlier, route, result)
 
   var releases: Releases = List.filled(pass.views.size, none)
@@ -140,8 +170,10 @@ fn first_reachable(
   candidates: Deque<Size>,
   releases: Releases,
 ) -> (Size, Segment)? {
-  proved require is_flyable(pass, from)
+  proved require is_flyable(pass, from) and are_looks(pass, releases)
+  proved require every at in candidates.items() { at < windows.size }
   proved require every w in windows { can_follow(pass, w.station, w.first, w.last) }
+  claim never panics
   claim if result is some((at, next)) {
     at < windows.size
       and from.last < next.last == windows[at].last
@@ -163,6 +195,8 @@ fn first_reachable(
 // Returns the first look of the window that the mount has time to slew to from its release.
 fn first_ready_look(pass: PassViews, window: Window, release: Size?) -> Size? {
   proved require can_follow(pass, window.station, window.first, window.last)
+  proved require (release else 0) < pass.times.size
+  claim never panics
   claim if result is some(ready) {
     window.first <= ready <= window.last
       and if release is some(released) {
@@ -206,6 +240,7 @@ fn trace_back(
 
   var chain: List<Segment> = [routes[end].segment], at = end
   while routes[at].previous is some(previous) {
+    decreases routes[at].segment.first
     invariant at < routes.size and chain.size > 0
     invariant chain[chain.size - 1]
       == Segment { ..routes[at].segment, last: chain[chain.size - 1].last }
@@ -328,18 +363,20 @@ proof fn stays_ready(pass: PassViews, releases: [Size?], segment: Segment, later
 // Each route's totals are those of the route that it extends, plus what its own segment adds.
 spec fn are_tallied(pass: PassViews, routes: [Route]) -> Bool {
   every route in routes {
-    if route.previous is some(previous) {
-      previous < routes.size
-        and route.segment_count == routes[previous].segment_count + 1
-        and route.covered
-          == routes[previous].covered + windows.time_between(
-            pass,
-            max(route.segment.first, routes[previous].segment.last),
-            route.segment.last,
-          )
-    } else {
-      route.segment_count == 1 and route.covered == segments.duration(pass, route.segment)
-    }
+    0 <= route.covered <= windows.time_between(pass, 0, route.segment.last)
+      and 1 <= route.segment_count <= route.segment.last
+      and if route.previous is some(previous) {
+        previous < routes.size
+          and route.segment_count == routes[previous].segment_count + 1
+          and route.covered
+            == routes[previous].covered + windows.time_between(
+              pass,
+              max(route.segment.first, routes[previous].segment.last),
+              route.segment.last,
+            )
+      } else {
+        route.segment_count == 1 and route.covered == segments.duration(pass, route.segment)
+      }
   }
 }
 
@@ -358,4 +395,9 @@ spec fn beat_their_windows(pass: PassViews, routes: [Route], windows: [Window]) 
   routes.size == windows.size and every at, route in routes {
     beats_window(pass, route.covered, route.segment_count, windows[at])
   }
+}
+
+spec fn are_looks(pass: PassViews, releases: [Size?]) -> Bool {
+  releases.size == pass.views.size
+    and every release in releases { (release else 0) < pass.times.size }
 }

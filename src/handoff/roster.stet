@@ -28,6 +28,9 @@ pub fn Roster.add_pass(
   take tracks: List<List<Pointing>>,
 ) -> PassSchedule {
   require tracks.size == @diaries.size
+  proved require are_tracks(times, tracks)
+  claim never panics
+  claim terminates
 
   // The schedule is for the pass that was given, so all of timeline's claims hold of it.
   claim result.seen.times == times and are_views(old @diaries, result.seen.views)
@@ -65,6 +68,9 @@ pub fn Roster.add_pass(
 }
 
 fn view_of(diary: Diary, take pointings: List<Pointing>) -> View {
+  proved require pointings.size >= 2
+    and every i in 1..pointings.size { pointings[i - 1].time < pointings[i].time }
+  claim never panics
   claim is_view(diary, result) and result.pointings == old pointings
 
   is_busy = List.filled_by(pointings.size - 1, step => not diary.has_room(Visit {
@@ -143,4 +149,12 @@ spec fn is_visit(seen: PassViews, interval: Interval, station: Int, visit: Visit
     and segments.is_flyable(seen, segment)
     and visit.from == seen.views[station].pointings[segment.acquire]
     and visit.to == seen.views[station].pointings[segment.last]
+}
+
+spec fn are_tracks(times: [Time], tracks: [List<Pointing>]) -> Bool {
+  times.size >= 2
+    and (every i in 1..times.size { times[i - 1] < times[i] })
+    and every track in tracks {
+      track.size == times.size and every i, pointing in track { pointing.time == times[i] }
+    }
 }
