@@ -1,3 +1,5 @@
+import random
+import ./search
 import ./sketches { sketch }
 
 // Draws the plan with a character for each step: the station's letter, or a dash if it's uncovered.
@@ -91,4 +93,64 @@ test "with no margin, a step is uncovered only if nobody can follow it" (sky: Sk
   for step, symbol in drawn(0, lines(sky).map(line => line[..])).bytes {
     expect (symbol != '-') == sky.any(row => row[step] and row[step + 1])
   }
+}
+
+// Each mount drifts, and about every fourth look it has to jump, so slews decide what's possible.
+fn random_lines(edit rng: random.Rng, station_count: Int, look_count: Int) -> List<Text> {
+  var found = List<Text>()
+  for _ in 0..station_count {
+    var line = "", digit = rng.below(10)
+    for _ in 0..look_count {
+      digit = if rng.below(4) == 0 { rng.below(10) } else { (digit + rng.below(3) - 1).clamp(0, 9) }
+      line.add(if rng.below(12) == 0 { "." } else { "{digit}" })
+    }
+
+    found.push(line)
+  }
+
+  found
+}
+
+test "with slews, two stations cover the whole pass exactly when a search can" (seed: u32) {
+  var rng = random.new(seed)
+  for _ in 0..20 {
+    texts = random_lines(edit rng, 2, 6 + rng.below(10))
+    stations = texts.map(line => line[..])
+    margin = rng.below(3)
+    expect drawn(margin * 1000, stations).contains("-") == not search.can_cover(stations, margin)
+  }
+}
+
+// The planner doesn't always find the best schedule, so this holds it to what it finds today. If a
+// change covers more, raise the third number.
+test "with slews, the planner stays close to the most that a search can cover" {
+  (station_count, possible, expected) =
+    each((1, 1566, 1548), (2, 2255, 2242), (3, 2478, 2473), (4, 2576, 2573))
+  var rng = random.new(station_count), covered = 0, most = 0
+  for _ in 0..300 {
+    texts = random_lines(edit rng, station_count, 10)
+    stations = texts.map(line => line[..])
+    margin = rng.below(3)
+    drawing = drawn(margin * 1000, stations)
+    expect search.is_allowed(stations, margin, drawing)
+    covered += drawing.size - drawing.count("-")
+    most += search.most_covered(stations, margin)
+  }
+
+  expect most == possible and covered == expected
+}
+
+// These are the ways that it's known to fall short, which NOTES.md describes.
+test "the planner can miss a better schedule" {
+  // It would cover more by leaving the first window early.
+  early: List<Str> = ["444943889"]
+  expect drawn(0, early) == "aa--a---" and search.most_covered(early, 0) == 4
+
+  // It could use the first window too, by skipping the ones in between.
+  skip: List<Str> = ["334411000878558."]
+  expect drawn(2000, skip) == "----aaaa-------" and search.is_allowed(skip, 2, "a---aaaa-------")
+
+  // Two stations could each carry the start, and it doesn't keep the right one free for the end.
+  three: List<Str> = ["22.347638", "999989000", "345655.34"]
+  expect drawn(0, three) == "ccccc-bb" and search.is_allowed(three, 0, "cccccabb")
 }
