@@ -37,6 +37,34 @@ test "track lists each mount's angles and rates" with scenarios {
   })
 }
 
+test "track lists every pass, as it's seen from where the station is" with scenarios {
+  // The station is two degrees north, so its horizon leans that far from the origin's.
+  plan = """
+    origin lat=48 lon=11
+    margin 1
+    station far lat=50 lon=11 az_rate=3 el_rate=3 mask=5
+    pass north
+    2027-01-07T10:00:00Z 0 30
+    2027-01-07T10:00:01Z 0 31
+    pass south
+    2027-01-07T11:00:00Z 180 30
+    2027-01-07T11:00:01Z 180 28
+    """
+  stdout = """
+    pass north, station far
+    time                      azimuth  unwrapped  elevation  horizon  az_rate  el_rate
+    2027-01-07T10:00:00.000Z    0.000      0.000     32.000   32.000
+    2027-01-07T10:00:01.000Z    0.000      0.000     33.000   33.000    0.000    1.000
+
+    pass south, station far
+    time                      azimuth  unwrapped  elevation  horizon  az_rate  el_rate
+    2027-01-07T11:00:00.000Z  180.000    180.000     28.000   28.000
+    2027-01-07T11:00:01.000Z  180.000    180.000     26.000   26.000    0.000    2.000
+
+    """
+  with_plan(plan, () => { expect run_command("track plan") == CommandResult { stdout } })
+}
+
 // It rises in the south and goes straight overhead, where the level mount would have to turn half
 // a circle in one step. The tilted mount has a higher mask.
 const overhead = """
@@ -100,6 +128,34 @@ test "with no room for the margin, one station carries what it can" with scenari
     """
   with_plan(overhead.replace("margin 15", "margin 81"), () => {
     expect run_command("schedule plan") == CommandResult { stdout, stderr: overhead_warning }
+  })
+}
+
+test "the margin counts to the millisecond" with scenarios {
+  (margin, handoff) = each(("20", "10:01:00"), ("20.001", "10:01:20"))
+  with_plan(overhead.replace("margin 15", "margin {margin}"), () => {
+    expect run_command("schedule plan").stdout
+      .contains("{handoff}.000Z  level to tilted, both tracking from 2027-01-07T10:00:40.000Z")
+  })
+}
+
+test "the earliest and latest times and the largest limits are scheduled" with scenarios {
+  plan = """
+    origin lat=90 lon=0 height=-1e15
+    margin 9223372036854775.807
+    station only lat=90 lon=0 height=-1e15 az_rate=9223372036854775.807 el_rate=0 mask=-90
+    pass long
+    0000-01-01T00:00:00Z 0 0
+    0000-01-01T00:00:00.001Z 0.5 0
+    9999-12-31T23:59:59.999Z 0 0
+    """
+  stdout = """
+    pass long: 315569519999.999 s of 315569519999.999 s covered
+      segment    0000-01-01T00:00:00.000Z to 9999-12-31T23:59:59.999Z  only, peak az_rate 500.000, el_rate 0.000
+
+    """
+  with_plan(plan, () => {
+    expect run_command("schedule plan") == CommandResult { stdout }
   })
 }
 

@@ -108,6 +108,30 @@ def check_pass(positions, lines, duties):
     assert reached == max(positions)
 
 
+def check_figures(positions, heading, lines):
+    """Checks the printed totals, and that each segment's peak rates are its real ones."""
+    covered = 0
+    for line in lines:
+        peaks = re.search(r"(\S+), peak az_rate (\S+), el_rate (\S+)", line)
+        if not peaks:
+            continue
+        start, end = times_in(line)
+        covered += end - start
+        place, angles = STATIONS[peaks[1]]
+        position, horizon = site(*place)
+        mount = tilt(horizon, *angles)
+        path = [(ms, *look(position, mount, at)) for ms, at in positions.items() if start <= ms <= end]
+        for axis, limit in (1, AZ_RATE), (2, EL_RATE):
+            steps = [(b[axis] - a[axis], b[0] - a[0]) for a, b in zip(path, path[1:])]
+            peak = max(abs((turned + 180) % 360 - 180) * 1000 / ms for turned, ms in steps)
+            printed = float(peaks[axis + 1])
+            # Looks are over 0.95 s apart, and a printed rate is rounded up to 0.001.
+            assert -ROUNDING / 0.95 <= printed - peak <= ROUNDING / 0.95 + 0.001, line
+            assert printed <= limit, line
+    total = max(positions) - min(positions)
+    assert heading.endswith(f": {covered / 1000:.3f} s of {total / 1000:.3f} s covered"), heading
+
+
 def check_station(name, duty):
     """Checks the station's whole day as one path, which includes its slews."""
     place, angles = STATIONS[name]
@@ -134,7 +158,9 @@ assert len(blocks) == PASSES
 
 duties = {name: [] for name in STATIONS}
 for positions, block in zip(passes, blocks):
-    check_pass(positions, block.splitlines()[1:], duties)
+    heading, *lines = block.splitlines()
+    check_pass(positions, lines, duties)
+    check_figures(positions, heading, lines)
 for name, duty in duties.items():
     check_station(name, duty)
 

@@ -12,6 +12,14 @@ test "names what stops a station at each step" {
   expect pass.obstacle(0, 4) == :elevation_rate
 }
 
+test "a station is only called busy if it could otherwise follow" {
+  free = sketch([".0130^"])
+  busy = View { ..free.views[0], is_busy: List.filled(5, true) }
+  pass = PassViews { times: free.times, views: [busy] }
+  expect List.filled_by(5, step => pass.obstacle(0, step))
+    == [:mask, :busy, :azimuth_rate, :azimuth_rate, :elevation_rate]
+}
+
 test "lists each kind of obstacle in an interval once" {
   pass = sketch(["..050^"])
   expect pass.obstacles(0, 0, 4000) == [:mask, :azimuth_rate]

@@ -56,6 +56,7 @@ test "refuses a range that's zero, or on only some looks" {
     == `8: a range must be a number from 0.001 to 1000000000000000, not "0"`
   expect refusal("20 90", "20 90 400")
     == "8: a pass must have a range on all of its looks, or on none"
+  expect refusal("049", "049 400") == "8: a pass must have a range on all of its looks, or on none"
 }
 
 test "a file from Windows reads the same" {
@@ -73,6 +74,22 @@ test "refuses a value that's out of range" {
     == `5: az_rate must be a number from 0 up, with at most 3 decimals, not "3.0005"`
   expect refusal("-0.5", "90.001")
     == `5: mask must be a number from -90 to 90, with at most 3 decimals, not "90.001"`
+}
+
+test "accepts the ends of each range" {
+  expect refusal("lat=48 ", each("lat=-90 ", "lat=90 ")) == "accepted"
+  expect refusal("yaw=1", each("yaw=-360", "yaw=360")) == "accepted"
+  expect refusal("20 90", "20 -90") == "accepted"
+}
+
+test "refuses a height that's too great for the geometry" {
+  expect refusal("lon=11", "lon=11 height=2e15")
+    == `2: height must be a number from -1000000000000000 to 1000000000000000, not "2e15"`
+}
+
+test "a place or a limit is never assumed" {
+  (key, value) = each(("lon", "-11.5"), ("lat", "48.25"), ("az_rate", "3.001"), ("mask", "-0.5"))
+  expect refusal("{key}={value}", "") == "5: {key}= is missing"
 }
 
 test "refuses times that aren't whole, rising milliseconds" {
@@ -108,6 +125,8 @@ test "refuses a line of the wrong shape" {
   expect refusal("hill", "") == "5: expected: station NAME key=value ..."
   expect refusal("one", "one two") == "6: expected: pass NAME"
   expect refusal("20 90", "20") == "8: expected: TIME AZIMUTH ELEVATION [RANGE]"
+  expect refusal("20 90", "20 90 400 1") == "8: expected: TIME AZIMUTH ELEVATION [RANGE]"
+  expect refusal("one", "o\u{1b}ne") == "6: a name can't have a control character"
   expect refusal("hill", "h\u{1b}ill") == "5: a name can't have a control character"
   expect refusal("margin", "overlap")
     == `3: expected origin, margin, station, pass or a time, not "overlap"`
