@@ -2,6 +2,8 @@
 //
 // It keeps the best route that it has found to the end of each window. Taking the windows in the
 // order that they end, it extends each one's route to the next window that each station can reach.
+part planner_proofs
+
 import model/units { Milliseconds }
 import ./segments { Segment, is_flyable, leaves_time_to_slew, may_come_after }
 import ./windows { PassViews, View, Window, can_follow, can_reach, times_rise }
@@ -287,99 +289,6 @@ fn trace_back(
   chain.reversed()
 }
 
-spec fn are_linked(pass: PassViews, margin: Milliseconds, routes: [Route]) -> Bool {
-  every route in routes {
-    is_flyable(pass, route.segment)
-      and if route.previous is some(previous) {
-        previous < routes.size
-          and may_come_after(pass, margin, routes[previous].segment, route.segment)
-      } else {
-        route.segment.acquire == route.segment.first
-      }
-  }
-}
-
-// The segment's station has time to slew to it from where it was released, if it has been used.
-spec fn is_ready(pass: PassViews, releases: [Size?], segment: Segment) -> Bool {
-  segment.station < releases.size
-    and if releases[segment.station] is some(released) {
-      can_reach(pass, segment.station, released, segment.acquire)
-    }
-}
-
-// The first routes have their releases, and every route has time to slew from those of the route
-// that it extends.
-spec fn are_releases(pass: PassViews, routes: [Route], releases: [Releases]) -> Bool {
-  releases.size <= routes.size
-    and (every at in 0..releases.size {
-      are_releases_of(pass, routes, releases, routes[at], releases[at])
-    })
-    and every route in routes {
-      if route.previous is some(previous) {
-        previous < releases.size and is_ready(pass, releases[previous], route.segment)
-      }
-    }
-}
-
-// A route lets go of its own station at its end, and of the one before when its own takes over.
-spec fn are_releases_of(
-  pass: PassViews,
-  routes: [Route],
-  earlier: [Releases],
-  route: Route,
-  releases: [Size?],
-) -> Bool {
-  releases.size == pass.views.size and every station in 0..releases.size {
-    if station == route.segment.station {
-      releases[station] == route.segment.last
-    } else if route.previous is some(previous) {
-      previous < routes.size
-        and previous < earlier.size
-        and station < earlier[previous].size
-        and if station == routes[previous].segment.station {
-          releases[station] == min(routes[previous].segment.last, route.segment.first)
-        } else {
-          releases[station] == earlier[previous][station]
-        }
-    } else {
-      releases[station] is none
-    }
-  }
-}
-
-// A station that's ready for one segment is also ready for any that it can go on to from there.
-proof fn stays_ready(pass: PassViews, releases: [Size?], segment: Segment, later: Segment) {
-  require is_ready(pass, releases, segment), is_flyable(pass, segment)
-  require later.station == segment.station, leaves_time_to_slew(pass, segment, later)
-  claim is_ready(pass, releases, later)
-
-  if releases[segment.station] is some(released) {
-    windows.following_reaches(pass, segment.station, segment.acquire, segment.last)
-    windows.reaches_join(pass, segment.station, released, segment.acquire, segment.last)
-    windows.reaches_join(pass, segment.station, released, segment.last, later.acquire)
-  }
-}
-
-// Each route's totals are those of the route that it extends, plus what its own segment adds.
-spec fn are_tallied(pass: PassViews, routes: [Route]) -> Bool {
-  every route in routes {
-    0 <= route.covered <= windows.time_between(pass, 0, route.segment.last)
-      and 1 <= route.segment_count <= route.segment.last
-      and if route.previous is some(previous) {
-        previous < routes.size
-          and route.segment_count == routes[previous].segment_count + 1
-          and route.covered
-            == routes[previous].covered + windows.time_between(
-              pass,
-              max(route.segment.first, routes[previous].segment.last),
-              route.segment.last,
-            )
-      } else {
-        route.segment_count == 1 and route.covered == segments.duration(pass, route.segment)
-      }
-  }
-}
-
 // So many segments cover more time than the window alone would, or else as much in one segment.
 internal spec fn beats_window(
   pass: PassViews,
@@ -389,15 +298,4 @@ internal spec fn beats_window(
 ) -> Bool {
   alone = windows.time_between(pass, window.first, window.last)
   covered > alone or (covered == alone and segment_count <= 1)
-}
-
-spec fn beat_their_windows(pass: PassViews, routes: [Route], windows: [Window]) -> Bool {
-  routes.size == windows.size and every at, route in routes {
-    beats_window(pass, route.covered, route.segment_count, windows[at])
-  }
-}
-
-spec fn are_looks(pass: PassViews, releases: [Size?]) -> Bool {
-  releases.size == pass.views.size
-    and every release in releases { (release else 0) < pass.times.size }
 }
