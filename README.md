@@ -26,7 +26,7 @@ way: its `mask`, its `az_rate` or `el_rate`, being `busy` with another pass, or 
 look, with the unwrapped azimuth and the elevation above the horizon.
 
 A plan of `-` is standard input. The exit code is 0 even if some time is uncovered, 2 for a bad plan
-or command line, and 3 if output was lost.
+or command line, 3 if output was lost, and 141 if its reader closed the pipe.
 
 ## The plan
 
@@ -63,19 +63,38 @@ NOTES.md has the choices that were made where the spec is silent.
 
 ## What's proved
 
-These hold for any pass, given its mount angles in whole millidegrees:
+These hold for any stations and passes, given the mount angles in whole millidegrees. They're about
+the looks, and the steps from one look to the next.
 
-- No step of a segment, from one look to the next, is faster than the station's rate limits, and none
-  of its looks is below the mask.
+- No step of a segment is faster than the station's rate limits, and none of its looks is below the
+  mask.
 - A pass's segments and uncovered intervals run from its first look to its last, with no overlap and
   no gap.
-- At every handoff, both stations are above their masks and within their rate limits for the whole
-  margin.
-- Every azimuth step is above -180,000 millidegrees and at most 180,000, and ends at the right azimuth.
+- A handoff's overlap lasts for at least the margin, and both stations are above their masks and
+  within their rate limits for all of it. If the station changes with no handoff, the break lasts for
+  at least the margin.
 - An antenna is never wanted in two places at once, and always has time to slew between its segments,
   in one pass or in different ones. That includes the overlap before it takes over.
+- A station only counts as busy where a pass that's already scheduled has it, or needs it to slew.
+- A pass that one free station can follow from end to end is one segment. Any other pass gets at least
+  as much time as the longest stretch that one free station could follow.
+- Once a pass's angles are worked out, scheduling it always finishes and never crashes, unless memory
+  runs out.
+- Every azimuth step is above -180,000 millidegrees and at most 180,000, and ends at the right azimuth.
 
-**Only tested:** reading the plan, the rotations that give the mount angles, the warning, and the
-printing. So is how much gets covered. A pass that one free station can follow is never split, and
-when no mount has to slew, small passes are fully covered whenever an exhaustive search can cover them.
-With slews, or with passes that compete, the schedule may not cover the most that's possible.
+**The proofs start** at the mount angles, limits and margin that the scheduler is given, **and stop**
+at the schedule that it returns. These are only tested:
+
+- Reading the plan, and passing its stations, margin and passes to the scheduler in order. That a
+  pass has two or more looks, in order of time, is also checked on every run.
+- The rotations that give the mount angles. They're compared with separate geometry, on a crowded day
+  of simulated orbits.
+- All that's printed, including the totals, peak rates and reasons, the warning and the exit codes.
+- Which station wins a tie, how early a handoff comes, and that there are few segments.
+- Any coverage beyond the longest stretch. On small passes with free stations, it's compared with an
+  exhaustive search. The planner covers a whole pass whenever the search can, if there are two
+  stations, or three that don't have to slew. On a fixed sample with slews and one to four stations, it
+  covers over 98% of what the search can.
+
+With slews, or with passes that compete, the schedule may not cover the most that's possible. NOTES.md
+says where it falls short.
