@@ -6,6 +6,7 @@ import os
 import resource
 import subprocess
 from datetime import datetime, timedelta, timezone
+from itertools import product
 
 LOOKS, MOST_TIMES_SLOWER = 60_000, 8
 START = datetime(2027, 1, 7, tzinfo=timezone.utc)
@@ -33,3 +34,9 @@ def check(case, margin, rate, step_ms, direction):
 
 # A step of one millidegree in a millisecond is over the limit, and every third step is one.
 check("a look every millisecond", 20, 0.35, 1, lambda i: (90, 10 + i * 0.0003))
+
+# The satellite moves in jumps, every so many looks. Between them, the margins and rates put the
+# next window that a station can reach nearby, far off, or past the end of the pass.
+for margin, rate, every in product((0, 5000, 1_000_000), (0, 0.001, 0.1), (2, 30)):
+    case = f"margin {margin}, rate {rate}, a jump every {every} looks"
+    check(case, margin, rate, 1000, lambda i: (i // every * 5.003 % 360, 30))
