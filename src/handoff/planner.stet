@@ -8,6 +8,10 @@ import model/units { Milliseconds }
 import ./segments { Segment, is_flyable, leaves_time_to_slew, may_come_after }
 import ./windows { PassViews, View, Window, can_follow, can_reach, times_rise }
 
+// A satellite gives a station two or three windows, but noisy looks can give it thousands. Only
+// this many are tried one by one, so that the work stays in proportion to the pass.
+const nearby_windows = 4
+
 // A route's final segment, which runs to the end of its window, and totals for the whole route.
 type Route {
   segment: Segment,
@@ -74,19 +78,18 @@ fn find_routes(
     segment_count: 1,
   })
 
-  // Each station's windows that haven't been taken yet.
-  var waiting = List.filled(pass.views.size, Deque<Size>())
+  var by_station = List.filled(pass.views.size, List<Size>())
   for at, window in windows {
-    invariant waiting.size == pass.views.size
-    invariant every queue in waiting {
-      every each in queue.items() { each < windows.size }
+    invariant by_station.size == pass.views.size
+    invariant every own in by_station {
+      every each in own { each < windows.size }
     }
 
-    waiting[window.station].push_back(at)
+    by_station[window.station].push(at)
   }
 
   var releases = List<Releases>()
-  for at, window in windows {
+  for at in 0..windows.size {
     invariant routes.size == windows.size and are_linked(pass, margin, routes)
     invariant every route in routes {
       if route.previous is some(previous) { previous < at }
@@ -95,17 +98,11 @@ fn find_routes(
     invariant every i in 0..routes.size { routes[i].segment.last == windows[i].last }
     invariant releases.size == at and are_releases(pass, routes, releases)
     invariant every each in releases { are_looks(pass, each) }
-    invariant waiting.size == pass.views.size
-    invariant every queue in waiting {
-      every each in queue.items() { each < windows.size }
-    }
-
     invariant are_tallied(pass, routes) and beat_their_windows(pass, routes, windows)
 
-    _ = waiting[window.station].pop_front()
     route = routes[at]
     releases.push(releases_after(pass, routes, releases, route))
-    for candidates in waiting {
+    for candidates in by_station {
       invariant routes.size == windows.size and are_linked(pass, margin, routes)
       invariant every r in routes { (r.previous else -1) <= at }
       invariant every i in 0..routes.size { routes[i].segment.last == windows[i].last }
@@ -163,17 +160,18 @@ fn releases_after(pass: PassViews, routes: [Route], earlier: [Releases], route: 
   releases
 }
 
-// Returns the first of one station's windows that can carry the pass beyond `from`, and how.
+// Returns one of a station's windows that can carry the pass beyond `from`, and how. That's the
+// first, unless it's far off.
 fn first_reachable(
   pass: PassViews,
   margin: Milliseconds,
   from: Segment,
   windows: [Window],
-  candidates: Deque<Size>,
+  candidates: [Size],
   releases: Releases,
 ) -> (Size, Segment)? {
   proved require is_flyable(pass, from) and are_looks(pass, releases)
-  proved require every at in candidates.items() { at < windows.size }
+  proved require every at in candidates { at < windows.size }
   proved require every w in windows { can_follow(pass, w.station, w.first, w.last) }
   claim never panics
   claim if result is some((at, next)) {
@@ -184,14 +182,40 @@ fn first_reachable(
       and is_ready(pass, releases, next)
   }
 
-  for at in candidates {
-    window = windows[at]
-    if window.last <= from.last { continue }
-    ready = first_ready_look(pass, window, releases[window.station]) else continue
-    if segments.continuation(pass, margin, from, window, ready) is some(next) { return (at, next) }
+  later = candidates[candidates.partition_point(at => windows[at].last <= from.last)..]
+  near = later.first_items(nearby_windows)
+  for at in near {
+    if entry(pass, margin, from, releases, windows[at]) is some(next) { return (at, next) }
   }
 
-  none
+  // Time brings a window within reach, so bisection lands on the first or on one much like it.
+  far = later[near.size..]
+  too_soon = far.partition_point(at => entry(pass, margin, from, releases, windows[at]) is none)
+  found = try far.get(too_soon)
+  (found, try entry(pass, margin, from, releases, windows[found]))
+}
+
+// Returns the earliest way to go on from a route's final segment into the window.
+fn entry(
+  pass: PassViews,
+  margin: Milliseconds,
+  from: Segment,
+  releases: Releases,
+  window: Window,
+) -> Segment? {
+  proved require is_flyable(pass, from) and are_looks(pass, releases)
+  proved require can_follow(pass, window.station, window.first, window.last)
+  claim never panics
+  claim if result is some(next) {
+    from.last < next.last == window.last
+      and is_flyable(pass, next)
+      and may_come_after(pass, margin, from, next)
+      and is_ready(pass, releases, next)
+  }
+
+  if window.last <= from.last { return none }
+  ready = try first_ready_look(pass, window, releases[window.station])
+  segments.continuation(pass, margin, from, window, ready)
 }
 
 // Returns the first look of the window that the mount has time to slew to from its release.

@@ -41,6 +41,13 @@ test "a window that the mount can't reach in time is skipped" {
   expect drawn(0, ["00009990000"]) == "aaa----aaa"
 }
 
+test "a window is found behind many that are too soon" {
+  // The second station has a window at every third look, and the margin rules out the first ten.
+  lines: List<Text> = ["0".repeat(16) + ".".repeat(45), ".".repeat(16) + "00.".repeat(15)]
+  expect drawn(30_000, lines.map(line => line[..]))
+    == "a".repeat(15) + "-".repeat(31) + "b--".repeat(4) + "b-"
+}
+
 test "stations that can't overlap for the margin leave a break" {
   expect drawn(2000, ["00000.....", "..00000000"]) == "aaaabbbbb"
   expect drawn(2000, ["00000.....", "...0000000"]) == "aaaa--bbb"
