@@ -131,6 +131,37 @@ test "with no room for the margin, one station carries what it can" with scenari
   })
 }
 
+test "a slow station is saved for the part that only it can see" with scenarios {
+  // Only `high` can cross the zenith, and only `slow` can see the end. Turning around would take
+  // `slow` three minutes, so it has to leave the start to `spare`, and wait on the far side.
+  plan = """
+    origin lat=48 lon=11
+    margin 20
+    station slow  lat=48 lon=11 az_rate=1 el_rate=3 mask=5
+    station spare lat=48 lon=11 az_rate=1 el_rate=3 mask=20
+    station high  lat=48 lon=11 roll=20 az_rate=3 el_rate=3 mask=40
+    pass overhead
+    2027-01-07T10:00:00Z 180 25
+    2027-01-07T10:00:20Z 180 45
+    2027-01-07T10:00:40Z 180 55
+    2027-01-07T10:01:00Z 180 75
+    2027-01-07T10:01:20Z 0 85
+    2027-01-07T10:01:40Z 0 65
+    2027-01-07T10:02:00Z 0 45
+    2027-01-07T10:02:20Z 0 15
+    """
+  stdout = """
+    pass overhead: 140.000 s of 140.000 s covered
+      segment    2027-01-07T10:00:00.000Z to 2027-01-07T10:00:40.000Z  spare, peak az_rate 0.000, el_rate 1.000
+      handoff    2027-01-07T10:00:40.000Z  spare to high, both tracking from 2027-01-07T10:00:20.000Z
+      segment    2027-01-07T10:00:40.000Z to 2027-01-07T10:01:40.000Z  high, peak az_rate 2.622, el_rate 0.743
+      handoff    2027-01-07T10:01:40.000Z  high to slow, both tracking from 2027-01-07T10:01:20.000Z
+      segment    2027-01-07T10:01:40.000Z to 2027-01-07T10:02:20.000Z  slow, peak az_rate 0.000, el_rate 1.500
+
+    """
+  with_plan(plan, () => { expect run_command("schedule plan").stdout == stdout })
+}
+
 test "the margin counts to the millisecond" with scenarios {
   (margin, handoff) = each(("20", "10:01:00"), ("20.001", "10:01:20"))
   with_plan(overhead.replace("margin 15", "margin {margin}"), () => {
