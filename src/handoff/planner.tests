@@ -118,13 +118,28 @@ fn random_lines(edit rng: random.Rng, station_count: Int, look_count: Int) -> Li
   found
 }
 
-test "with slews, two stations cover the whole pass exactly when a search can" (seed: u32) {
+test "with slews, the whole pass is covered exactly when a search can cover it" (seed: u32) {
+  station_count = each(2, 3, 4)
   var rng = random.new(seed)
   for _ in 0..20 {
-    texts = random_lines(edit rng, 2, 6 + rng.below(10))
+    texts = random_lines(edit rng, station_count, 6 + rng.below(10))
     stations = texts.map(line => line[..])
     margin = rng.below(3)
     expect drawn(margin * 1000, stations).contains("-") == not search.can_cover(stations, margin)
+  }
+}
+
+test "no schedule covers more, unless it drops a satellite that it could still follow" (seed: u32) {
+  station_count = each(1, 2, 3, 4)
+  var rng = random.new(seed)
+  for _ in 0..10 {
+    texts = random_lines(edit rng, station_count, 9)
+    stations = texts.map(line => line[..])
+    margin = rng.below(3)
+    drawing = drawn(margin * 1000, stations)
+    expect search.is_allowed(stations, margin, drawing)
+    expect drawing.size - drawing.count("-")
+      == search.most_covered(stations, margin, may_drop: false)
   }
 }
 
@@ -141,7 +156,7 @@ test "with slews, the planner stays close to the most that a search can cover" {
     drawing = drawn(margin * 1000, stations)
     expect search.is_allowed(stations, margin, drawing)
     covered += drawing.size - drawing.count("-")
-    most += search.most_covered(stations, margin)
+    most += search.most_covered(stations, margin, may_drop: true)
   }
 
   expect most == possible and covered == expected
@@ -151,7 +166,7 @@ test "with slews, the planner stays close to the most that a search can cover" {
 test "the planner can miss a better schedule" {
   // It would cover more by leaving the first window early.
   early: List<Str> = ["444943889"]
-  expect drawn(0, early) == "aa--a---" and search.most_covered(early, 0) == 4
+  expect drawn(0, early) == "aa--a---" and search.most_covered(early, 0, may_drop: true) == 4
 
   // It could use the first window too, by skipping the ones in between.
   skip: List<Str> = ["334411000878558."]

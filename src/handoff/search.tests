@@ -70,18 +70,23 @@ pub fn can_cover(lines: [Str], margin: Int, before: [Turn] = []) -> Bool {
   false
 }
 
-// Returns the most steps that can be covered in the rest of the pass.
-pub fn most_covered(lines: [Str], margin: Int, before: [Turn] = []) -> Int {
+// Returns the most steps that can be covered in the rest of the pass. With `may_drop`, a station
+// may let go of the satellite while it could still follow it, though no other takes over.
+pub fn most_covered(lines: [Str], margin: Int, may_drop: Bool, before: [Turn] = []) -> Int {
   start = before.last()?.last else 0
   end = lines[0].size - 1
   var most = 0
   for first in start..end {
+    if first > start and not may_drop and before.last() is some(previous) {
+      if can_move(lines[previous.station], start, start + 1) { break }
+    }
+
     for station in 0..lines.size {
       if first == start and before.last()?.station == station { continue }
       for last in reverse first + 1..end + 1 {
         if most >= end - first { return most }
         turn = next_turn(lines, margin, before, station, first, last) else continue
-        most = max(most, last - first + most_covered(lines, margin, before + [turn]))
+        most = max(most, last - first + most_covered(lines, margin, may_drop, before + [turn]))
       }
     }
   }
