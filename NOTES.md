@@ -1,10 +1,11 @@
 # Notes
 
 ## Open questions about the spec
-- **Must a schedule cover the most that's possible?** The spec doesn't ask that, and when mounts
-  have to slew, the planner can fall short. It never leaves a window early, or skips one that it
-  can reach, to get a head start on a slew. With three or more stations, it may use one that's
-  needed later, and so leave a gap in a pass that could have been covered from end to end.
+- **Must a schedule cover the most that's possible?** The spec doesn't ask that, and the planner can
+  fall short in two ways. A station never drops a satellite that it could still follow, with nobody
+  to take over, though a head start on its slew might win back more. And the search is cut down if
+  a station has more than four separate stretches of one pass, or there are very many ways to share
+  it.
 - **Is a mask measured from the horizon, or from a tilted mount's base?** The spec doesn't say, so
   a look has to clear it in both frames. That never points an antenna into the ground or below its
   own base, but it costs a tilted station some time at the low ends of a pass.

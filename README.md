@@ -91,10 +91,11 @@ at the schedule that it returns. These are only tested:
   of simulated orbits.
 - All that's printed, including the totals, peak rates and reasons, the warning and the exit codes.
 - Which station wins a tie, how early a handoff comes, and that there are few segments.
-- Any coverage beyond the longest stretch. On small passes with free stations, it's compared with an
-  exhaustive search. The planner covers a whole pass whenever the search can, if there are two
-  stations, or three that don't have to slew. On a fixed sample with slews and one to four stations, it
-  covers over 98% of what the search can.
+- That a pass is split at all, and any coverage beyond the longest stretch. On small passes with one to
+  four free stations, it's compared with an exhaustive search. The planner covers a whole pass whenever
+  the search can, and otherwise as much as any schedule that never drops a satellite which it could
+  still follow.
+- That the time taken is in proportion to a pass's looks.
 
 With slews, or with passes that compete, the schedule may not cover the most that's possible. NOTES.md
 says where it falls short.

@@ -163,10 +163,10 @@ test "a slow station is saved for the part that only it can see" with scenarios 
 }
 
 test "the margin counts to the millisecond" with scenarios {
-  (margin, handoff) = each(("20", "10:01:00"), ("20.001", "10:01:20"))
+  (margin, handoff) = each(("20", "10:02:20"), ("20.001", "10:02:40"))
   with_plan(overhead.replace("margin 15", "margin {margin}"), () => {
     expect run_command("schedule plan").stdout
-      .contains("{handoff}.000Z  level to tilted, both tracking from 2027-01-07T10:00:40.000Z")
+      .contains("{handoff}.000Z  tilted to level, both tracking from 2027-01-07T10:02:00.000Z")
   })
 }
 

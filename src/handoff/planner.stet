@@ -1,23 +1,27 @@
 // Chooses which station carries each part of a pass.
 //
-// It keeps the best route that it has found to the end of each window. Taking the windows in the
-// order that they end, it extends each one's route to the next window that each station can reach.
+// It sweeps through the pass, extending routes from window to window. The route that has covered
+// the most may leave a mount pointing the wrong way for later, so each window keeps every route
+// into it that no other outdoes.
 part planner_proofs
 
 import model/units { Milliseconds }
 import ./segments { Segment, is_flyable, leaves_time_to_slew, may_come_after }
 import ./windows { PassViews, View, Window, can_follow, can_reach, times_rise }
 
-// A satellite gives a station two or three windows, but noisy looks can give it thousands. Only
-// this many are tried one by one, so that the work stays in proportion to the pass.
+// A satellite gives a station two or three windows, but noisy looks can give it thousands. These
+// two limits keep the work in proportion to the pass.
 const nearby_windows = 4
+
+fn routes_per_window(window_count: Size) -> Int { (512 / max(window_count, 1)).clamp(1, 32) }
 
 // A route's final segment, which runs to the end of its window, and totals for the whole route.
 type Route {
   segment: Segment,
+  window: Size,
   previous: Size?,  // the route that this one extends
   covered: Int,     // in milliseconds
-  segment_count: Int,
+  segment_count: Size,
 }
 
 fn Route.rank(self) -> (Int, Int) { (@covered, -@segment_count) }
@@ -46,95 +50,187 @@ internal fn choose_segments(
   trace_back(pass, margin, routes, proof_only(releases), best)
 }
 
-// Returns a route for each window, and its releases.
+// Returns the routes that were worth extending, and their releases. The first ones are the windows
+// by themselves.
 fn find_routes(
   pass: PassViews,
   margin: Milliseconds,
   windows: [Window],
 ) -> (List<Route>, List<Releases>) {
   proved require every w in windows { can_follow(pass, w.station, w.first, w.last) }
-  proved require every i in 1..windows.size { windows[i - 1].last <= windows[i].last }
   claim never panics
-  claim are_linked(pass, margin, result.0)
-  claim result.1.size == result.0.size and are_releases(pass, result.0, result.1)
-  claim are_tallied(pass, result.0) and beat_their_windows(pass, result.0, windows)
+  claim are_sound(pass, margin, result.0, result.1)
+  claim beat_their_windows(pass, result.0, windows)
 
-  prove every window in windows {
-    pass.times[0] <= pass.times[window.first] <= pass.times[window.last]
-  } by {
-    times_rise(pass, 0, window.first)
-    times_rise(pass, window.first, window.last)
+  by_station = windows_by_station(pass, windows)
+  var routes = List.filled_by(windows.size, at => first_route(pass, windows, at))
+  var releases = routes.map(route => releases_after(pass, [], [], route))
+
+  // For each look, the routes whose final segment would start there.
+  var offers = List.filled(pass.times.size, List<Route>())
+  for at in 0..routes.size {
+    invariant are_offers(pass, margin, routes, releases, windows.size, offers)
+
+    add_offers(edit offers, pass, margin, windows, by_station, routes, releases, at)
   }
 
-  var routes = windows.map(window => Route {
-    segment: Segment {
-      station: window.station,
-      acquire: window.first,
-      first: window.first,
-      last: window.last,
-    },
-    previous: none,
-    covered: pass.times[window.last] - pass.times[window.first],
-    segment_count: 1,
-  })
+  // For each window, the best routes into it.
+  var rivals: List<List<Size>> = List.filled_by(windows.size, at => [at])
+  room = routes_per_window(windows.size)
+  for look in 0..pass.times.size {
+    invariant are_sound(pass, margin, routes, releases)
+    invariant beat_their_windows(pass, routes, windows)
+    invariant are_offers(pass, margin, routes, releases, windows.size, offers)
+    invariant rivals.size == windows.size and are_positions(rivals, routes.size)
 
-  var by_station = List.filled(pass.views.size, List<Size>())
+    var due = replace(edit offers[look], [])
+    due.sort_with((a, b) => a.rank() > b.rank())
+    for offer in due {
+      invariant are_sound(pass, margin, routes, releases)
+      invariant beat_their_windows(pass, routes, windows)
+      invariant are_offers(pass, margin, routes, releases, windows.size, offers)
+      invariant every each in due { is_offer(pass, margin, routes, releases, windows.size, each) }
+      invariant rivals.size == windows.size and are_positions(rivals, routes.size)
+
+      released = releases_after(pass, routes, releases, offer)
+      if not make_room(edit rivals[offer.window], room, pass, routes, releases, offer, released) {
+        continue
+      }
+
+      rivals[offer.window].push(routes.size)
+      routes.push(offer)
+      releases.push(released)
+      add_offers(edit offers, pass, margin, windows, by_station, routes, releases, routes.size - 1)
+    }
+  }
+
+  (routes, releases)
+}
+
+fn windows_by_station(pass: PassViews, windows: [Window]) -> List<List<Size>> {
+  proved require every w in windows { w.station < pass.views.size }
+  claim never panics
+  claim are_positions(result, windows.size)
+
+  var found = List.filled(pass.views.size, List<Size>())
   for at, window in windows {
-    invariant by_station.size == pass.views.size
-    invariant every own in by_station {
-      every each in own { each < windows.size }
-    }
+    invariant found.size == pass.views.size and are_positions(found, windows.size)
 
-    by_station[window.station].push(at)
+    found[window.station].push(at)
   }
 
-  var releases = List<Releases>()
-  for at in 0..windows.size {
-    invariant routes.size == windows.size and are_linked(pass, margin, routes)
-    invariant every route in routes {
-      if route.previous is some(previous) { previous < at }
-    }
+  found
+}
 
-    invariant every i in 0..routes.size { routes[i].segment.last == windows[i].last }
-    invariant releases.size == at and are_releases(pass, routes, releases)
-    invariant every each in releases { are_looks(pass, each) }
-    invariant are_tallied(pass, routes) and beat_their_windows(pass, routes, windows)
+fn first_route(pass: PassViews, windows: [Window], at: Size) -> Route {
+  proved require at < windows.size
+  proved require every w in windows { can_follow(pass, w.station, w.first, w.last) }
+  claim never panics
+  claim result.previous is none and result.segment.acquire == result.segment.first
+  claim is_flyable(pass, result.segment) and is_tallied(pass, [], result)
+  claim beats_window(pass, result.covered, result.segment_count, windows[at])
 
-    route = routes[at]
-    releases.push(releases_after(pass, routes, releases, route))
-    for candidates in by_station {
-      invariant routes.size == windows.size and are_linked(pass, margin, routes)
-      invariant every r in routes { (r.previous else -1) <= at }
-      invariant every i in 0..routes.size { routes[i].segment.last == windows[i].last }
-      invariant routes[at] == route
-      invariant are_releases(pass, routes, releases)
-      invariant are_tallied(pass, routes) and beat_their_windows(pass, routes, windows)
+  Window { station, first, last } = windows[at]
+  proof times_rise(pass, 0, first)
+  proof times_rise(pass, first, last)
+  Route {
+    segment: Segment { station, acquire: first, first, last },
+    window: at,
+    previous: none,
+    covered: pass.times[last] - pass.times[first],
+    segment_count: 1,
+  }
+}
 
-      (target, next) = first_reachable(
-        pass,
-        margin,
-        route.segment,
-        windows,
-        candidates,
-        releases[at],
-      ) else continue
-      prove at < target
-      proof times_rise(pass, route.segment.last, max(next.first, route.segment.last))
-      proof times_rise(pass, max(next.first, route.segment.last), next.last)
-      offer = Route {
+// Offers to extend the route at `at` into each window that it can reach.
+fn add_offers(
+  edit offers: List<List<Route>>,
+  pass: PassViews,
+  margin: Milliseconds,
+  windows: [Window],
+  by_station: [List<Size>],
+  routes: [Route],
+  releases: [Releases],
+  at: Size,
+) {
+  proved require every w in windows { can_follow(pass, w.station, w.first, w.last) }
+  proved require are_positions(by_station, windows.size)
+  proved require are_sound(pass, margin, routes, releases) and at < routes.size
+  proved require are_offers(pass, margin, routes, releases, windows.size, offers)
+  claim never panics
+  claim are_offers(pass, margin, routes, releases, windows.size, offers)
+
+  route = routes[at]
+  for candidates in by_station {
+    invariant are_offers(pass, margin, routes, releases, windows.size, offers)
+
+    for window in shortlist(pass, margin, route.segment, releases[at], windows, candidates) {
+      invariant are_offers(pass, margin, routes, releases, windows.size, offers)
+
+      next = entry(pass, margin, route.segment, releases[at], windows[window]) else continue
+      proof times_rise(pass, route.segment.first, next.first)
+      proof times_rise(pass, next.first, next.last)
+      proof times_rise(pass, min(next.first, route.segment.last), next.first)
+      offers[next.first].push(Route {
         segment: next,
+        window,
         previous: at,
         covered: route.covered
           + pass.times[next.last]
           - pass.times[max(next.first, route.segment.last)],
         segment_count: route.segment_count + 1,
-      }
+      })
+    }
+  }
+}
 
-      if offer.rank() > routes[target].rank() { routes[target] = offer }
+// Returns whether the offer is worth keeping beside the other routes into its window. If they fill
+// the room, it has to displace the worst.
+fn make_room(
+  edit rivals: List<Size>,
+  room: Int,
+  pass: PassViews,
+  routes: [Route],
+  releases: [Releases],
+  offer: Route,
+  released: Releases,
+) -> Bool {
+  proved require releases.size == routes.size and every at in rivals { at < routes.size }
+  proved require are_looks(pass, released) and every each in releases { are_looks(pass, each) }
+  claim never panics
+  claim every at in rivals { at < routes.size }
+
+  if rivals.any(at => outdoes(pass, routes[at], releases[at], offer, released)) { return false }
+  if rivals.size >= room and rivals.find_min_by(at => routes[at].rank()) is some(worst) {
+    if offer.rank() <= routes[rivals[worst]].rank() { return false }
+    _ = rivals.swap_remove(worst)
+  }
+
+  true
+}
+
+// Of two routes into one window, whether the one that starts there no later is as good so far, and
+// can go on in any way that the other can.
+fn outdoes(
+  pass: PassViews,
+  route: Route,
+  releases: Releases,
+  other: Route,
+  other_releases: Releases,
+) -> Bool {
+  proved require are_looks(pass, releases) and are_looks(pass, other_releases)
+  claim never panics
+
+  if route.rank() < other.rank() or route.segment.acquire > other.segment.acquire { return false }
+  for station, view in pass.views {
+    released = releases[station] else continue
+    other_released = other_releases[station] else return false
+    if not view.limits.can_turn(view.pointings[released], view.pointings[other_released]) {
+      return false
     }
   }
 
-  (routes, releases)
+  true
 }
 
 // `earlier` has the releases of each route that this one may extend.
@@ -160,39 +256,32 @@ fn releases_after(pass: PassViews, routes: [Route], earlier: [Releases], route: 
   releases
 }
 
-// Returns one of a station's windows that can carry the pass beyond `from`, and how. That's the
-// first, unless it's far off.
-fn first_reachable(
+// Returns those of one station's windows that are worth trying after `from`. They include ones
+// that end before it does, since a handoff gives the outgoing mount a head start on its slew.
+fn shortlist(
   pass: PassViews,
   margin: Milliseconds,
   from: Segment,
+  releases: Releases,
   windows: [Window],
   candidates: [Size],
-  releases: Releases,
-) -> (Size, Segment)? {
+) -> List<Size> {
   proved require is_flyable(pass, from) and are_looks(pass, releases)
   proved require every at in candidates { at < windows.size }
   proved require every w in windows { can_follow(pass, w.station, w.first, w.last) }
   claim never panics
-  claim if result is some((at, next)) {
-    at < windows.size
-      and from.last < next.last == windows[at].last
-      and is_flyable(pass, next)
-      and may_come_after(pass, margin, from, next)
-      and is_ready(pass, releases, next)
-  }
+  claim every at in result { at < windows.size }
 
-  later = candidates[candidates.partition_point(at => windows[at].last <= from.last)..]
-  near = later.first_items(nearby_windows)
-  for at in near {
-    if entry(pass, margin, from, releases, windows[at]) is some(next) { return (at, next) }
-  }
+  beyond = candidates.partition_point(at => windows[at].last <= from.last)
+  end = min(beyond + nearby_windows, candidates.size)
+  var found = copy candidates[max(beyond - nearby_windows, 0)..end]
 
-  // Time brings a window within reach, so bisection lands on the first or on one much like it.
-  far = later[near.size..]
+  // Add the first of the rest that's within reach. Time brings them closer, so bisection lands on
+  // that one, or on one much like it.
+  far = candidates[end..]
   too_soon = far.partition_point(at => entry(pass, margin, from, releases, windows[at]) is none)
-  found = try far.get(too_soon)
-  (found, try entry(pass, margin, from, releases, windows[found]))
+  if far.get(too_soon) is some(at) { found.push(at) }
+  found
 }
 
 // Returns the earliest way to go on from a route's final segment into the window.
@@ -207,13 +296,11 @@ fn entry(
   proved require can_follow(pass, window.station, window.first, window.last)
   claim never panics
   claim if result is some(next) {
-    from.last < next.last == window.last
-      and is_flyable(pass, next)
+    is_flyable(pass, next)
       and may_come_after(pass, margin, from, next)
       and is_ready(pass, releases, next)
   }
 
-  if window.last <= from.last { return none }
   ready = try first_ready_look(pass, window, releases[window.station])
   segments.continuation(pass, margin, from, window, ready)
 }

@@ -41,6 +41,19 @@ test "a window that the mount can't reach in time is skipped" {
   expect drawn(0, ["00009990000"]) == "aaa----aaa"
 }
 
+test "a window is skipped if it would take the mount away from a better one" {
+  expect drawn(0, ["444943889"]) == "aa----aa"
+  expect drawn(2000, ["334411000878558."]) == "aaa------aa----"
+}
+
+test "of two stations that could start, the one that's needed later is kept free" {
+  expect drawn(0, ["22.347638", "999989000", "345655.34"]) == "cccccabb"
+}
+
+test "a station hands over early, to one that stops sooner, for a head start on its slew" {
+  expect drawn(1000, ["00000000666666666", ".0000000........."]) == "aabbbbb-aaaaaaaa"
+}
+
 test "a window is found behind many that are too soon" {
   // The second station has a window at every third look, and the margin rules out the first ten.
   lines: List<Text> = ["0".repeat(16) + ".".repeat(45), ".".repeat(16) + "00.".repeat(15)]
@@ -147,7 +160,7 @@ test "no schedule covers more, unless it drops a satellite that it could still f
 // change covers more, raise the third number.
 test "with slews, the planner stays close to the most that a search can cover" {
   (station_count, possible, expected) =
-    each((1, 1566, 1548), (2, 2255, 2242), (3, 2478, 2473), (4, 2576, 2573))
+    each((1, 1566, 1553), (2, 2255, 2250), (3, 2478, 2478), (4, 2576, 2575))
   var rng = random.new(station_count), covered = 0, most = 0
   for _ in 0..300 {
     texts = random_lines(edit rng, station_count, 10)
@@ -162,17 +175,9 @@ test "with slews, the planner stays close to the most that a search can cover" {
   expect most == possible and covered == expected
 }
 
-// These are the ways that it's known to fall short, which NOTES.md describes.
-test "the planner can miss a better schedule" {
-  // It would cover more by leaving the first window early.
-  early: List<Str> = ["444943889"]
-  expect drawn(0, early) == "aa--a---" and search.most_covered(early, 0, may_drop: true) == 4
-
-  // It could use the first window too, by skipping the ones in between.
-  skip: List<Str> = ["334411000878558."]
-  expect drawn(2000, skip) == "----aaaa-------" and search.is_allowed(skip, 2, "a---aaaa-------")
-
-  // Two stations could each carry the start, and it doesn't keep the right one free for the end.
-  three: List<Str> = ["22.347638", "999989000", "345655.34"]
-  expect drawn(0, three) == "ccccc-bb" and search.is_allowed(three, 0, "cccccabb")
+// This is the way that it's known to fall short, which NOTES.md describes.
+test "the planner misses a schedule that drops the satellite early" {
+  // The satellite first moves away from where the mount will have to go.
+  early: List<Str> = ["2210555555"]
+  expect drawn(0, early) == "----aaaaa" and search.is_allowed(early, 0, "a---aaaaa")
 }

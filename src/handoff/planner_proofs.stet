@@ -1,6 +1,59 @@
 // What the planner's loops keep true of its routes. Only its proofs use this.
 part of planner
 
+spec fn are_sound(
+  pass: PassViews,
+  margin: Milliseconds,
+  routes: [Route],
+  releases: [Releases],
+) -> Bool {
+  releases.size == routes.size
+    and are_linked(pass, margin, routes)
+    and are_releases(pass, routes, releases)
+    and are_tallied(pass, routes)
+    and every each in releases { are_looks(pass, each) }
+}
+
+// The routes would still be sound with this one added.
+spec fn is_offer(
+  pass: PassViews,
+  margin: Milliseconds,
+  routes: [Route],
+  releases: [Releases],
+  window_count: Int,
+  offer: Route,
+) -> Bool {
+  offer.window < window_count
+    and offer.previous is some(previous)
+    and previous < routes.size
+    and previous < releases.size
+    and is_flyable(pass, offer.segment)
+    and may_come_after(pass, margin, routes[previous].segment, offer.segment)
+    and is_ready(pass, releases[previous], offer.segment)
+    and is_tallied(pass, routes, offer)
+}
+
+spec fn are_offers(
+  pass: PassViews,
+  margin: Milliseconds,
+  routes: [Route],
+  releases: [Releases],
+  window_count: Int,
+  offers: [List<Route>],
+) -> Bool {
+  offers.size == pass.times.size and every due in offers {
+    every offer in due {
+      is_offer(pass, margin, routes, releases, window_count, offer)
+    }
+  }
+}
+
+spec fn are_positions(lists: [List<Size>], size: Int) -> Bool {
+  every list in lists {
+    every at in list { at < size }
+  }
+}
+
 spec fn are_linked(pass: PassViews, margin: Milliseconds, routes: [Route]) -> Bool {
   every route in routes {
     is_flyable(pass, route.segment)
@@ -74,30 +127,33 @@ proof fn stays_ready(pass: PassViews, releases: [Size?], segment: Segment, later
   }
 }
 
-// Each route's totals are those of the route that it extends, plus what its own segment adds.
+// A route's totals are those of the route that it extends, plus what its own segment adds.
 // They're bounded by the pass, so they can't overflow.
+spec fn is_tallied(pass: PassViews, routes: [Route], route: Route) -> Bool {
+  0 <= segments.duration(pass, route.segment) <= route.covered
+    and route.covered <= windows.time_between(pass, 0, route.segment.last)
+    and 1 <= route.segment_count <= route.segment.first + 1
+    and if route.previous is some(previous) {
+      previous < routes.size
+        and route.segment_count == routes[previous].segment_count + 1
+        and route.covered
+          == routes[previous].covered + windows.time_between(
+            pass,
+            max(route.segment.first, routes[previous].segment.last),
+            route.segment.last,
+          )
+    } else {
+      route.segment_count == 1 and route.covered == segments.duration(pass, route.segment)
+    }
+}
+
 spec fn are_tallied(pass: PassViews, routes: [Route]) -> Bool {
-  every route in routes {
-    0 <= route.covered <= windows.time_between(pass, 0, route.segment.last)
-      and 1 <= route.segment_count <= route.segment.last
-      and if route.previous is some(previous) {
-        previous < routes.size
-          and route.segment_count == routes[previous].segment_count + 1
-          and route.covered
-            == routes[previous].covered + windows.time_between(
-              pass,
-              max(route.segment.first, routes[previous].segment.last),
-              route.segment.last,
-            )
-      } else {
-        route.segment_count == 1 and route.covered == segments.duration(pass, route.segment)
-      }
-  }
+  every route in routes { is_tallied(pass, routes, route) }
 }
 
 spec fn beat_their_windows(pass: PassViews, routes: [Route], windows: [Window]) -> Bool {
-  routes.size == windows.size and every at, route in routes {
-    beats_window(pass, route.covered, route.segment_count, windows[at])
+  routes.size >= windows.size and every at, window in windows {
+    beats_window(pass, routes[at].covered, routes[at].segment_count, window)
   }
 }
 

@@ -66,7 +66,7 @@ internal fn continuation(
 ) -> Segment? {
   proved require is_flyable(pass, previous)
   proved require windows.can_follow(pass, window.station, window.first, window.last)
-  require window.first <= ready <= window.last, previous.last < window.last
+  require window.first <= ready <= window.last
   claim if result is some(next) {
     next.station == window.station
       and ready <= next.acquire
@@ -80,7 +80,10 @@ internal fn continuation(
   if station != previous.station {
     acquire = max(ready, previous.acquire)
     handoff = max(look_after(pass, acquire, margin), previous.first + 1)
-    if handoff <= previous.last { return Segment { station, acquire, first: handoff, last } }
+    if handoff <= previous.last and handoff < last {
+      return Segment { station, acquire, first: handoff, last }
+    }
+
     after_break = max(after_break, look_after(pass, previous.last, margin))
   }
 

@@ -10,6 +10,8 @@ import ./windows { PassViews, View, can_follow, can_follow_step }
 pub data Interval { start: Time, end: Time, segment: Segment? }
 
 pub fn schedule(pass: PassViews, margin: Milliseconds) -> List<Interval> {
+  claim never panics
+  claim terminates
   claim is_tiled(result, pass.times[0], pass.times[pass.times.size - 1])
   claim every interval in result {
     is_timed(pass, interval) and is_within_limits(pass, interval)
