@@ -261,6 +261,23 @@ test "the warning covers the overlap before a station takes over" with scenarios
   })
 }
 
+test "a satellite that speeds up between two looks gets a warning" with scenarios {
+  // This orbit is 37 degrees up at 10:01, when a mount that turns evenly has reached 50.
+  plan = """
+    origin lat=48 lon=11
+    margin 1
+    station only lat=48 lon=11 az_rate=0.5 el_rate=3 mask=5
+    pass sparse
+    2027-01-07T10:00:00Z 179.634 19.768
+    2027-01-07T10:02:00Z 175.309 79.706
+    2027-01-07T10:04:00Z 0.436 24.592
+    """
+  with_plan(plan, () => {
+    expect run_command("schedule plan").stderr
+      .starts_with("keyhole: warning: pass sparse needs closer looks: after 2027-01-07T10:00:00")
+  })
+}
+
 test "the warning starts at one degree" with scenarios {
   // Across the zenith, a level mount strays by as much as the two looks are below it.
   plan = """
