@@ -55,8 +55,9 @@ pass overhead
 - Give ranges if the stations aren't side by side. Without them the satellite is taken to be
   infinitely far away, which for a low orbit is wrong by about 0.1 degrees per km from the origin.
 - Rates are measured from look to look, and segments begin and end at looks, so give one about every
-  second. You get a warning if they're so sparse that an antenna could stray over a degree between
-  two of them.
+  second. You get a warning if they're so sparse that an antenna would stray over a degree between
+  two of them. That's an estimate from the looks on either side, which on simulated orbits is right to
+  within a third. A pass of only two looks is taken to cross the sky at an even pace.
 - A station tracks one pass at a time, so list the most important passes first.
 
 NOTES.md has the choices that were made where the spec is silent.

@@ -86,7 +86,7 @@ const overhead = """
   """
 
 // Those looks are 20 degrees apart, which is too few for the turn that the tilted mount makes.
-const overhead_warning = "keyhole: warning: pass overhead needs closer looks: after 2027-01-07T10:01:40.000Z, tilted may point 2.3 degrees off\n"
+const overhead_warning = "keyhole: warning: pass overhead needs closer looks: after 2027-01-07T10:01:40.000Z, tilted may point 2.4 degrees off\n"
 
 test "a tilted mount carries an overhead pass through the keyhole" with scenarios {
   stdout = """
@@ -113,8 +113,12 @@ test "a level mount alone loses the keyhole, and the time that it takes to slew"
       segment    2027-01-07T10:02:40.000Z to 2027-01-07T10:03:00.000Z  level, peak az_rate 0.000, el_rate 1.000
 
     """
+
+  // The satellite doubles its pace at the second look.
+  stderr = "keyhole: warning: pass overhead needs closer looks: "
+    + "after 2027-01-07T10:00:20.001Z, level may point 1.8 degrees off\n"
   with_plan(overhead.replace("station tilted", "#"), () => {
-    expect run_command("schedule plan") == CommandResult { stdout }
+    expect run_command("schedule plan") == CommandResult { stdout, stderr }
   })
 }
 
@@ -230,7 +234,7 @@ test "looks that are far enough apart to hide a keyhole get a warning" with scen
     expect ran.exit_code == 0 and ran.stdout.starts_with("pass sparse: 120.000 s of 120.000 s")
     expect ran.stderr
       == "keyhole: warning: pass sparse needs closer looks: "
-        + "after 2027-01-07T10:01:00.000Z, only may point 25.0 degrees off\n"
+        + "after 2027-01-07T10:01:00.000Z, only may point 25.1 degrees off\n"
   })
 }
 
@@ -255,7 +259,7 @@ test "the warning covers the overlap before a station takes over" with scenarios
 
     """
   stderr = "keyhole: warning: pass sparse needs closer looks: "
-    + "after 2027-01-07T10:01:00.000Z, level may point 25.0 degrees off\n"
+    + "after 2027-01-07T10:01:00.000Z, level may point 25.4 degrees off\n"
   with_plan(plan, () => {
     expect run_command("schedule plan") == CommandResult { stdout, stderr }
   })

@@ -2,6 +2,7 @@
 // them. The mount then stays within its limits, but swings around the satellite and loses it.
 import geometry/mounts
 import handoff/roster { PassSchedule }
+import model/motion { Pointing }
 import model/units { Time }
 
 const tolerated_degrees = 1.0
@@ -16,7 +17,7 @@ pub fn worst_detour(pass: PassSchedule) -> Detour? {
     segment = interval.segment else continue
     pointings = pass.seen.views[segment.station].pointings
     for step in segment.acquire..segment.last {
-      degrees = mounts.midway_error(pointings[step], pointings[step + 1])
+      degrees = stray(pointings, step)
       if degrees > (worst?.degrees else tolerated_degrees) {
         worst = Detour { station: segment.station, start: pointings[step].time, degrees }
       }
@@ -24,4 +25,12 @@ pub fn worst_detour(pass: PassSchedule) -> Detour? {
   }
 
   worst
+}
+
+// The looks on either side of a step each give an estimate, and this is the worse.
+fn stray(pointings: [Pointing], step: Size) -> F64 {
+  (from, to) = (pointings[step], pointings[step + 1])
+  neighbors = [step - 1, step + 2].filter_map(look => pointings.get(look))
+  neighbors.map(neighbor => mounts.midway_error(from, to, neighbor)).max()
+    else mounts.midway_error(from, to)
 }

@@ -39,15 +39,28 @@ pub fn track(origin: Location, station: Station, looks: [Look]) -> List<Pointing
 }
 
 // Returns the degrees between a mount that turns evenly on each axis and a satellite that goes
-// straight across the sky, when both are halfway between two pointings.
-pub fn midway_error(from: Pointing, to: Pointing) -> F64 {
+// straight across the sky, halfway through the time between two pointings. `neighbor` is the one
+// just before or after them, and shows how the satellite's pace is changing.
+pub fn midway_error(from: Pointing, to: Pointing, neighbor: Pointing? = none) -> F64 {
   azimuth = F64(from.azimuth) + F64(motion.azimuth_step(from.azimuth, to.azimuth)) / 2
   elevation = F64(from.elevation + to.elevation) / 2
   mount = direction(azimuth / 1000, elevation / 1000)
 
+  // A steady satellite sweeps out equal areas in equal times, so the two ranges are in inverse
+  // proportion to these sweeps. With no sweep to go by, they're taken to be the same.
+  var midpoint = boresight(from) + boresight(to)
+  if neighbor is some(other) and sweep(from, other) + sweep(to, other) > 0 {
+    midpoint = boresight(from) * sweep(to, other) + boresight(to) * sweep(from, other)
+  }
+
   // Between opposite directions, the satellite could have gone any way around.
-  satellite = (boresight(from) + boresight(to)).normalize() else return 180
+  satellite = midpoint.normalize() else return 180
   space.angle_between(mount, satellite).to_degrees()
+}
+
+// Returns the sine of the angle between two pointings, over the time between them.
+fn sweep(a: Pointing, b: Pointing) -> F64 {
+  boresight(a).cross(boresight(b)).length() / F64((a.time - b.time).abs())
 }
 
 fn boresight(pointing: Pointing) -> Vec3<F64> {

@@ -96,3 +96,18 @@ test "a mount strays when it swings around its axis, and not along a great circl
   expect error_between(look(350, 0), look(40, 0)) < 1e-9
   expect error_between(look(20, 10), look(20, 80)) < 1e-9
 }
+
+test "a neighboring look shows that the satellite's pace is changing" {
+  // It flies level at a height of 1, from over the station to 2 north of it, and then to 4. So it's
+  // at 45 degrees halfway through the first step, when the mount is at (90 + atan(1 / 2)) / 2.
+  looks =
+    [0, 2, 4].map(north => Look { ..look(0, 1.0.atan2(F64(north)).to_degrees()), time: north })
+  pointings = track(here, station(here, level), looks)
+  expect midway_error(pointings[0], pointings[1], pointings[2]).is_near(13.283, 0.002)
+}
+
+test "a satellite that stands still isn't missed" {
+  still = look(each(0.0, 123.456), 30)
+  pointings = track(here, station(here, level), [0, 1, 2].map(time => Look { ..still, time }))
+  expect midway_error(pointings[0], pointings[1], pointings[2]) < 1e-6
+}
