@@ -75,6 +75,15 @@ internal fn continuation(
       and may_come_after(pass, margin, previous, next)
   }
 
+  // No chance of a handoff is missed, or taken later than it could be.
+  claim every look in previous.first + 1..min(previous.last + 1, window.last) {
+    if window.station != previous.station
+        and ready <= look
+        and windows.time_between(pass, max(ready, previous.acquire), look) >= margin {
+      result is some(next) and next.first <= look
+    }
+  }
+
   Window { station, last, .. } = window
   var after_break = previous.last + 1
   if station != previous.station {
@@ -96,6 +105,7 @@ fn look_after(pass: PassViews, look: Size, wait: Milliseconds) -> Size {
   require look < pass.times.size
   claim look <= result <= pass.times.size
   claim every later in result..pass.times.size { pass.times[later] - pass.times[look] >= wait }
+  claim every earlier in look..result { pass.times[earlier] - pass.times[look] < wait }
 
   look + pass.times[look..].partition_point(time => time - pass.times[look] < wait)
 }
