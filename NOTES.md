@@ -1,6 +1,13 @@
 # Notes
 
 ## Open questions about the spec
+- **Should a pass without ranges be refused if a station is away from the origin?** The spec gives
+  directions only, so the satellite is taken to be infinitely far away, with no warning. For a low
+  orbit that misplaces the keyhole. With a limit of 3 degrees a second, a scheduled segment really
+  needed 3.6 at 1 km from the origin, and 59 at 10 km. For a distant satellite it does no harm.
+- **Should a rate be averaged over looks that are very close together?** Each step is rounded to
+  whole millidegrees and has to be within the limit by itself. At 10 ms apart that adds up to 0.1
+  degrees a second, and at 1 ms up to 1, which can chop a pass that a slow mount could follow.
 - **Must a schedule cover the most that's possible?** The spec doesn't ask that, and the planner can
   fall short in two ways. A station never drops a satellite that it could still follow, with nobody
   to take over, though a head start on its slew might win back more. And the search is cut down if
@@ -17,6 +24,8 @@
 - **What happens between samples?** A mount is taken to turn evenly on each axis, so a rate is the
   step between two samples divided by their time apart. Segments begin and end at samples.
 - **Who gets a station that two passes want at once?** The pass that's listed first.
+- **How many passes may a plan have?** There's no limit, but the time grows with their square unless
+  they're listed in order of time. In reverse, 20,000 take half a second, and 100,000 take 14 s.
 - **Do mounts have end stops or a cable wrap?** The spec gives none, so none is modeled.
 
 ## Rules that must always hold
@@ -44,3 +53,8 @@
   modeled, and a mount can be anywhere for its first segment.
 - A pass has a range on all of its looks or on none. Names are single words, and no two stations or
   two passes share one.
+- A `#` starts a comment even inside a word, so `pass NOAA#19` is named NOAA.
+- A leap second is read as the second after it, so a pass can't have looks at both.
+- An uncovered interval gives one reason for each of a station's steps: the first that applies of
+  `mask`, `az_rate`, `el_rate` and `busy`, or else `slew or margin`. Others may lie behind it.
+- A segment's peak rates leave out the overlap before it takes over.

@@ -26,7 +26,7 @@ way: its `mask`, its `az_rate` or `el_rate`, being `busy` with another pass, or 
 look, with the unwrapped azimuth and the elevation above the horizon.
 
 A plan of `-` is standard input. The exit code is 0 even if some time is uncovered, 2 for a bad plan
-or command line, 3 if output was lost, and 141 if its reader closed the pipe.
+or command line, 3 if a schedule or track couldn't be written, and 141 if its reader closed the pipe.
 
 ## The plan
 
@@ -54,6 +54,7 @@ pass overhead
   keyhole 20 degrees east.
 - Give ranges if the stations aren't side by side. Without them the satellite is taken to be
   infinitely far away, which for a low orbit is wrong by about 0.1 degrees per km from the origin.
+  Near a keyhole, that's enough for a segment to need far more than its mount's rate limit.
 - Rates are measured from look to look, and segments begin and end at looks, so give one about every
   second. You get a warning if they're so sparse that an antenna would stray over a degree between
   two of them. That's an estimate from the looks on either side, which on simulated orbits is right to

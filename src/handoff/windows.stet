@@ -49,7 +49,7 @@ internal fn PassViews.obstacle(self, station: Size, step: Size) -> Obstacle? {
   none
 }
 
-// Returns each kind of obstacle that the station meets in an uncovered interval.
+// Returns what first stops the station at each step of an uncovered interval, with no repeats.
 pub fn PassViews.obstacles(self, station: Size, start: Time, end: Time) -> List<Obstacle> {
   var found = List<Obstacle>()
   for step in @look_at(start)..@look_at(end) {
