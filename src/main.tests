@@ -321,6 +321,60 @@ test "an uncovered interval names the limit that stops each station" with scenar
   })
 }
 
+// The satellite is 500 km up, so it's nearly overhead at the origin and not quite at the station.
+const off_origin = """
+  origin lat=48 lon=11
+  margin 1
+  station east lat=48 lon=11.134 az_rate=3 el_rate=2 mask=5
+  pass over
+  2027-01-07T10:00:00Z 180 86.5
+  2027-01-07T10:00:01Z 180 87.4
+  2027-01-07T10:00:02Z 180 88.3
+  2027-01-07T10:00:03Z 180 89.1
+  """
+
+fn needs_ranges(pass: Str, station: Str, meters: Int) -> Text {
+  "keyhole: warning: pass {pass} needs ranges: {station} is {meters} m from the origin\n"
+}
+
+test "a pass without ranges gets a warning if a station is away from the origin" with scenarios {
+  schedule = """
+    pass over: 3.000 s of 3.000 s covered
+      segment    2027-01-07T10:00:00.000Z to 2027-01-07T10:00:03.000Z  east, peak az_rate 2.670, el_rate 0.900
+
+    """
+  track = """
+    pass over, station east
+    time                      azimuth  unwrapped  elevation  horizon  az_rate  el_rate
+    2027-01-07T10:00:00.000Z  181.565    181.565     86.499   86.499
+    2027-01-07T10:00:01.000Z  182.073    182.073     87.398   87.398    0.508    0.899
+    2027-01-07T10:00:02.000Z  183.118    183.118     88.298   88.298    1.045    0.900
+    2027-01-07T10:00:03.000Z  185.788    185.788     89.095   89.095    2.670    0.797
+
+    """
+  stderr = needs_ranges("over", "east", 10_000)
+  with_plan(off_origin, () => {
+    expect run_command("schedule plan") == CommandResult { stdout: schedule, stderr }
+    expect run_command("track plan") == CommandResult { stdout: track, stderr }
+  })
+}
+
+test "with its ranges, that pass is too fast for the mount, and gets no warning" with scenarios {
+  plan = off_origin
+    .replace("86.5", "86.5 500.9")
+    .replace("87.4", "87.4 500.5")
+    .replace("88.3", "88.3 500.2")
+    .replace("89.1", "89.1 500.1")
+  stdout = """
+    pass over: 0.000 s of 3.000 s covered
+      uncovered  2027-01-07T10:00:00.000Z to 2027-01-07T10:00:03.000Z  east: az_rate
+
+    """
+  with_plan(plan, () => {
+    expect run_command("schedule plan") == CommandResult { stdout }
+  })
+}
+
 const example_plan: Str = embed "../examples/overhead.plan"
 const example_schedule: Str = embed "../examples/overhead.schedule"
 
