@@ -1,4 +1,6 @@
 // These tests run the real main on a simulated machine.
+import random
+import model/plan { Location }
 import server/scenarios { CommandResult, run_command, start_command }
 
 const across_north = """
@@ -372,6 +374,78 @@ test "with its ranges, that pass is too fast for the mount, and gets no warning"
     """
   with_plan(plan, () => {
     expect run_command("schedule plan") == CommandResult { stdout }
+  })
+}
+
+// Returns meters from the center of the earth. It's worked out apart from the program's geometry,
+// by way of the reduced latitude.
+fn geocentric(place: Location) -> List<F64> {
+  (latitude, longitude) = (place.latitude.to_radians(), place.longitude.to_radians())
+  (equator, pole) = (6_378_137.0, 6_356_752.314245)
+  reduced = (pole * latitude.sin()).atan2(equator * latitude.cos())
+  out = equator * reduced.cos() + place.height_m * latitude.cos()
+  up = pole * reduced.sin() + place.height_m * latitude.sin()
+  [out * longitude.cos(), out * longitude.sin(), up]
+}
+
+fn meters_apart(a: Location, b: Location) -> Int {
+  (from, to) = (geocentric(a), geocentric(b))
+  straight = (to[0] - from[0]).hypot(to[1] - from[1]).hypot(to[2] - from[2])
+  straight.round().to_int() else panic("both places are on earth")
+}
+
+// Returns a place that's up to about so many meters off in each direction.
+fn near(place: Location, meters: F64, edit rng: random.Rng) -> Location {
+  degrees = meters / 111_000
+  Location {
+    latitude: (place.latitude + (rng.float() * 2 - 1) * degrees).clamp(-90, 90),
+    longitude: place.longitude + (rng.float() * 2 - 1) * degrees,
+    height_m: place.height_m + (rng.float() * 2 - 1) * meters,
+  }
+}
+
+fn written(place: Location) -> Text {
+  "lat={place.latitude} lon={place.longitude} height={place.height_m}"
+}
+
+test "just the passes that need ranges are warned of, wherever the stations are" (seed: u32)
+    with scenarios {
+  // The smallest spread puts stations on both sides of the limit, and often at the same distance.
+  spread = each(25.0, 1000.0, 5e6)
+  var rng = random.new(seed)
+  origin = Location {
+    latitude: rng.float() * 180 - 90,
+    longitude: rng.float() * 360 - 180,
+    height_m: rng.float() * 3000,
+  }
+
+  var plan = "origin {written(origin)}\nmargin 1\n", farthest = 0, farthest_meters = 0
+  for station in 0..1 + rng.below(5) {
+    place = near(origin, spread, edit rng)
+    mask = rng.below(2) * 90  // Half of the stations can't follow anything.
+    plan.add("station s{station} {written(place)} az_rate=3 el_rate=3 mask={mask}\n")
+    if meters_apart(origin, place) > farthest_meters {
+      farthest = station
+      farthest_meters = meters_apart(origin, place)
+    }
+  }
+
+  var stderr = ""
+  for pass in 0..rng.below(5) {
+    (hour, has_ranges) = (10 + rng.below(3), rng.below(2) == 0)
+    look = if has_ranges { "100 40 500" } else { "100 40" }
+    plan.add("pass p{pass}\n")
+    for second in 0..2 { plan.add("2027-01-07T{hour}:00:0{second}Z {look}\n") }
+    if farthest_meters > 30 and not has_ranges {
+      stderr.add(needs_ranges("p{pass}", "s{farthest}", farthest_meters))
+    }
+  }
+
+  with_plan(plan, () => {
+    for command in ["schedule", "track"] {
+      ran = run_command("{command} plan")
+      expect (ran.exit_code, ran.stderr) == (0, stderr)
+    }
   })
 }
 

@@ -35,6 +35,20 @@ for command in schedule track; do
   expect_text err 'keyhole: the output is incomplete'
 done
 
+# The station is now away from the origin. Some of the output may get through before a write fails,
+# so the warning can't wait for it. And a warning that can't be written changes nothing.
+sed 's/^station hill/& height=31/' plan > away
+for command in schedule track; do
+  expect_exit 3 sh -c '"$@" >&-' sh "$PROGRAM" "$command" away
+  expect_text err 'pass north needs ranges'
+
+  "$PROGRAM" "$command" plan > unwarned
+  for redirect in '' '2>&-' '2>/dev/full'; do
+    expect_exit 0 sh -c "\"\$@\" $redirect" sh "$PROGRAM" "$command" away
+    cmp out unwarned
+  done
+done
+
 expect_exit 2 "$PROGRAM" track missing
 expect_text err 'no such file or folder'
 
