@@ -1,10 +1,6 @@
 # Notes
 
 ## Open questions about the spec
-- **Should a pass without ranges be refused if a station is away from the origin?** The spec gives
-  directions only, so the satellite is taken to be infinitely far away, with no warning. For a low
-  orbit that misplaces the keyhole. With a limit of 3 degrees a second, a scheduled segment really
-  needed 3.6 at 1 km from the origin, and 59 at 10 km. For a distant satellite it does no harm.
 - **Should a rate be averaged over looks that are very close together?** Each step is rounded to
   whole millidegrees and has to be within the limit by itself. At 10 ms apart that adds up to 0.1
   degrees a second, and at 1 ms up to 1, which can chop a pass that a slow mount could follow.
@@ -39,6 +35,9 @@
 5. An antenna is never wanted in two places at once, and always has time to turn from the end of
    one segment to the start of its next, within its limits.
 6. A pass that one free station can follow from end to end is neither split nor left uncovered.
+7. If a station is over 30 m from the origin, no pass without ranges is scheduled or tracked without
+   a warning.
+8. A warning never changes a schedule, a track or an exit code.
 
 ## Other rules that a user would notice
 - A look that's exactly at the mask counts as above it, and a rate that's exactly at the limit is
@@ -53,6 +52,12 @@
   modeled, and a mount can be anywhere for its first segment.
 - A pass has a range on all of its looks or on none. Names are single words, and no two stations or
   two passes share one.
+- A station's distance is the straight line from the origin, heights included, to the nearest meter.
+  Half a meter rounds up.
+- The warning that a pass needs ranges names the farthest station, whether or not it gets a segment.
+  Of stations at the same distance, it names the one that's listed first.
+- That warning comes just before its pass's output, and so before any that the pass needs closer
+  looks. A bad plan prints only its error.
 - A `#` starts a comment even inside a word, so `pass NOAA#19` is named NOAA.
 - A leap second is read as the second after it, so a pass can't have looks at both.
 - An uncovered interval gives one reason for each of a station's steps: the first that applies of

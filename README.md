@@ -52,9 +52,14 @@ pass overhead
 - The Euler angles are an aircraft's. `yaw` turns the mount's zero azimuth clockwise, then `pitch`
   raises that side, and then `roll` lowers the side at its azimuth 90. So `roll=20` alone leans the
   keyhole 20 degrees east.
-- Give ranges if the stations aren't side by side. Without them the satellite is taken to be
+- Give ranges if a station is away from the origin. Without them the satellite is taken to be
   infinitely far away, which for a low orbit is wrong by about 0.1 degrees per km from the origin.
   Near a keyhole, that's enough for a segment to need far more than its mount's rate limit.
+  So if any station is over 30 m from the origin, `schedule` and `track` both warn of each pass
+  without ranges, on standard error. For a distant satellite, a rough range is enough to quiet that.
+
+      keyhole: warning: pass over needs ranges: east is 10000 m from the origin
+
 - Rates are measured from look to look, and segments begin and end at looks, so give one about every
   second. You get a warning if they're so sparse that an antenna would stray over a degree between
   two of them. That's an estimate from the looks on either side, which on simulated orbits is right to
@@ -91,7 +96,7 @@ at the schedule that it returns. These are only tested:
   pass has two or more looks, in order of time, is also checked on every run.
 - The rotations that give the mount angles. They're compared with separate geometry, on a crowded day
   of simulated orbits.
-- All that's printed, including the totals, peak rates and reasons, the warning and the exit codes.
+- All that's printed, including the totals, peak rates and reasons, the warnings and the exit codes.
 - Which station wins a tie, how early a handoff comes, and that there are few segments.
 - That a pass is split at all, and any coverage beyond the longest stretch. On small passes with one to
   four free stations, it's compared with an exhaustive search. The planner covers a whole pass whenever

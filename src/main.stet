@@ -4,8 +4,9 @@ import io
 import system
 import geometry/mounts
 import handoff/roster { Roster }
-import model/plan { Plan }
+import model/plan { Pass, Plan }
 import parsing/plan_file
+import ./ranges { Outlier }
 import ./report
 import ./sampling
 
@@ -38,9 +39,18 @@ fn print(text: Str) {
   }
 }
 
+// This comes before the pass's output, since a write may fail after some of that has been read.
+fn warn_if_ranges_are_needed(plan: Plan, pass: Pass, outlier: Outlier?) {
+  if outlier is some(farthest) and ranges.are_missing(pass) {
+    io.print_error("keyhole: {report.ranges_warning(pass.name, plan.stations, farthest)}")
+  }
+}
+
 fn print_schedule(plan: Plan) {
+  outlier = ranges.outlier(plan)
   var roster = Roster(plan.stations.map(station => station.limits), plan.margin), separator = ""
   for pass in plan.passes {
+    warn_if_ranges_are_needed(plan, pass, outlier)
     tracks = plan.stations.map(station => mounts.track(plan.origin, station, pass.looks))
     schedule = roster.add_pass(pass.looks.map(look => look.time), tracks)
     print(separator + report.schedule(pass.name, plan.stations, schedule))
@@ -53,8 +63,10 @@ fn print_schedule(plan: Plan) {
 }
 
 fn print_tracks(plan: Plan) {
+  outlier = ranges.outlier(plan)
   var separator = ""
   for pass in plan.passes {
+    warn_if_ranges_are_needed(plan, pass, outlier)
     for station in plan.stations {
       pointings = mounts.track(plan.origin, station, pass.looks)
       print(separator + report.track(pass.name, station.name, pointings))

@@ -64,7 +64,10 @@ test "track lists every pass, as it's seen from where the station is" with scena
     2027-01-07T11:00:01.000Z  180.000    180.000     26.000   26.000    0.000    2.000
 
     """
-  with_plan(plan, () => { expect run_command("track plan") == CommandResult { stdout } })
+  stderr = needs_ranges("north", "far", 222_408) + needs_ranges("south", "far", 222_408)
+  with_plan(plan, () => {
+    expect run_command("track plan") == CommandResult { stdout, stderr }
+  })
 }
 
 // It rises in the south and goes straight overhead, where the level mount would have to turn half
@@ -377,6 +380,90 @@ test "with its ranges, that pass is too fast for the mount, and gets no warning"
   })
 }
 
+const low_pass = """
+  pass low
+  2027-01-07T10:00:00Z 100 40
+  2027-01-07T10:00:01Z 101 40
+  2027-01-07T10:00:02Z 102 40
+  """
+
+// Returns a plan of that pass, with stations straight above the origin at these heights.
+fn masts(heights: [(Str, Str)]) -> Text {
+  stations = heights.map(((name, height)) => {
+    "station {name} lat=48 lon=11 height={height} az_rate=3 el_rate=2 mask=5\n"
+  })
+
+  "origin lat=48 lon=11\nmargin 1\n{stations.join("")}{low_pass}"
+}
+
+fn low_schedule(station: Str) -> Text {
+  """
+    pass low: 2.000 s of 2.000 s covered
+      segment    2027-01-07T10:00:00.000Z to 2027-01-07T10:00:02.000Z  {station}, peak az_rate 1.000, el_rate 0.000
+
+    """
+}
+
+test "ranges are needed beyond 30 m, to the nearest meter, and the schedule is the same"
+    with scenarios {
+  (height, stderr) = each(
+    ("30.4", ""),
+    ("30.6", needs_ranges("low", "mast", 31)),
+    ("-1e15", needs_ranges("low", "mast", 1_000_000_000_000_000)),
+  )
+  with_plan(masts([("mast", height)]), () => {
+    expect run_command("schedule plan") == CommandResult { stdout: low_schedule("mast"), stderr }
+  })
+}
+
+test "the warning names the first of the farthest stations, even if it has no segment"
+    with scenarios {
+  plan = masts([("home", "0"), ("shed", "50"), ("tower", "79.8"), ("ridge", "80.2")])
+  stderr = needs_ranges("low", "tower", 80)
+  with_plan(plan, () => {
+    expect run_command("schedule plan") == CommandResult { stdout: low_schedule("home"), stderr }
+  })
+}
+
+test "a rough range quiets the warning for its own pass alone" with scenarios {
+  plan = """
+    origin lat=48 lon=11
+    margin 1
+    station east lat=48 lon=11.134 az_rate=3 el_rate=2 mask=5
+    pass moon
+    2027-01-07T10:00:00Z 100 40 384400
+    2027-01-07T10:00:01Z 101 40 384400
+    2027-01-07T10:00:02Z 102 40 384400
+    pass cubesat
+    2027-01-07T10:01:00Z 100 40
+    2027-01-07T10:01:01Z 101 40
+    2027-01-07T10:01:02Z 102 40
+    """
+  stdout = """
+    pass moon: 2.000 s of 2.000 s covered
+      segment    2027-01-07T10:00:00.000Z to 2027-01-07T10:00:02.000Z  east, peak az_rate 1.002, el_rate 0.000
+
+    pass cubesat: 2.000 s of 2.000 s covered
+      segment    2027-01-07T10:01:00.000Z to 2027-01-07T10:01:02.000Z  east, peak az_rate 1.001, el_rate 0.000
+
+    """
+  stderr = needs_ranges("cubesat", "east", 10_000)
+  with_plan(plan, () => {
+    expect run_command("schedule plan") == CommandResult { stdout, stderr }
+  })
+}
+
+test "a pass that also needs closer looks gets both warnings, before the next pass's"
+    with scenarios {
+  plan = overhead.replace("roll=20", "roll=20 height=40") + "\n" + low_pass
+  with_plan(plan, () => {
+    expect run_command("schedule plan").stderr
+      == needs_ranges("overhead", "tilted", 40)
+        + overhead_warning
+        + needs_ranges("low", "tilted", 40)
+  })
+}
+
 // Returns meters from the center of the earth. It's worked out apart from the program's geometry,
 // by way of the reduced latitude.
 fn geocentric(place: Location) -> List<F64> {
@@ -470,6 +557,13 @@ test "a plan that can't be read prints nothing, and exits with 2" with scenarios
 
     scenarios.write_file("binary", [0xff])
     expect run_command("track binary") == refused("the plan isn't UTF-8 text")
+  })
+}
+
+test "a bad plan gets no warning for the passes above its mistake" with scenarios {
+  with_plan(off_origin + "\npass late", () => {
+    expect run_command("{each("schedule", "track")} plan")
+      == refused("line 9: pass late needs at least two looks")
   })
 }
 

@@ -8,6 +8,7 @@ import handoff/windows { Obstacle, PassViews }
 import model/motion { Pointing }
 import model/plan { Station }
 import model/units { Time }
+import ./ranges { Outlier }
 import ./sampling { Detour }
 
 // Gives a line to each segment, handoff and uncovered interval.
@@ -65,6 +66,11 @@ table describe(obstacle: Obstacle) -> Str {
   :elevation_rate => "el_rate"
   :busy           => "busy"
   :changeover     => "slew or margin"
+}
+
+pub fn ranges_warning(pass_name: Str, stations: [Station], outlier: Outlier) -> Text {
+  place = "{stations[outlier.station].name} is {outlier.meters} m from the origin"
+  "warning: pass {pass_name} needs ranges: {place}"
 }
 
 pub fn detour_warning(pass_name: Str, stations: [Station], detour: Detour) -> Text {

@@ -38,6 +38,15 @@ pub fn track(origin: Location, station: Station, looks: [Look]) -> List<Pointing
   pointings
 }
 
+// Returns the length of the straight line between two places, to the nearest meter.
+pub fn distance_m(from: Location, to: Location) -> Int {
+  meters = (position_km(to) - position_km(from)).length() * 1000
+
+  // The positions are off by nanometers, which mustn't keep half a meter from rounding up.
+  meters.round_to(6).round().to_int()
+    else panic("a plan's heights are far smaller than the largest Int")
+}
+
 // Returns the degrees between a mount that turns evenly on each axis and a satellite that goes
 // straight across the sky, halfway through the time between two pointings. `neighbor` is the one
 // just before or after them, and shows how the satellite's pace is changing.

@@ -66,6 +66,25 @@ test "places are on the WGS 84 ellipsoid" {
   expect position_km(Location { latitude: -90, longitude: 0 }).z.is_near(-6356.752314, 1e-6)
 }
 
+test "a distance is a straight line, and not a path over the ground" {
+  pole = Location { latitude: 90, longitude: 0 }
+  expect distance_m(pole, Location { latitude: -90, longitude: 0 }) == 12_713_505
+  expect distance_m(pole, Location { ..pole, longitude: 123 }) == 0
+
+  date_line = Location { latitude: 0, longitude: 180 }
+  expect distance_m(date_line, Location { ..date_line, longitude: -180 }) == 0
+  expect distance_m(date_line, Location { ..date_line, longitude: 0 }) == 12_756_274
+}
+
+test "half a meter rounds up, wherever the origin is" {
+  for latitude in -90..=90 {
+    origin = Location { latitude: F64(latitude), longitude: 11, height_m: 600 }
+    expect distance_m(origin, Location { ..origin, height_m: 630.5 }) == 31
+    expect distance_m(origin, Location { ..origin, height_m: 569.5 }) == 31
+    expect distance_m(origin, Location { ..origin, height_m: 630.4999 }) == 30
+  }
+}
+
 test "a station above the origin sees a near satellite lower" {
   tower = station(Location { ..here, height_m: 1000 }, level)
   expect axes(here, tower, Look { ..look(30, 0), range_km: 1 }) == (30_000, -45_000)
