@@ -89,14 +89,23 @@ the looks, and the steps from one look to the next.
   runs out.
 - Every azimuth step is above -180,000 millidegrees and at most 180,000, and ends at the right azimuth.
 
-**The proofs start** at the mount angles, limits and margin that the scheduler is given, **and stop**
-at the schedule that it returns. These are only tested:
+These hold for both commands, given the stations' distances in whole meters:
+
+- No pass without ranges is turned into the angles of a station over 30 m from the origin until a
+  warning has been sent to standard error.
+- The station that's chosen for that warning is the first of the farthest, and there's none if all
+  are within 30 m.
+
+**The proofs of a schedule start** at the mount angles, limits and margin that the scheduler is given,
+**and stop** at the schedule that it returns. These are only tested:
 
 - Reading the plan, and passing its stations, margin and passes to the scheduler in order. That a
   pass has two or more looks, in order of time, is also checked on every run.
 - The rotations that give the mount angles. They're compared with separate geometry, on a crowded day
   of simulated orbits.
-- All that's printed, including the totals, peak rates and reasons, the warnings and the exit codes.
+- The stations' distances, which are compared with separate geometry too.
+- All that's printed, including the totals, peak rates and reasons, the warnings' words, number and
+  order, and the exit codes. That a warning changes no schedule, track or exit code.
 - Which station wins a tie, how early a handoff comes, and that there are few segments.
 - That a pass is split at all, and any coverage beyond the longest stretch. On small passes with one to
   four free stations, it's compared with an exhaustive search. The planner covers a whole pass whenever

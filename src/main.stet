@@ -20,6 +20,17 @@ type Command =
 
 Options is cli.Cli { command as "COMMAND" }
 
+// No look without a range is turned into the angles of a station that's over 30 m from the origin,
+// unless its pass has been warned of.
+claim before mounts.track(origin, station, looks) {
+  if mounts.distance_m(origin, station.location) > 30
+      and any look in looks { look.range_km is none } {
+    last warn_if_ranges_are_needed(_, pass, outlier) returned _
+      and outlier is not none
+      and identical(pass.looks, looks)
+  }
+}
+
 // The ways that a run can fail. Each one holds the message for the user.
 type Failure = bad_input(Text) | write_failed(Text)
 
@@ -41,6 +52,9 @@ fn print(text: Str) {
 
 // This comes before the pass's output, since a write may fail after some of that has been read.
 fn warn_if_ranges_are_needed(plan: Plan, pass: Pass, outlier: Outlier?) {
+  claim io.print_error called
+    == (outlier is not none and any look in pass.looks { look.range_km is none })
+
   if outlier is some(farthest) and ranges.are_missing(pass) {
     io.print_error("keyhole: {report.ranges_warning(pass.name, plan.stations, farthest)}")
   }
