@@ -1,28 +1,7 @@
 # Notes
 
 ## Open questions about the spec
-- **Should a rate be averaged over looks that are very close together?** Each step is rounded to
-  whole millidegrees and has to be within the limit by itself. At 10 ms apart that adds up to 0.1
-  degrees a second, and at 1 ms up to 1, which can chop a pass that a slow mount could follow.
-- **Must a schedule cover the most that's possible?** The spec doesn't ask that, and the planner can
-  fall short in two ways. A station never drops a satellite that it could still follow, with nobody
-  to take over, though a head start on its slew might win back more. And the search is cut down if
-  a station has more than four separate stretches of one pass, or there are very many ways to share
-  it.
-- **Is a mask measured from the horizon, or from a tilted mount's base?** The spec doesn't say, so
-  a look has to clear it in both frames. That never points an antenna into the ground or below its
-  own base, but it costs a tilted station some time at the low ends of a pass.
-- **Where is the overlap margin, and do rate limits apply in it?** It's taken to be the time just
-  before the handoff. Both antennas are on the satellite then, so both have to be within their rate
-  limits, as well as above their masks.
-- **What if two stations could meet, but not for the whole margin?** Then there's no handoff. The
-  pass is uncovered for at least the margin while the second station acquires it.
-- **What happens between samples?** A mount is taken to turn evenly on each axis, so a rate is the
-  step between two samples divided by their time apart. Segments begin and end at samples.
-- **Who gets a station that two passes want at once?** The pass that's listed first.
-- **How many passes may a plan have?** There's no limit, but the time grows with their square unless
-  they're listed in order of time. In reverse, 20,000 take half a second, and 100,000 take 14 s.
-- **Do mounts have end stops or a cable wrap?** The spec gives none, so none is modeled.
+None.
 
 ## Rules that must always hold
 1. No segment asks a mount for an azimuth or elevation rate above that station's limit, or for a
@@ -42,14 +21,30 @@
 ## Other rules that a user would notice
 - A look that's exactly at the mask counts as above it, and a rate that's exactly at the limit is
   allowed.
+- A look has to clear a station's mask twice: above the horizon, and above its mount's own base. That
+  costs a tilted station some time at the low ends of a pass.
+- A mount is taken to turn evenly on each axis between two looks. Rates aren't averaged over close
+  looks, so each step has to be within the limit by itself.
+- The overlap margin is the time just before a handoff. Both antennas are on the satellite then, so
+  both have to be within their rate limits, as well as above their masks.
+- If two stations could meet, but not for the whole margin, there's no handoff. The pass is uncovered
+  for at least the margin while the second station acquires it.
+- A station that two passes want at once goes to the one that's listed first.
+- A plan may have any number of passes, in any order. The time grows with their square unless they're
+  in order of time: in reverse, 20,000 take half a second, and 100,000 take 14 s.
 - Mount angles are rounded to the nearest millidegree, and rates are then rounded up. Rate limits,
   masks and the margin may have at most three decimals.
 - On the mount's own axis, the azimuth stays where it was.
 - The planner prefers more time covered, and then fewer segments. Of stations that could each follow
   a whole pass, it takes the one that's listed first.
+- A schedule needn't cover the most that's possible, but a change mustn't cover less than today's
+  planner does. That can fall short in two ways. A station never drops a satellite that it could
+  still follow, with nobody to take over, though a head start on its slew might win back more. And
+  the search is cut down if a station has more than four separate stretches of one pass, or there are
+  very many ways to share it.
 - A handoff comes as early as it can, which gives the outgoing mount the most time to slew.
-- Between segments, a mount slews the shorter way around at its rate limits. Acceleration isn't
-  modeled, and a mount can be anywhere for its first segment.
+- Between segments, a mount slews the shorter way around at its rate limits. Acceleration, end
+  stops and cable wraps aren't modeled, and a mount can be anywhere for its first segment.
 - A pass has a range on all of its looks or on none. Names are single words, and no two stations or
   two passes share one.
 - A station's distance is the straight line from the origin, heights included, to the nearest meter.
