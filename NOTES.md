@@ -12,11 +12,13 @@ None.
 4. A mount never sees a spurious full turn: each azimuth step is above -180,000 millidegrees and
    at most 180,000.
 5. An antenna is never wanted in two places at once, and always has time to turn from the end of
-   one segment to the start of its next, within its limits.
-6. A pass that one free station can follow from end to end is neither split nor left uncovered.
+   one segment to the start of its next, within its limits and by the way that its stops allow.
+6. A pass that one free station can follow from end to end, on any one wrap, is neither split nor
+   left uncovered.
 7. If a station is over 30 m from the origin, no pass without ranges is scheduled or tracked without
    a warning.
 8. A warning never changes a schedule, a track or an exit code.
+9. No segment, overlap or slew takes a mount past an end stop.
 
 ## Other rules that a user would notice
 - A look that's exactly at the mask counts as above it, and a rate that's exactly at the limit is
@@ -29,22 +31,31 @@ None.
   both have to be within their rate limits, as well as above their masks.
 - If two stations could meet, but not for the whole margin, there's no handoff. The pass is uncovered
   for at least the margin while the second station acquires it.
-- A station that two passes want at once goes to the one that's listed first.
+- A station that two passes want at once goes to the one that's listed first. A pass that's listed
+  later never changes the segments or wraps of an earlier one, even if it comes first in time.
 - A plan may have any number of passes, in any order. The time grows with their square unless they're
   in order of time: in reverse, 20,000 take half a second, and 100,000 take 14 s.
 - Mount angles are rounded to the nearest millidegree, and rates are then rounded up. Rate limits,
   masks and the margin may have at most three decimals.
 - On the mount's own axis, the azimuth stays where it was.
 - The planner prefers more time covered, and then fewer segments. Of stations that could each follow
-  a whole pass, it takes the one that's listed first.
+  a whole pass, it takes the one that's listed first. It chooses wraps by the same preferences, and
+  a pass gets at least the longest stretch that one free station could follow on one wrap.
+- If a segment could be flown on several wraps, with the same times and the same overlap, it takes
+  the one whose first position is nearest the middle of the stops, and the lower on a tie. If one
+  station's segments of a pass depend on each other's wraps, the earliest chooses first.
 - A schedule needn't cover the most that's possible, but a change mustn't cover less than today's
   planner does. That can fall short in two ways. A station never drops a satellite that it could
   still follow, with nobody to take over, though a head start on its slew might win back more. And
   the search is cut down if a station has more than four separate stretches of one pass, or there are
   very many ways to share it.
 - A handoff comes as early as it can, which gives the outgoing mount the most time to slew.
-- Between segments, a mount slews the shorter way around at its rate limits. Acceleration, end
-  stops and cable wraps aren't modeled, and a mount can be anywhere for its first segment.
+- Between segments, a mount slews at its rate limits: from position to position if it has stops,
+  and otherwise the shorter way around. Acceleration isn't modeled, and a mount can be anywhere for
+  its first segment.
+- A mount that's exactly at a stop is between its stops.
+- A mount with stops follows the unwrapped azimuth for a whole segment and its overlap. So a step of
+  exactly half a turn goes clockwise, and is `az_stop` even if the other way would fit.
 - A pass has a range on all of its looks or on none. Names are single words, and no two stations or
   two passes share one.
 - A station's distance is the straight line from the origin, heights included, to the nearest meter.
@@ -56,5 +67,7 @@ None.
 - A `#` starts a comment even inside a word, so `pass NOAA#19` is named NOAA.
 - A leap second is read as the second after it, so a pass can't have looks at both.
 - An uncovered interval gives one reason for each of a station's steps: the first that applies of
-  `mask`, `az_rate`, `el_rate` and `busy`, or else `slew or margin`. Others may lie behind it.
+  `mask`, `az_rate`, `el_rate`, `az_stop` and `busy`, or else `slew or margin`. Others may lie behind
+  it. A step is `az_stop` if it fits between the stops on no wrap, and `busy` only if passes that are
+  already scheduled rule out every wrap that it fits on. Unwinding within a pass is `slew or margin`.
 - A segment's peak rates leave out the overlap before it takes over.
