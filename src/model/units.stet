@@ -12,6 +12,10 @@ pub type Azimuth = Int where 0 <= it < full_turn
 pub type AzimuthStep = Int where -half_turn < it <= half_turn
 pub type Elevation = Int where -quarter_turn <= it <= quarter_turn
 
+// A mount's position is its azimuth plus some whole turns. An end stop is within two turns of 0.
+pub type Stop = Int where -2 * full_turn <= it <= 2 * full_turn
+pub type Turns = Int where -2 <= it <= 3  // enough for any position up to a turn past a stop
+
 // Millidegrees per second.
 pub type Rate = Int where it >= 0
 
