@@ -39,7 +39,7 @@ pub fn schedule(pass_name: Str, stations: [Station], pass: PassSchedule) -> Text
 fn duration(interval: Interval) -> Int { interval.end - interval.start }
 
 fn peak_rates(seen: PassViews, segment: Segment) -> Text {
-  pointings = seen.views[segment.station].pointings
+  pointings = segments.pointings(seen, segment)
   var azimuth = 0, elevation = 0
   for step in segment.first..segment.last {
     azimuth = max(azimuth, motion.azimuth_rate(pointings[step], pointings[step + 1]))
@@ -64,6 +64,7 @@ table describe(obstacle: Obstacle) -> Str {
   :mask           => "mask"
   :azimuth_rate   => "az_rate"
   :elevation_rate => "el_rate"
+  :azimuth_stop   => "az_stop"
   :busy           => "busy"
   :changeover     => "slew or margin"
 }

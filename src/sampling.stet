@@ -2,6 +2,7 @@
 // them. The mount then stays within its limits, but swings around the satellite and loses it.
 import geometry/mounts
 import handoff/roster { PassSchedule }
+import handoff/segments
 import model/motion { Pointing }
 import model/units { Time }
 
@@ -15,7 +16,7 @@ pub fn worst_detour(pass: PassSchedule) -> Detour? {
   var worst: Detour? = none
   for interval in pass.intervals {
     segment = interval.segment else continue
-    pointings = pass.seen.views[segment.station].pointings
+    pointings = segments.pointings(pass.seen, segment)
     for step in segment.acquire..segment.last {
       degrees = stray(pointings, step)
       if degrees > (worst?.degrees else tolerated_degrees) {

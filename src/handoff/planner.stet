@@ -7,7 +7,8 @@ part planner_proofs
 
 import model/units { Milliseconds }
 import ./segments { Segment, is_flyable, leaves_time_to_slew, may_come_after }
-import ./windows { PassViews, View, Window, can_follow, can_reach, times_rise }
+import ./windows { PassViews, Spot, Window, can_reach, is_open, is_spot, times_rise }
+import ./wraps { most_wraps }
 
 // A satellite gives a station two or three windows, but noisy looks can give it thousands. These
 // two limits keep the work in proportion to the pass.
@@ -26,8 +27,8 @@ type Route {
 
 fn Route.rank(self) -> (Int, Int) { (@covered, -@segment_count) }
 
-// For each station, the look at which a route last let go of it.
-type Releases = List<Size?>
+// For each station, where a route last let go of it.
+type Releases = List<Spot?>
 
 // Returns the segments in order of time. `windows` are in the order that they end.
 internal fn choose_segments(
@@ -35,7 +36,7 @@ internal fn choose_segments(
   margin: Milliseconds,
   windows: [Window],
 ) -> List<Segment> {
-  proved require every w in windows { can_follow(pass, w.station, w.first, w.last) }
+  proved require every w in windows { is_open(pass, w) }
   proved require every i in 1..windows.size { windows[i - 1].last <= windows[i].last }
   claim segments.is_chain(pass, margin, result)
   claim segments.has_time_for_slews(pass, result)
@@ -57,12 +58,12 @@ fn find_routes(
   margin: Milliseconds,
   windows: [Window],
 ) -> (List<Route>, List<Releases>) {
-  proved require every w in windows { can_follow(pass, w.station, w.first, w.last) }
+  proved require every w in windows { is_open(pass, w) }
   claim never panics
   claim are_sound(pass, margin, result.0, result.1)
   claim beat_their_windows(pass, result.0, windows)
 
-  by_station = windows_by_station(pass, windows)
+  by_wrap = windows_by_wrap(pass, windows)
   var routes = List.filled_by(windows.size, at => first_route(pass, windows, at))
   var releases = routes.map(route => releases_after(pass, [], [], route))
 
@@ -71,7 +72,7 @@ fn find_routes(
   for at in 0..routes.size {
     invariant are_offers(pass, margin, routes, releases, windows.size, offers)
 
-    add_offers(edit offers, pass, margin, windows, by_station, routes, releases, at)
+    add_offers(edit offers, pass, margin, windows, by_wrap, routes, releases, at)
   }
 
   // For each window, the best routes into it.
@@ -100,41 +101,43 @@ fn find_routes(
       rivals[offer.window].push(routes.size)
       routes.push(offer)
       releases.push(released)
-      add_offers(edit offers, pass, margin, windows, by_station, routes, releases, routes.size - 1)
+      add_offers(edit offers, pass, margin, windows, by_wrap, routes, releases, routes.size - 1)
     }
   }
 
   (routes, releases)
 }
 
-fn windows_by_station(pass: PassViews, windows: [Window]) -> List<List<Size>> {
-  proved require every w in windows { w.station < pass.views.size }
+// Groups the windows by station, and then by wrap. No two of a group overlap.
+fn windows_by_wrap(pass: PassViews, windows: [Window]) -> List<List<Size>> {
+  proved require every w in windows { is_open(pass, w) }
   claim never panics
   claim are_positions(result, windows.size)
 
-  var found = List.filled(pass.views.size, List<Size>())
+  var found = List.filled(pass.views.size * most_wraps, List<Size>())
   for at, window in windows {
-    invariant found.size == pass.views.size and are_positions(found, windows.size)
+    invariant found.size == pass.views.size * most_wraps and are_positions(found, windows.size)
 
-    found[window.station].push(at)
+    found[window.station * most_wraps + window.wrap].push(at)
   }
 
+  found.retain(group => not group.is_empty())
   found
 }
 
 fn first_route(pass: PassViews, windows: [Window], at: Size) -> Route {
   proved require at < windows.size
-  proved require every w in windows { can_follow(pass, w.station, w.first, w.last) }
+  proved require every w in windows { is_open(pass, w) }
   claim never panics
   claim result.previous is none and result.segment.acquire == result.segment.first
   claim is_flyable(pass, result.segment) and is_tallied(pass, [], result)
   claim beats_window(pass, result.covered, result.segment_count, windows[at])
 
-  Window { station, first, last } = windows[at]
+  Window { station, wrap, first, last } = windows[at]
   proof times_rise(pass, 0, first)
   proof times_rise(pass, first, last)
   Route {
-    segment: Segment { station, acquire: first, first, last },
+    segment: Segment { station, wrap, acquire: first, first, last },
     window: at,
     previous: none,
     covered: pass.times[last] - pass.times[first],
@@ -148,20 +151,20 @@ fn add_offers(
   pass: PassViews,
   margin: Milliseconds,
   windows: [Window],
-  by_station: [List<Size>],
+  by_wrap: [List<Size>],
   routes: [Route],
   releases: [Releases],
   at: Size,
 ) {
-  proved require every w in windows { can_follow(pass, w.station, w.first, w.last) }
-  proved require are_positions(by_station, windows.size)
+  proved require every w in windows { is_open(pass, w) }
+  proved require are_positions(by_wrap, windows.size)
   proved require are_sound(pass, margin, routes, releases) and at < routes.size
   proved require are_offers(pass, margin, routes, releases, windows.size, offers)
   claim never panics
   claim are_offers(pass, margin, routes, releases, windows.size, offers)
 
   route = routes[at]
-  for candidates in by_station {
+  for candidates in by_wrap {
     invariant are_offers(pass, margin, routes, releases, windows.size, offers)
 
     for window in shortlist(pass, margin, route.segment, releases[at], windows, candidates) {
@@ -196,7 +199,7 @@ fn make_room(
   released: Releases,
 ) -> Bool {
   proved require releases.size == routes.size and every at in rivals { at < routes.size }
-  proved require are_looks(pass, released) and every each in releases { are_looks(pass, each) }
+  proved require are_spots(pass, released) and every each in releases { are_spots(pass, each) }
   claim never panics
   claim every at in rivals { at < routes.size }
 
@@ -218,14 +221,14 @@ fn outdoes(
   other: Route,
   other_releases: Releases,
 ) -> Bool {
-  proved require are_looks(pass, releases) and are_looks(pass, other_releases)
+  proved require are_spots(pass, releases) and are_spots(pass, other_releases)
   claim never panics
 
   if route.rank() < other.rank() or route.segment.acquire > other.segment.acquire { return false }
   for station, view in pass.views {
     released = releases[station] else continue
     other_released = other_releases[station] else return false
-    if not view.limits.can_turn(view.pointings[released], view.pointings[other_released]) {
+    if not view.limits.can_turn(view.pointing(released), view.pointing(other_released)) {
       return false
     }
   }
@@ -235,28 +238,31 @@ fn outdoes(
 
 // `earlier` has the releases of each route that this one may extend.
 fn releases_after(pass: PassViews, routes: [Route], earlier: [Releases], route: Route) -> Releases {
-  proved require every each in earlier { are_looks(pass, each) }
+  proved require every each in earlier { are_spots(pass, each) }
   proved require is_flyable(pass, route.segment)
   proved require if route.previous is some(previous) {
     previous < earlier.size <= routes.size and is_flyable(pass, routes[previous].segment)
   }
 
   claim never panics
-  claim are_looks(pass, result)
+  claim are_spots(pass, result)
   claim are_releases_of(pass, routes, earlier, route, result)
 
   var releases: Releases = List.filled(pass.views.size, none)
   if route.previous is some(previous) {
     outgoing = routes[previous].segment
     releases = earlier[previous]
-    releases[outgoing.station] = min(outgoing.last, route.segment.first)
+    releases[outgoing.station] = Spot {
+      wrap: outgoing.wrap,
+      look: min(outgoing.last, route.segment.first),
+    }
   }
 
-  releases[route.segment.station] = route.segment.last
+  releases[route.segment.station] = route.segment.end()
   releases
 }
 
-// Returns those of one station's windows that are worth trying after `from`. They include ones
+// Returns those of one group's windows that are worth trying after `from`. They include ones
 // that end before it does, since a handoff gives the outgoing mount a head start on its slew.
 fn shortlist(
   pass: PassViews,
@@ -266,9 +272,9 @@ fn shortlist(
   windows: [Window],
   candidates: [Size],
 ) -> List<Size> {
-  proved require is_flyable(pass, from) and are_looks(pass, releases)
+  proved require is_flyable(pass, from) and are_spots(pass, releases)
   proved require every at in candidates { at < windows.size }
-  proved require every w in windows { can_follow(pass, w.station, w.first, w.last) }
+  proved require every w in windows { is_open(pass, w) }
   claim never panics
   claim every at in result { at < windows.size }
 
@@ -292,8 +298,8 @@ fn entry(
   releases: Releases,
   window: Window,
 ) -> Segment? {
-  proved require is_flyable(pass, from) and are_looks(pass, releases)
-  proved require can_follow(pass, window.station, window.first, window.last)
+  proved require is_flyable(pass, from) and are_spots(pass, releases)
+  proved require is_open(pass, window)
   claim never panics
   claim if result is some(next) {
     is_flyable(pass, next)
@@ -306,30 +312,37 @@ fn entry(
 }
 
 // Returns the first look of the window that the mount has time to slew to from its release.
-fn first_ready_look(pass: PassViews, window: Window, release: Size?) -> Size? {
-  proved require can_follow(pass, window.station, window.first, window.last)
-  proved require (release else 0) < pass.times.size
+fn first_ready_look(pass: PassViews, window: Window, release: Spot?) -> Size? {
+  proved require is_open(pass, window)
+  proved require if release is some(released) { is_spot(pass, window.station, released) }
   claim never panics
   claim if result is some(ready) {
     window.first <= ready <= window.last
       and if release is some(released) {
-        every look in ready..window.last { can_reach(pass, window.station, released, look) }
+        every look in ready..window.last {
+          can_reach(pass, window.station, released, Spot { wrap: window.wrap, look })
+        }
       }
   }
 
   some(released) = release else return window.first
-  View { limits, pointings, is_busy: _ } = pass.views[window.station]
+  view = pass.views[window.station]
+  from = view.pointing(released)
+  pointings = view.wraps[window.wrap].pointings
 
   // Within a window the mount keeps up, so if it can reach one look, it can reach all later ones.
-  if not limits.can_turn(pointings[released], pointings[window.last]) { return none }
+  if not view.limits.can_turn(from, pointings[window.last]) { return none }
   too_soon = pointings[window.first..window.last].partition_point(
-    target => not limits.can_turn(pointings[released], target)
+    target => not view.limits.can_turn(from, target)
   )
   ready = window.first + too_soon
-  prove can_reach(pass, window.station, released, ready)
-  prove every look in ready..window.last { can_reach(pass, window.station, released, look) } by {
-    windows.following_reaches(pass, window.station, ready, look)
-    windows.reaches_join(pass, window.station, released, ready, look)
+  spec met = Spot { wrap: window.wrap, look: ready }
+  prove can_reach(pass, window.station, released, met)
+  prove every look in ready..window.last {
+    can_reach(pass, window.station, released, Spot { ..met, look })
+  } by {
+    windows.following_reaches(pass, window.station, met, Spot { ..met, look })
+    windows.reaches_join(pass, window.station, released, met, Spot { ..met, look })
   }
 
   ready

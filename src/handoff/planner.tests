@@ -1,10 +1,15 @@
 import random
 import ./search
-import ./sketches { sketch }
+import ./sketches { sketch, sketch_with_stops }
 
 // Draws the plan with a character for each step: the station's letter, or a dash if it's uncovered.
-fn drawn(margin: Milliseconds, stations: [Str]) -> Text {
-  pass = sketch(stations)
+fn drawn(margin: Milliseconds, stations: [Str]) -> Text { drawing_of(sketch(stations), margin) }
+
+fn drawn_with_stops(margin: Milliseconds, stations: [(Int, Int, Str)]) -> Text {
+  drawing_of(sketch_with_stops(stations), margin)
+}
+
+fn drawing_of(pass: PassViews, margin: Milliseconds) -> Text {
   var steps = List.filled(pass.times.size - 1, u8('-'))
   for segment in choose_segments(pass, margin, pass.windows()) {
     for step in segment.first..segment.last { steps[step] = u8('a' + segment.station) }
@@ -72,6 +77,27 @@ test "a short window is passed over if using it would lose more" {
 
 test "uses as few handoffs as it can" {
   expect drawn(1000, ["00000....", ".00000...", "..00000..", "...000000"]) == "aaaadddd"
+}
+
+test "a pass isn't split if it fits on any one wrap" {
+  expect drawn_with_stops(0, [(0, 8, "67012"), (-2, 8, "67012")]) == "bbbb"
+}
+
+test "a station that meets a stop hands off" {
+  expect drawn_with_stops(1000, [(0, 8, "5670123"), (-1, 4, "5670123")]) == "aaabbb"
+}
+
+test "a station that meets a stop unwinds, and takes the pass up again" {
+  // It has to go back from 8 to 2.
+  expect drawn_with_stops(0, [(0, 8, "1234567012222222222")]) == "aaaaaaa------aaaaa"
+}
+
+test "a station waits on the far side of a stop if that covers more" {
+  expect drawn_with_stops(0, [(0, 8, "567012222222")]) == "---aaaaaaaa"
+}
+
+test "a station unwinds while another carries the pass" {
+  expect drawn_with_stops(1000, [(0, 8, "123456701222"), (0, 8, "..11111111..")]) == "aaabbbbbaaa"
 }
 
 // Whether each station is above its mask at each look. Nobody has to slew.

@@ -11,7 +11,7 @@ spec fn are_sound(
     and are_linked(pass, margin, routes)
     and are_releases(pass, routes, releases)
     and are_tallied(pass, routes)
-    and every each in releases { are_looks(pass, each) }
+    and every each in releases { are_spots(pass, each) }
 }
 
 // The routes would still be sound with this one added.
@@ -67,10 +67,10 @@ spec fn are_linked(pass: PassViews, margin: Milliseconds, routes: [Route]) -> Bo
 }
 
 // The segment's station has time to slew to it from where it was released, if it has been used.
-spec fn is_ready(pass: PassViews, releases: [Size?], segment: Segment) -> Bool {
+spec fn is_ready(pass: PassViews, releases: [Spot?], segment: Segment) -> Bool {
   segment.station < releases.size
     and if releases[segment.station] is some(released) {
-      can_reach(pass, segment.station, released, segment.acquire)
+      can_reach(pass, segment.station, released, segment.start())
     }
 }
 
@@ -94,17 +94,20 @@ spec fn are_releases_of(
   routes: [Route],
   earlier: [Releases],
   route: Route,
-  releases: [Size?],
+  releases: [Spot?],
 ) -> Bool {
   releases.size == pass.views.size and every station in 0..releases.size {
     if station == route.segment.station {
-      releases[station] == route.segment.last
+      releases[station] == route.segment.end()
     } else if route.previous is some(previous) {
       previous < routes.size
         and previous < earlier.size
         and station < earlier[previous].size
         and if station == routes[previous].segment.station {
-          releases[station] == min(routes[previous].segment.last, route.segment.first)
+          releases[station] == Spot {
+            wrap: routes[previous].segment.wrap,
+            look: min(routes[previous].segment.last, route.segment.first),
+          }
         } else {
           releases[station] == earlier[previous][station]
         }
@@ -115,15 +118,15 @@ spec fn are_releases_of(
 }
 
 // A station that's ready for one segment is also ready for any that it can go on to from there.
-proof fn stays_ready(pass: PassViews, releases: [Size?], segment: Segment, later: Segment) {
+proof fn stays_ready(pass: PassViews, releases: [Spot?], segment: Segment, later: Segment) {
   require is_ready(pass, releases, segment), is_flyable(pass, segment)
   require later.station == segment.station, leaves_time_to_slew(pass, segment, later)
   claim is_ready(pass, releases, later)
 
   if releases[segment.station] is some(released) {
-    windows.following_reaches(pass, segment.station, segment.acquire, segment.last)
-    windows.reaches_join(pass, segment.station, released, segment.acquire, segment.last)
-    windows.reaches_join(pass, segment.station, released, segment.last, later.acquire)
+    windows.following_reaches(pass, segment.station, segment.start(), segment.end())
+    windows.reaches_join(pass, segment.station, released, segment.start(), segment.end())
+    windows.reaches_join(pass, segment.station, released, segment.end(), later.start())
   }
 }
 
@@ -157,8 +160,9 @@ spec fn beat_their_windows(pass: PassViews, routes: [Route], windows: [Window]) 
   }
 }
 
-// There's a release for each station, and it's one of the pass's looks.
-spec fn are_looks(pass: PassViews, releases: [Size?]) -> Bool {
-  releases.size == pass.views.size
-    and every release in releases { (release else 0) < pass.times.size }
+// There's a release for each station, at one of the pass's looks and on one of its own wraps.
+spec fn are_spots(pass: PassViews, releases: [Spot?]) -> Bool {
+  releases.size == pass.views.size and every station, release in releases {
+    if release is some(spot) { is_spot(pass, station, spot) }
+  }
 }

@@ -6,7 +6,8 @@ import model/units { Milliseconds, Time }
 import ./diary { Diary, Visit, free_steps_join, is_free }
 import ./segments { Segment }
 import ./timeline { Interval }
-import ./windows { PassViews, View }
+import ./windows { PassViews, View, Wrap }
+import ./wraps
 
 pub type Roster { margin: Milliseconds, diaries: List<Diary> }
 
@@ -34,7 +35,10 @@ pub fn Roster.add_pass(
 
   // The schedule is for the pass that was given, so all of timeline's claims hold of it.
   claim result.seen.times == times and are_views(old @diaries, result.seen.views)
-  claim every station, view in result.seen.views { view.pointings == (old tracks)[station] }
+  claim every station, view in result.seen.views {
+    has_paths(view, wraps.paths(view.limits.stops, (old tracks)[station]))
+  }
+
   claim result.intervals == timeline.schedule(result.seen, @margin)
 
   // No segment clashes with an earlier pass, and later passes will find each one booked.
@@ -45,7 +49,9 @@ pub fn Roster.add_pass(
   var views = List<View>()
   for station, pointings in take tracks {
     invariant are_views(@diaries[..station], views)
-    invariant every s, view in views { view.pointings == (old tracks)[s] }
+    invariant every s, view in views {
+      has_paths(view, wraps.paths(view.limits.stops, (old tracks)[s]))
+    }
 
     views.push(view_of(@diaries[station], pointings))
   }
@@ -56,7 +62,7 @@ pub fn Roster.add_pass(
     if interval.segment is some(segment) {
       free_steps_join(
         @diaries[segment.station],
-        seen.views[segment.station].pointings,
+        segments.pointings(seen, segment),
         segment.acquire,
         segment.last,
       )
@@ -67,18 +73,29 @@ pub fn Roster.add_pass(
   PassSchedule { seen, intervals }
 }
 
-fn view_of(diary: Diary, take pointings: List<Pointing>) -> View {
-  proved require pointings.size >= 2
-    and every i in 1..pointings.size { pointings[i - 1].time < pointings[i].time }
+fn view_of(diary: Diary, take track: List<Pointing>) -> View {
+  proved require is_in_order(track)
   claim never panics
-  claim is_view(diary, result) and result.pointings == old pointings
+  claim is_view(diary, result) and has_paths(result, wraps.paths(diary.limits.stops, old track))
+
+  var found = List<Wrap>()
+  paths = wraps.paths(diary.limits.stops, track)
+  for path in take paths { found.push(wrap_of(diary, path)) }
+
+  View { limits: diary.limits, wraps: found }
+}
+
+fn wrap_of(diary: Diary, take pointings: List<Pointing>) -> Wrap {
+  proved require is_in_order(pointings)
+  claim never panics
+  claim is_wrap(diary, result) and result.pointings == old pointings
 
   is_busy = List.filled_by(pointings.size - 1, step => not diary.has_room(Visit {
     from: pointings[step],
     to: pointings[step + 1],
   }))
 
-  View { limits: diary.limits, pointings, is_busy }
+  Wrap { pointings, is_busy }
 }
 
 fn book_segments(edit diaries: List<Diary>, seen: PassViews, intervals: [Interval]) {
@@ -94,20 +111,30 @@ fn book_segments(edit diaries: List<Diary>, seen: PassViews, intervals: [Interva
     invariant every later in at..intervals.size { is_clear(diaries, seen, intervals[later]) }
 
     segment = interval.segment else continue
-    pointings = seen.views[segment.station].pointings
+    pointings = segments.pointings(seen, segment)
     visit = Visit { from: pointings[segment.acquire], to: pointings[segment.last] }
-    proof windows.following_reaches(seen, segment.station, segment.acquire, segment.last)
+    proof windows.following_reaches(seen, segment.station, segment.start(), segment.end())
     diaries[segment.station].book(visit)
   }
 }
 
-// A step is busy exactly when some booking is in its way.
+spec fn is_in_order(pointings: [Pointing]) -> Bool {
+  pointings.size >= 2 and every i in 1..pointings.size { pointings[i - 1].time < pointings[i].time }
+}
+
+spec fn has_paths(view: View, paths: [List<Pointing>]) -> Bool {
+  view.wraps.size == paths.size and every at, wrap in view.wraps { wrap.pointings == paths[at] }
+}
+
+// A step is busy on a wrap exactly when some booking is in its way.
+spec fn is_wrap(diary: Diary, wrap: Wrap) -> Bool {
+  wrap.is_busy.size == wrap.pointings.size - 1 and every step, is_busy in wrap.is_busy {
+    is_busy == not is_free(diary, wrap.pointings[step], wrap.pointings[step + 1])
+  }
+}
+
 spec fn is_view(diary: Diary, view: View) -> Bool {
-  view.limits == diary.limits
-    and view.is_busy.size == view.pointings.size - 1
-    and every step, is_busy in view.is_busy {
-      is_busy == not is_free(diary, view.pointings[step], view.pointings[step + 1])
-    }
+  view.limits == diary.limits and every wrap in view.wraps { is_wrap(diary, wrap) }
 }
 
 spec fn are_views(diaries: [Diary], views: [View]) -> Bool {
@@ -120,8 +147,8 @@ spec fn is_clear(diaries: [Diary], seen: PassViews, interval: Interval) -> Bool 
       and segments.is_flyable(seen, segment)
       and is_free(
         diaries[segment.station],
-        seen.views[segment.station].pointings[segment.acquire],
-        seen.views[segment.station].pointings[segment.last],
+        segments.pointings(seen, segment)[segment.acquire],
+        segments.pointings(seen, segment)[segment.last],
       )
   }
 }
@@ -147,8 +174,8 @@ spec fn is_visit(seen: PassViews, interval: Interval, station: Int, visit: Visit
   interval.segment is some(segment)
     and segment.station == station
     and segments.is_flyable(seen, segment)
-    and visit.from == seen.views[station].pointings[segment.acquire]
-    and visit.to == seen.views[station].pointings[segment.last]
+    and visit.from == segments.pointings(seen, segment)[segment.acquire]
+    and visit.to == segments.pointings(seen, segment)[segment.last]
 }
 
 spec fn are_tracks(times: [Time], tracks: [List<Pointing>]) -> Bool {

@@ -1,16 +1,27 @@
 // Segments, and the rules for when one may come after another.
 pub module
 
+import model/motion { Pointing }
 import model/units { Milliseconds }
-import ./windows { PassViews, Window }
+import ./windows { PassViews, Spot, Window }
 
 // A station carries the pass from look `first` to look `last`. It's on the satellite from look
-// `acquire`, which is earlier than `first` only for the overlap of a handoff.
-pub data Segment { station: Size, acquire: Size, first: Size, last: Size }
+// `acquire`, which is earlier than `first` only for the overlap of a handoff. It stays on one wrap.
+pub data Segment { station: Size, wrap: Size, acquire: Size, first: Size, last: Size }
+
+pub fn Segment.start(self) -> Spot { Spot { wrap: @wrap, look: @acquire } }
+pub fn Segment.end(self) -> Spot { Spot { wrap: @wrap, look: @last } }
+
+// Returns where the segment's mount would point at every look of the pass.
+pub fn pointings(pass: PassViews, segment: Segment) -> [Pointing] {
+  require segment.station < pass.views.size, segment.wrap < pass.views[segment.station].wraps.size
+
+  pass.views[segment.station].wraps[segment.wrap].pointings
+}
 
 pub spec fn is_flyable(pass: PassViews, segment: Segment) -> Bool {
   segment.acquire <= segment.first < segment.last
-    and windows.can_follow(pass, segment.station, segment.acquire, segment.last)
+    and windows.can_follow(pass, segment.station, segment.wrap, segment.acquire, segment.last)
 }
 
 // Either `next` takes over after both stations have tracked for the margin, or it starts after a
@@ -46,7 +57,7 @@ pub spec fn is_chain(pass: PassViews, margin: Milliseconds, chain: [Segment]) ->
 // If two segments have the same station, it can slew from the end of one to the start of the other.
 pub spec fn leaves_time_to_slew(pass: PassViews, earlier: Segment, later: Segment) -> Bool {
   earlier.station != later.station
-    or windows.can_reach(pass, later.station, earlier.last, later.acquire)
+    or windows.can_reach(pass, later.station, earlier.end(), later.start())
 }
 
 pub spec fn has_time_for_slews(pass: PassViews, chain: [Segment]) -> Bool {
@@ -65,10 +76,11 @@ internal fn continuation(
   ready: Size,
 ) -> Segment? {
   proved require is_flyable(pass, previous)
-  proved require windows.can_follow(pass, window.station, window.first, window.last)
+  proved require windows.is_open(pass, window)
   require window.first <= ready <= window.last
   claim if result is some(next) {
     next.station == window.station
+      and next.wrap == window.wrap
       and ready <= next.acquire
       and next.last == window.last
       and is_flyable(pass, next)
@@ -84,20 +96,20 @@ internal fn continuation(
     }
   }
 
-  Window { station, last, .. } = window
+  Window { station, wrap, last, .. } = window
   var after_break = previous.last + 1
   if station != previous.station {
     acquire = max(ready, previous.acquire)
     handoff = max(look_after(pass, acquire, margin), previous.first + 1)
     if handoff <= previous.last and handoff < last {
-      return Segment { station, acquire, first: handoff, last }
+      return Segment { station, wrap, acquire, first: handoff, last }
     }
 
     after_break = max(after_break, look_after(pass, previous.last, margin))
   }
 
   first = max(ready, after_break)
-  if first < last { Segment { station, acquire: first, first, last } } else { none }
+  if first < last { Segment { station, wrap, acquire: first, first, last } } else { none }
 }
 
 // Returns the first look that's at least `wait` after `look`, or the number of looks if none is.

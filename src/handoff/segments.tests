@@ -4,8 +4,9 @@ import ./sketches { sketch }
 // next segment is acquired and where it starts.
 fn entry(station: Size, ready: Size, margin: Milliseconds) -> (Int, Int)? {
   pass = sketch(["000009999", "000000000"])
-  previous = Segment { station: 0, acquire: 1, first: 1, last: 4 }
-  next = try continuation(pass, margin, previous, Window { station, first: ready, last: 8 }, ready)
+  previous = Segment { station: 0, wrap: 0, acquire: 1, first: 1, last: 4 }
+  window = Window { station, wrap: 0, first: ready, last: 8 }
+  next = try continuation(pass, margin, previous, window, ready)
   (next.acquire, next.first)
 }
 

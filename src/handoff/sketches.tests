@@ -1,6 +1,7 @@
 // Builds passes for tests from a line of text for each station.
-import model/motion { Limits, Pointing }
-import ./windows { PassViews, View }
+import model/motion { Limits, Pointing, Stops }
+import ./windows { PassViews, View, Wrap }
+import ./wraps
 
 pub const limits = Limits { azimuth_rate: 10_000, elevation_rate: 10_000, mask: 5000 }
 
@@ -8,23 +9,36 @@ pub const limits = Limits { azimuth_rate: 10_000, elevation_rate: 10_000, mask: 
 // azimuth in tens of degrees, so a mount can turn by one digit a second. A caret is at azimuth 0,
 // but too far above the digits to reach in a second.
 pub fn sketch(stations: [Str]) -> PassViews {
-  times = List.filled_by(stations[0].size, i => i * 1000)
-  views = stations.map(line => View {
-    limits,
-    pointings: List.filled_by(line.size, i => pointing(times[i], line.bytes[i])),
-    is_busy: List.filled(line.size - 1, false),
-  })
-
-  PassViews { times: times.map(time => time), views }
+  pass_of(stations.map(line => view_of(limits, line, 10_000)))
 }
 
-fn pointing(time: Int, symbol: u8) -> Pointing {
+// Here a digit is an eighth of a turn, so 7 is next to 0, and a mount can still turn by one digit a
+// second. Each line comes after its station's stops, which are in eighths too.
+pub fn sketch_with_stops(stations: [(Int, Int, Str)]) -> PassViews {
+  pass_of(stations.map(((low, high, line)) => {
+    stops = Stops { low: low * 45_000, high: high * 45_000 }
+    view_of(Limits { ..limits, azimuth_rate: 45_000, stops }, line, 45_000)
+  }))
+}
+
+fn pass_of(views: [View]) -> PassViews {
+  PassViews { times: views[0].wraps[0].pointings.map(each => each.time), views }
+}
+
+fn view_of(mount: Limits, line: Str, per_digit: Int) -> View {
+  track = List.filled_by(line.size, i => pointing(i * 1000, line.bytes[i], per_digit))
+  is_busy = List.filled(line.size - 1, false)
+  paths = wraps.paths(mount.stops, track)
+  View { limits: mount, wraps: paths.map(pointings => Wrap { pointings, is_busy }) }
+}
+
+fn pointing(time: Int, symbol: u8, per_digit: Int) -> Pointing {
   elevation = match symbol {
     '.' => 4999
     '^' => 15_001
     else => 5000
   }
 
-  azimuth = Int(symbol.to_digit(10) else 0) * 10_000
+  azimuth = Int(symbol.to_digit(10) else 0) * per_digit
   Pointing { time, azimuth, elevation, horizon_elevation: elevation }
 }

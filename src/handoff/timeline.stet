@@ -21,21 +21,25 @@ pub fn schedule(pass: PassViews, margin: Milliseconds) -> List<Interval> {
   claim has_clean_breaks(margin, result)
   claim has_time_for_slews(pass, result)
 
-  // At least as much is covered as any one station could follow without a break.
-  claim every station in 0..pass.views.size {
-    every last in 0..pass.times.size {
-      every first in 0..last {
-        if can_follow(pass, station, first, last) {
-          covered_time(result) >= pass.times[last] - pass.times[first]
+  // At least as much is covered as any one station could follow on one wrap without a break.
+  claim every station, view in pass.views {
+    every wrap in 0..view.wraps.size {
+      every last in 0..pass.times.size {
+        every first in 0..last {
+          if can_follow(pass, station, wrap, first, last) {
+            covered_time(result) >= pass.times[last] - pass.times[first]
+          }
         }
       }
     }
   }
 
-  // A pass that one free station can follow is neither split nor left uncovered.
-  claim every station in 0..pass.views.size {
-    if can_follow(pass, station, 0, pass.times.size - 1) {
-      result.size == 1 and result[0].segment is not none
+  // A pass that one free station can follow, on any one wrap, is neither split nor left uncovered.
+  claim every station, view in pass.views {
+    every wrap in 0..view.wraps.size {
+      if can_follow(pass, station, wrap, 0, pass.times.size - 1) {
+        result.size == 1 and result[0].segment is not none
+      }
     }
   }
 
@@ -167,7 +171,7 @@ spec fn is_within_limits(pass: PassViews, interval: Interval) -> Bool {
   if interval.segment is some(segment) {
     segment.acquire < pass.times.size
       and pass.times[segment.acquire] <= interval.start
-      and tracks_throughout(pass, segment.station, pass.times[segment.acquire], interval.end)
+      and tracks_throughout(pass, segment, pass.times[segment.acquire], interval.end)
   }
 }
 
@@ -183,8 +187,8 @@ spec fn is_safe_handoff(
     outgoing.station != incoming.station
       and outgoing.acquire <= incoming.acquire < pass.times.size
       and pass.times[incoming.acquire] <= later.start - margin
-      and tracks_throughout(pass, outgoing.station, pass.times[incoming.acquire], later.start)
-      and tracks_throughout(pass, incoming.station, pass.times[incoming.acquire], later.start)
+      and tracks_throughout(pass, outgoing, pass.times[incoming.acquire], later.start)
+      and tracks_throughout(pass, incoming, pass.times[incoming.acquire], later.start)
   }
 }
 
@@ -217,16 +221,16 @@ spec fn covered_time(intervals: [Interval]) -> Int {
   intervals.sum(each => if each.segment is none { 0 } else { each.end - each.start })
 }
 
-// These times are within the pass, and on every step that has any time between them, the station is
-// free, above its mask and within its rate limits.
-spec fn tracks_throughout(pass: PassViews, station: Int, start: Int, end: Int) -> Bool {
+// These times are within the pass, and on every step that has any time between them, the segment's
+// station is free, above its mask, within its rate limits and between its stops, all on one wrap.
+spec fn tracks_throughout(pass: PassViews, segment: Segment, start: Int, end: Int) -> Bool {
   times = pass.times
-  0 <= station < pass.views.size
+  segment.station < pass.views.size
     and times[0] <= start
     and end <= times[times.size - 1]
     and every step in 0..times.size - 1 {
       if times[step] < end and start < times[step + 1] {
-        can_follow_step(pass.views[station], step)
+        can_follow_step(pass.views[segment.station], segment.wrap, step)
       }
     }
 }
@@ -235,5 +239,5 @@ spec fn tracks_throughout(pass: PassViews, station: Int, start: Int, end: Int) -
 proof fn tracks_between(pass: PassViews, segment: Segment, start: Int, end: Int) {
   require is_flyable(pass, segment)
   require pass.times[segment.acquire] <= start, end <= pass.times[segment.last]
-  claim tracks_throughout(pass, segment.station, start, end)
+  claim tracks_throughout(pass, segment, start, end)
 }

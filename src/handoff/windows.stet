@@ -6,46 +6,65 @@ pub module
 
 import model/motion { Limits, Pointing }
 import model/units { Time }
+import ./wraps { most_wraps }
 
-// A pass as one station sees it.
-pub data View {
-  limits: Limits,
+// One way for a mount to be wound at each look. Along a stretch that it can follow, that's one
+// wrap.
+pub data Wrap {
   pointings: List<Pointing>,
   is_busy: List<Bool>,  // for each step, whether another pass has the station, or needs it to slew
 }
 
-// A pass as all the stations see it. A station is named by its position in `views`.
+// A pass as one station sees it. A mount with no stops has a single wrap.
+pub data View { limits: Limits, wraps: List<Wrap> }
+
+// A pass as all the stations see it. A station is named by its place in `views`, and a wrap by its
+// place in the station's `wraps`.
 pub data PassViews { times: List<Time>, views: List<View> }
   where times.size >= 2
     and (every i in 1..times.size { times[i - 1] < times[i] })
     and every view in views {
-      view.pointings.size == times.size
-        and view.is_busy.size == times.size - 1
-        and every i in 0..times.size { view.pointings[i].time == times[i] }
+      view.wraps.size <= most_wraps and every wrap in view.wraps {
+        wrap.pointings.size == times.size
+          and wrap.is_busy.size == times.size - 1
+          and every i in 0..times.size { wrap.pointings[i].time == times[i] }
+      }
     }
 
+// These are in the order that they're looked for.
 pub type Obstacle =
   | mask
   | azimuth_rate
   | elevation_rate
+  | azimuth_stop
   | busy
   | changeover  // It could follow the step, but there's no time for a slew or for the margin.
 
-// Looks that a station can follow without a break. `last` is one of them.
-internal data Window { station: Size, first: Size, last: Size }
+// Looks that a station can follow on one wrap without a break. `last` is one of them.
+internal data Window { station: Size, wrap: Size, first: Size, last: Size }
 
-// Returns why the station can't follow this step, or none if it can.
-internal fn PassViews.obstacle(self, station: Size, step: Size) -> Obstacle? {
-  require station < @views.size, step + 1 < @times.size
-  claim (result is none) == can_follow_step(@views[station], step)
+// Where a mount is when it's on the satellite at this look, on this wrap.
+pub data Spot { wrap: Size, look: Size }
 
-  view = @views[station]
-  from = view.pointings[step]
-  to = view.pointings[step + 1]
-  if not (view.limits.can_see(from) and view.limits.can_see(to)) { return :mask }
-  if motion.azimuth_rate(from, to) > view.limits.azimuth_rate { return :azimuth_rate }
-  if motion.elevation_rate(from, to) > view.limits.elevation_rate { return :elevation_rate }
-  if view.is_busy[step] { return :busy }
+internal fn View.pointing(self, spot: Spot) -> Pointing {
+  require spot.wrap < @wraps.size, spot.look < @wraps[spot.wrap].pointings.size
+
+  @wraps[spot.wrap].pointings[spot.look]
+}
+
+// Returns why the station can't follow this step on this wrap, or none if it can.
+internal fn PassViews.obstacle(self, station: Size, wrap: Size, step: Size) -> Obstacle? {
+  require station < @views.size, wrap < @views[station].wraps.size, step + 1 < @times.size
+  claim (result is none) == can_follow_step(@views[station], wrap, step)
+
+  View { limits, wraps } = @views[station]
+  from = wraps[wrap].pointings[step]
+  to = wraps[wrap].pointings[step + 1]
+  if not (limits.can_see(from) and limits.can_see(to)) { return :mask }
+  if motion.azimuth_rate(from, to) > limits.azimuth_rate { return :azimuth_rate }
+  if motion.elevation_rate(from, to) > limits.elevation_rate { return :elevation_rate }
+  if not limits.has_travel_for(from, to) { return :azimuth_stop }
+  if wraps[wrap].is_busy[step] { return :busy }
   none
 }
 
@@ -53,7 +72,14 @@ internal fn PassViews.obstacle(self, station: Size, step: Size) -> Obstacle? {
 pub fn PassViews.obstacles(self, station: Size, start: Time, end: Time) -> List<Obstacle> {
   var found = List<Obstacle>()
   for step in @look_at(start)..@look_at(end) {
-    found.push_unique(@obstacle(station, step) else :changeover)
+    // The wrap that gets the furthest gives the reason.
+    var reason = Obstacle.mask
+    for wrap in 0..@views[station].wraps.size {
+      obstacle = @obstacle(station, wrap, step) else :changeover
+      if Int(obstacle) > Int(reason) { reason = obstacle }
+    }
+
+    found.push_unique(reason)
   }
 
   found
@@ -61,15 +87,15 @@ pub fn PassViews.obstacles(self, station: Size, start: Time, end: Time) -> List<
 
 fn PassViews.look_at(self, time: Time) -> Size { @times.partition_point(each => each < time) }
 
-// Returns every station's longest windows, in the order that they end.
+// Returns every station's longest windows on each wrap, in the order that they end.
 internal fn PassViews.windows(self) -> List<Window> {
-  claim every window in result { can_follow(self, window.station, window.first, window.last) }
+  claim every window in result { is_open(self, window) }
   claim every i in 1..result.size { result[i - 1].last <= result[i].last }
-  claim every station in 0..@views.size { has_every_stretch(self, result, station, @times.size) }
+  claim every station in 0..@views.size { has_every_wrap(self, result, station) }
 
   var found = List<Window>()
   for station in 0..@views.size {
-    invariant every done in 0..station { has_every_stretch(self, found, done, @times.size) }
+    invariant every done in 0..station { has_every_wrap(self, found, done) }
 
     found.append(@windows_of(station))
   }
@@ -80,18 +106,33 @@ internal fn PassViews.windows(self) -> List<Window> {
 
 fn PassViews.windows_of(self, station: Size) -> List<Window> {
   require station < @views.size
-  claim every window in result { can_follow(self, window.station, window.first, window.last) }
-  claim has_every_stretch(self, result, station, @times.size)
+  claim every window in result { is_open(self, window) }
+  claim has_every_wrap(self, result, station)
+
+  var found = List<Window>()
+  for wrap in 0..@views[station].wraps.size {
+    invariant every done in 0..wrap { has_every_stretch(self, found, station, done, @times.size) }
+
+    found.append(@windows_on(station, wrap))
+  }
+
+  found
+}
+
+fn PassViews.windows_on(self, station: Size, wrap: Size) -> List<Window> {
+  require station < @views.size, wrap < @views[station].wraps.size
+  claim every window in result { is_open(self, window) }
+  claim has_every_stretch(self, result, station, wrap, @times.size)
 
   final_look = @times.size - 1
   var found = List<Window>(), first = 0
   for look in 0..@times.size {
     invariant first <= look and (look < @times.size or first == look)
-    invariant first == 0 or not can_follow_step(@views[station], first - 1)
-    invariant has_every_stretch(self, found, station, first)
+    invariant first == 0 or not can_follow_step(@views[station], wrap, first - 1)
+    invariant has_every_stretch(self, found, station, wrap, first)
 
-    if look == final_look or @obstacle(station, look) is not none {
-      if first < look { found.push(Window { station, first, last: look }) }
+    if look == final_look or @obstacle(station, wrap, look) is not none {
+      if first < look { found.push(Window { station, wrap, first, last: look }) }
       first = look + 1
     }
   }
@@ -99,20 +140,32 @@ fn PassViews.windows_of(self, station: Size) -> List<Window> {
   found
 }
 
-pub spec fn can_follow_step(view: View, step: Int) -> Bool {
-  0 <= step < view.pointings.size - 1
-    and step < view.is_busy.size
-    and not view.is_busy[step]
-    and motion.is_above_mask(view.limits, view.pointings[step])
-    and motion.is_above_mask(view.limits, view.pointings[step + 1])
-    and motion.is_within_rates(view.limits, view.pointings[step], view.pointings[step + 1])
+pub spec fn can_follow_step(view: View, wrap: Int, step: Int) -> Bool {
+  if not (0 <= wrap < view.wraps.size) { return false }
+  Wrap { pointings, is_busy } = view.wraps[wrap]
+  0 <= step < pointings.size - 1
+    and step < is_busy.size
+    and not is_busy[step]
+    and motion.is_above_mask(view.limits, pointings[step])
+    and motion.is_above_mask(view.limits, pointings[step + 1])
+    and motion.is_within_rates(view.limits, pointings[step], pointings[step + 1])
+    and motion.is_clear_of_stops(view.limits, pointings[step], pointings[step + 1])
 }
 
-// From look `first` to look `last`, the station is free, above its mask and within its rate limits.
-pub spec fn can_follow(pass: PassViews, station: Int, first: Int, last: Int) -> Bool {
-  0 <= station < pass.views.size
+// From look `first` to look `last`, the station is free, above its mask, within its rate limits and
+// between its stops.
+pub spec fn can_follow(pass: PassViews, station: Int, wrap: Int, first: Int, last: Int) -> Bool {
+  has_wrap(pass, station, wrap)
     and 0 <= first < last < pass.times.size
-    and every step in first..last { can_follow_step(pass.views[station], step) }
+    and every step in first..last { can_follow_step(pass.views[station], wrap, step) }
+}
+
+pub spec fn has_wrap(pass: PassViews, station: Int, wrap: Int) -> Bool {
+  0 <= station < pass.views.size and 0 <= wrap < pass.views[station].wraps.size
+}
+
+internal spec fn is_open(pass: PassViews, window: Window) -> Bool {
+  can_follow(pass, window.station, window.wrap, window.first, window.last)
 }
 
 pub proof fn times_rise(pass: PassViews, earlier: Int, later: Int) {
@@ -120,37 +173,40 @@ pub proof fn times_rise(pass: PassViews, earlier: Int, later: Int) {
   claim pass.times[later] - pass.times[earlier] >= later - earlier
 }
 
-// The station's mount has time to turn from where it points at one look to where it has to at
-// another.
-pub spec fn can_reach(pass: PassViews, station: Int, from: Int, to: Int) -> Bool {
-  0 <= station < pass.views.size
-    and 0 <= from < pass.times.size
-    and 0 <= to < pass.times.size
+pub spec fn is_spot(pass: PassViews, station: Int, spot: Spot) -> Bool {
+  has_wrap(pass, station, spot.wrap) and spot.look < pass.times.size
+}
+
+// The station's mount has time to turn from one spot to the other.
+pub spec fn can_reach(pass: PassViews, station: Int, from: Spot, to: Spot) -> Bool {
+  is_spot(pass, station, from)
+    and is_spot(pass, station, to)
     and motion.is_within_rates(
       pass.views[station].limits,
-      pass.views[station].pointings[from],
-      pass.views[station].pointings[to],
+      pass.views[station].wraps[from.wrap].pointings[from.look],
+      pass.views[station].wraps[to.wrap].pointings[to.look],
     )
 }
 
-pub proof fn reaches_join(pass: PassViews, station: Int, from: Int, via: Int, to: Int) {
+pub proof fn reaches_join(pass: PassViews, station: Int, from: Spot, via: Spot, to: Spot) {
   require can_reach(pass, station, from, via), can_reach(pass, station, via, to)
   claim can_reach(pass, station, from, to)
 
   view = pass.views[station]
-  motion.moves_join(view.limits, view.pointings[from], view.pointings[via], view.pointings[to])
+  motion.moves_join(view.limits, view.pointing(from), view.pointing(via), view.pointing(to))
 }
 
 // A mount that can follow the satellite between two looks can also go straight there.
-pub proof fn following_reaches(pass: PassViews, station: Int, from: Int, to: Int) {
-  require 0 <= station < pass.views.size, 0 <= from <= to < pass.times.size
-  require every step in from..to { can_follow_step(pass.views[station], step) }
+pub proof fn following_reaches(pass: PassViews, station: Int, from: Spot, to: Spot) {
+  require is_spot(pass, station, to), from.wrap == to.wrap, from.look <= to.look
+  require every step in from.look..to.look { can_follow_step(pass.views[station], to.wrap, step) }
   claim can_reach(pass, station, from, to)
-  decreases to - from
+  decreases to.look - from.look
 
-  if from < to {
-    following_reaches(pass, station, from, to - 1)
-    reaches_join(pass, station, from, to - 1, to)
+  if from.look < to.look {
+    via = Spot { ..to, look: to.look - 1 }
+    following_reaches(pass, station, from, via)
+    reaches_join(pass, station, from, via, to)
   }
 }
 
@@ -159,16 +215,24 @@ pub spec fn time_between(pass: PassViews, first: Int, last: Int) -> Int {
   (pass.times.get(last) else 0) - (pass.times.get(first) else 0)
 }
 
-// Every stretch that the station can follow, before look `end`, is inside one of the windows.
+internal spec fn has_every_wrap(pass: PassViews, found: [Window], station: Int) -> Bool {
+  0 <= station < pass.views.size and every wrap in 0..pass.views[station].wraps.size {
+    has_every_stretch(pass, found, station, wrap, pass.times.size)
+  }
+}
+
+// Every stretch that the station can follow on the wrap, before look `end`, is inside one of the
+// windows.
 internal spec fn has_every_stretch(
   pass: PassViews,
   found: [Window],
   station: Int,
+  wrap: Int,
   end: Int,
 ) -> Bool {
   every last in 0..end {
     every first in 0..last {
-      if can_follow(pass, station, first, last) {
+      if can_follow(pass, station, wrap, first, last) {
         any window in found {
           window.station == station and window.first <= first and last <= window.last
         }

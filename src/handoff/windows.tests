@@ -1,4 +1,4 @@
-import ./sketches { sketch }
+import ./sketches { sketch, sketch_with_stops }
 
 fn spans(stations: [Str]) -> List<(Int, Int, Int)> {
   sketch(stations).windows().map(window => (window.station, window.first, window.last))
@@ -6,17 +6,22 @@ fn spans(stations: [Str]) -> List<(Int, Int, Int)> {
 
 test "names what stops a station at each step" {
   pass = sketch([".0130^"])
-  expect pass.obstacle(0, 0) == :mask
-  expect pass.obstacle(0, 1) is none
-  expect pass.obstacle(0, 2) == :azimuth_rate
-  expect pass.obstacle(0, 4) == :elevation_rate
+  expect pass.obstacle(0, 0, 0) == :mask
+  expect pass.obstacle(0, 0, 1) is none
+  expect pass.obstacle(0, 0, 2) == :azimuth_rate
+  expect pass.obstacle(0, 0, 4) == :elevation_rate
+}
+
+// Returns the pass with its first station alone, which is busy all the time on this wrap.
+fn with_busy_wrap(pass: PassViews, wrap: Size) -> PassViews {
+  var view = pass.views[0]
+  view.wraps[wrap].is_busy = List.filled(pass.times.size - 1, true)
+  PassViews { times: pass.times, views: [view] }
 }
 
 test "a station is only called busy if it could otherwise follow" {
-  free = sketch([".0130^"])
-  busy = View { ..free.views[0], is_busy: List.filled(5, true) }
-  pass = PassViews { times: free.times, views: [busy] }
-  expect List.filled_by(5, step => pass.obstacle(0, step))
+  pass = with_busy_wrap(sketch([".0130^"]), 0)
+  expect List.filled_by(5, step => pass.obstacle(0, 0, step))
     == [:mask, :busy, :azimuth_rate, :azimuth_rate, :elevation_rate]
 }
 
@@ -36,4 +41,21 @@ test "a single look isn't a window" { expect spans(["0.0.5", "....."]).is_empty(
 
 test "windows come in the order that they end, and then by station" {
   expect spans(["0000", "00..", "..00"]) == [(1, 0, 1), (0, 0, 3), (2, 2, 3)]
+}
+
+test "a stop is named after the mask and the rates, and before being busy" {
+  pass = with_busy_wrap(sketch_with_stops([(2, 4, ".0^0212")]), 0)
+  expect pass.obstacles(0, 0, 6000) == [:mask, :elevation_rate, :azimuth_rate, :azimuth_stop]
+}
+
+test "a step is only called busy if every wrap that it fits on is" {
+  // Both wraps fit the first step, and only the lower one fits the second.
+  pass = sketch_with_stops([(0, 9, "012")])
+  expect with_busy_wrap(pass, 0).obstacles(0, 0, 2000) == [:changeover, :busy]
+  expect with_busy_wrap(pass, 1).obstacles(0, 0, 2000) == [:changeover]
+}
+
+test "each wrap has its own window, which ends at a stop" {
+  windows = sketch_with_stops([(-2, 8, "45670123")]).windows()
+  expect windows.map(window => (window.first, window.last)) == [(0, 4), (2, 7)]
 }
