@@ -30,7 +30,8 @@ pub fn schedule(pass_name: Str, stations: [Station], pass: PassSchedule) -> Text
       text.add("  handoff    {timestamp(interval.start)}  {who}, both tracking from {since}\n")
     }
 
-    text.add("  segment    {span}  {name}, {peak_rates(pass.seen, segment)}\n")
+    figures = peak_rates(pass.seen, segment) + positions(pass.seen, segment)
+    text.add("  segment    {span}  {name}, {figures}\n")
   }
 
   text
@@ -47,6 +48,14 @@ fn peak_rates(seen: PassViews, segment: Segment) -> Text {
   }
 
   "peak az_rate {decimal(azimuth)}, el_rate {decimal(elevation)}"
+}
+
+// For a mount with stops, says where it starts and ends. It starts with its overlap.
+fn positions(seen: PassViews, segment: Segment) -> Text {
+  if seen.views[segment.station].limits.stops is none { return "" }
+  pointings = segments.pointings(seen, segment)
+  (first, last) = (pointings[segment.acquire], pointings[segment.last])
+  ", azimuth {decimal(first.position())} to {decimal(last.position())}"
 }
 
 // Says what stands in each station's way.

@@ -1,6 +1,6 @@
 // Reads the single values on a line of a plan. Each range is checked here, once.
 import time
-import model/units { Elevation, Time }
+import model/units { Elevation, Stop, Time }
 
 // What's wrong with a line, in words for the operator.
 internal data Mistake { message: Text }
@@ -31,6 +31,11 @@ internal fn Field.mask(self) -> Elevation {
   fail @mistake("a number from -90 to 90, with at most 3 decimals")
 }
 
+internal fn Field.stop(self) -> Stop {
+  if Exact.read(@text) is some(number) and Stop.of(number.units) is some(stop) { return stop }
+  fail @mistake("a number from -720 to 720, with at most 3 decimals")
+}
+
 internal fn Field.time(self) -> Time {
   stamp = time.Timestamp.parse(@text) catch _ { fail @mistake("like 2027-01-07T10:00:00.250Z") }
   (seconds, nanoseconds) = stamp.to_parts()
@@ -38,7 +43,7 @@ internal fn Field.time(self) -> Time {
   seconds * 1000 + nanoseconds / 1_000_000
 }
 
-fn Field.mistake(self, expected: Str) -> Mistake {
+internal fn Field.mistake(self, expected: Str) -> Mistake {
   Mistake { message: "{@name} must be {expected}, not \"{@text}\"" }
 }
 
@@ -60,6 +65,8 @@ internal fn Settings.new(words: [Str], keys: [Str]) -> Settings {
 
   Settings { fields }
 }
+
+internal fn Settings.has(self, name: Str) -> Bool { @fields.any(field => field.name == name) }
 
 internal fn Settings.optional(self, name: Str, if_missing: Str) -> Field {
   @fields.first_where(field => field.name == name) else Field { name, text: if_missing }

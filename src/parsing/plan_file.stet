@@ -1,9 +1,9 @@
 // Reads a plan from its text. README.md describes the format.
 pub module
 
-import model/motion { Limits }
+import model/motion { Limits, Stops }
 import model/plan { Location, Look, Orientation, Pass, Plan, Station }
-import model/units { Milliseconds }
+import model/units { Milliseconds, full_turn }
 import ./fields { Field, Mistake, Settings }
 
 // `line` is none if something is missing from the plan as a whole.
@@ -11,6 +11,7 @@ pub data Error { line: Int?, message: Text }
 
 const location_keys: List<Str> = ["lat", "lon", "height"]
 const mount_keys: List<Str> = ["yaw", "pitch", "roll", "az_rate", "el_rate", "mask"]
+const stop_keys: List<Str> = ["az_min", "az_max"]
 
 // No real height or range comes near this. It keeps the geometry's floats finite.
 const farthest = 1e15
@@ -121,7 +122,7 @@ fn parse_location(settings: Settings) -> Location {
 }
 
 fn parse_station(name: Str, words: [Str]) -> Station {
-  settings = Settings(words, location_keys + mount_keys)
+  settings = Settings(words, location_keys + mount_keys + stop_keys)
   Station {
     name: parse_name(name),
     location: parse_location(settings),
@@ -134,8 +135,18 @@ fn parse_station(name: Str, words: [Str]) -> Station {
       azimuth_rate: settings.required("az_rate").thousandths(),
       elevation_rate: settings.required("el_rate").thousandths(),
       mask: settings.required("mask").mask(),
+      stops: parse_stops(settings),
     },
   }
+}
+
+fn parse_stops(settings: Settings) -> Stops? {
+  if not stop_keys.any(key => settings.has(key)) { return none }
+  low = settings.required("az_min").stop()
+  az_max = settings.required("az_max")
+  high = az_max.stop()
+  if not (low < high <= low + 2 * full_turn) { fail az_max.mistake("above az_min, by at most 720") }
+  Stops { low, high }
 }
 
 fn parse_look(words: [Str]) -> Look {

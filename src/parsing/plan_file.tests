@@ -131,3 +131,31 @@ test "refuses a line of the wrong shape" {
   expect refusal("margin", "overlap")
     == `3: expected origin, margin, station, pass or a time, not "overlap"`
 }
+
+test "reads a mount's stops, which may be under a turn apart, or two whole turns" {
+  (keys, low, high) = each(
+    ("az_max=270 az_min=-90.5", -90_500, 270_000),
+    ("az_min=0 az_max=0.001", 0, 1),
+    ("az_min=-720 az_max=0", -720_000, 0),
+    ("az_min=0 az_max=720", 0, 720_000),
+  )
+  expect parse(sample.replace("yaw=1", keys)).stations[0].limits.stops == Stops { low, high }
+}
+
+test "refuses one stop without the other" {
+  expect refusal("yaw=1", "az_min=0") == "5: az_max= is missing"
+  expect refusal("yaw=1", "az_max=0") == "5: az_min= is missing"
+}
+
+test "refuses a stop that's out of range, or too exact" {
+  text = each("-720.001", "720.001", "1.0005", "nan", "")
+  rule = "must be a number from -720 to 720, with at most 3 decimals, not \"{text}\""
+  expect refusal("yaw=1", "az_min={text} az_max=5") == "5: az_min {rule}"
+  expect refusal("yaw=1", "az_min=-5 az_max={text}") == "5: az_max {rule}"
+}
+
+test "refuses stops that are equal, in the wrong order or over two turns apart" {
+  high = each("-10", "-10.001", "710.001")
+  expect refusal("yaw=1", "az_min=-10 az_max={high}")
+    == "5: az_max must be above az_min, by at most 720, not \"{high}\""
+}
