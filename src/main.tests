@@ -708,6 +708,83 @@ test "a mount with under a turn of travel follows from stop to stop" with scenar
   })
 }
 
+test "a pass takes the wrap nearest the middle of the stops, of those that fit" with scenarios {
+  plan = """
+    origin lat=48 lon=11
+    margin 10
+    station field lat=48 lon=11 az_rate=3 el_rate=2 mask=5 az_min=-270 az_max=270
+    pass north
+    2027-01-07T10:00:00Z 340 30
+    2027-01-07T10:00:10Z 355 30
+    2027-01-07T10:00:20Z 10 30
+    2027-01-07T10:00:30Z 25 30
+    pass southwest
+    2027-01-07T11:00:00Z 200 30
+    2027-01-07T11:00:10Z 215 30
+    2027-01-07T11:00:20Z 230 30
+    pass south
+    2027-01-07T12:00:00Z 180 30
+    2027-01-07T12:00:10Z 170 30
+    2027-01-07T12:00:20Z 160 30
+    pass long
+    2027-01-07T13:00:00Z 240 30
+    2027-01-07T13:00:10Z 255 30
+    2027-01-07T13:00:20Z 270 30
+    2027-01-07T13:00:30Z 285 30
+    """
+  stdout = """
+    pass north: 30.000 s of 30.000 s covered
+      segment    2027-01-07T10:00:00.000Z to 2027-01-07T10:00:30.000Z  field, peak az_rate 1.500, el_rate 0.000, azimuth -20.000 to 25.000
+
+    pass southwest: 20.000 s of 20.000 s covered
+      segment    2027-01-07T11:00:00.000Z to 2027-01-07T11:00:20.000Z  field, peak az_rate 1.500, el_rate 0.000, azimuth -160.000 to -130.000
+
+    pass south: 20.000 s of 20.000 s covered
+      segment    2027-01-07T12:00:00.000Z to 2027-01-07T12:00:20.000Z  field, peak az_rate 1.000, el_rate 0.000, azimuth -180.000 to -200.000
+
+    pass long: 30.000 s of 30.000 s covered
+      segment    2027-01-07T13:00:00.000Z to 2027-01-07T13:00:30.000Z  field, peak az_rate 1.500, el_rate 0.000, azimuth -120.000 to -75.000
+
+    """
+  with_plan(plan, () => {
+    expect run_command("schedule plan") == CommandResult { stdout }
+  })
+}
+
+test "a pass that's listed later takes a wrap that suits the earlier ones" with scenarios {
+  plan = """
+    origin lat=48 lon=11
+    margin 10
+    station field lat=48 lon=11 az_rate=3 el_rate=2 mask=5 az_min=-270 az_max=270
+    pass main
+    2027-01-07T10:01:40Z 200 30
+    2027-01-07T10:01:50Z 215 30
+    2027-01-07T10:02:00Z 230 30
+    pass after
+    2027-01-07T10:02:20Z 240 30
+    2027-01-07T10:02:30Z 230 30
+    2027-01-07T10:02:40Z 220 30
+    pass before
+    2027-01-07T10:00:40Z 150 30
+    2027-01-07T10:00:50Z 160 30
+    2027-01-07T10:01:00Z 170 30
+    """
+  stdout = """
+    pass main: 20.000 s of 20.000 s covered
+      segment    2027-01-07T10:01:40.000Z to 2027-01-07T10:02:00.000Z  field, peak az_rate 1.500, el_rate 0.000, azimuth -160.000 to -130.000
+
+    pass after: 20.000 s of 20.000 s covered
+      segment    2027-01-07T10:02:20.000Z to 2027-01-07T10:02:40.000Z  field, peak az_rate 1.000, el_rate 0.000, azimuth -120.000 to -140.000
+
+    pass before: 20.000 s of 20.000 s covered
+      segment    2027-01-07T10:00:40.000Z to 2027-01-07T10:01:00.000Z  field, peak az_rate 1.000, el_rate 0.000, azimuth -210.000 to -190.000
+
+    """
+  with_plan(plan, () => {
+    expect run_command("schedule plan") == CommandResult { stdout }
+  })
+}
+
 const example_plan: Str = embed "../examples/overhead.plan"
 const example_schedule: Str = embed "../examples/overhead.schedule"
 

@@ -2,6 +2,7 @@
 pub module
 
 import model/units { Milliseconds, Time }
+import ./centering
 import ./planner
 import ./segments { Segment, is_chain, is_flyable, leaves_time_to_slew }
 import ./windows { PassViews, View, can_follow, can_follow_step }
@@ -44,7 +45,7 @@ pub fn schedule(pass: PassViews, margin: Milliseconds) -> List<Interval> {
   }
 
   found = pass.windows()
-  chain = planner.choose_segments(pass, margin, found)
+  chain = centering.center(pass, planner.choose_segments(pass, margin, found))
   intervals = fill_gaps(pass, margin, chain)
   prove every window in found {
     every first in window.first..window.last { pass.times[window.first] <= pass.times[first] }
