@@ -42,3 +42,9 @@ test "of two segments that have to share a wrap, the earlier one chooses" {
 test "with time to unwind, each segment starts nearest the middle" {
   expect starts(0, [(-6, 6, "33.....55")]) == [(0, 3), (0, -3)]
 }
+
+test "an early handoff counts for more than a wrap near the middle" {
+  // On its lower wrap, the second station could acquire the satellite at -1, but a look later.
+  expect starts(1000, [(0, 7, "11111."), (-1, 7, ".67777")]) == [(0, 1), (1, 6)]
+  expect starts(1000, [(0, 7, "11111."), (-1, 7, "..7777")]) == [(0, 1), (1, -1)]
+}

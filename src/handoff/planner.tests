@@ -163,8 +163,9 @@ test "with slews, the whole pass is covered exactly when a search can cover it" 
   for _ in 0..20 {
     texts = random_lines(edit rng, station_count, 6 + rng.below(10))
     stations = texts.map(line => line[..])
+    mounts = search.mounts(stations)
     margin = rng.below(3)
-    expect drawn(margin * 1000, stations).contains("-") == not search.can_cover(stations, margin)
+    expect drawn(margin * 1000, stations).contains("-") == not search.can_cover(mounts, margin)
   }
 }
 
@@ -174,11 +175,45 @@ test "no schedule covers more, unless it drops a satellite that it could still f
   for _ in 0..10 {
     texts = random_lines(edit rng, station_count, 9)
     stations = texts.map(line => line[..])
+    mounts = search.mounts(stations)
     margin = rng.below(3)
     drawing = drawn(margin * 1000, stations)
-    expect search.is_allowed(stations, margin, drawing)
-    expect drawing.size - drawing.count("-")
-      == search.most_covered(stations, margin, may_drop: false)
+    expect search.is_allowed(mounts, margin, drawing)
+    expect drawing.size - drawing.count("-") == search.most_covered(mounts, margin, may_drop: false)
+  }
+}
+
+// Each mount mostly turns one way, so it soon meets a stop. Now and then it jumps or loses sight.
+fn random_circling(edit rng: random.Rng, look_count: Int) -> (Int, Int, Text) {
+  width = 2 + rng.below(15)
+  low = rng.below(33 - width) - 16
+  drift = rng.below(2) * 2 - 1
+  var line = "", digit = rng.below(8)
+  for _ in 0..look_count {
+    digit = (if rng.below(8) == 0 {
+      rng.below(8)
+    } else {
+      digit + drift * min(rng.below(3), 1)
+    }).floor_mod(8)
+
+    line.add(if rng.below(12) == 0 { "." } else { "{digit}" })
+  }
+
+  (low, low + width, line)
+}
+
+test "with stops, the planner covers as much as a search of every wrap" (seed: u32) {
+  (station_count, look_count) = each((1, 20), (2, 11), (3, 9))
+  var rng = random.new(seed)
+  for _ in 0..5 {
+    texts = List.filled_by(station_count, _ => random_circling(edit rng, look_count))
+    stations = texts.map(each => (each.0, each.1, each.2[..]))
+    mounts = search.mounts_with_stops(stations)
+    margin = rng.below(3)
+    drawing = drawn_with_stops(margin * 1000, stations)
+    expect search.is_allowed(mounts, margin, drawing)
+    expect drawing.contains("-") == not search.can_cover(mounts, margin)
+    expect drawing.size - drawing.count("-") == search.most_covered(mounts, margin, may_drop: false)
   }
 }
 
@@ -191,11 +226,12 @@ test "with slews, the planner stays close to the most that a search can cover" {
   for _ in 0..300 {
     texts = random_lines(edit rng, station_count, 10)
     stations = texts.map(line => line[..])
+    mounts = search.mounts(stations)
     margin = rng.below(3)
     drawing = drawn(margin * 1000, stations)
-    expect search.is_allowed(stations, margin, drawing)
+    expect search.is_allowed(mounts, margin, drawing)
     covered += drawing.size - drawing.count("-")
-    most += search.most_covered(stations, margin, may_drop: true)
+    most += search.most_covered(mounts, margin, may_drop: true)
   }
 
   expect most == possible and covered == expected
@@ -205,5 +241,5 @@ test "with slews, the planner stays close to the most that a search can cover" {
 test "the planner misses a schedule that drops the satellite early" {
   // The satellite first moves away from where the mount will have to go.
   early: List<Str> = ["2210555555"]
-  expect drawn(0, early) == "----aaaaa" and search.is_allowed(early, 0, "a---aaaaa")
+  expect drawn(0, early) == "----aaaaa" and search.is_allowed(search.mounts(early), 0, "a---aaaaa")
 }

@@ -1,19 +1,48 @@
 // A slow model of the rules, which can try every schedule of a small pass. It reads the digits and
 // dots of a sketch by itself, and shares no code with the scheduler. Times are counted in looks.
 
-// A station is on the satellite from look `acquire`, and carries it from `first` to `last`.
-pub data Turn { station: Int, acquire: Int, first: Int, last: Int }
+// For each wrap, a mount's position at each look. It has none below its mask or past a stop.
+pub type Mount = List<List<Int?>>
 
-fn can_move(line: Str, from: Int, to: Int) -> Bool {
-  line[from] != '.' and line[to] != '.' and (Int(line[from]) - line[to]).abs() <= to - from
+pub fn mounts(lines: [Str]) -> List<Mount> {
+  lines.map(line => [line.bytes.map(symbol => symbol.to_digit(10).map(digit => Int(digit)))])
+}
+
+// Here eight digits make a turn, and the stops are at most two turns from 0.
+pub fn mounts_with_stops(stations: [(Int, Int, Str)]) -> List<Mount> {
+  stations.map(((low, high, line)) => {
+    var wraps: Mount = []
+    for turns in -2 - line.size..3 + line.size {
+      var path = List<Int?>(), position = turns * 8
+      for symbol in line.bytes {
+        if symbol != '.' {
+          position += (Int(symbol) - '0' - position + 3).floor_mod(8) - 3
+        }
+
+        path.push(if symbol != '.' and low <= position <= high { position } else { none })
+      }
+
+      if turns == 0 or path.any(each => each is not none) { wraps.push(path) }
+    }
+
+    wraps
+  })
+}
+
+// A station is on the satellite from look `acquire`, and carries it from `first` to `last`.
+pub data Turn { station: Int, wrap: Int, acquire: Int, first: Int, last: Int }
+
+fn can_move(from: Int?, to: Int?, looks: Int) -> Bool {
+  from is some(start) and to is some(end) and (end - start).abs() <= looks
 }
 
 // Returns the turn that carries the pass between these looks, if it may follow those before it.
 fn next_turn(
-  lines: [Str],
+  stations: [Mount],
   margin: Int,
   before: [Turn],
   station: Int,
+  wrap: Int,
   first: Int,
   last: Int,
 ) -> Turn? {
@@ -27,43 +56,48 @@ fn next_turn(
     }
   }
 
-  line = lines[station]
+  path = stations[station][wrap]
   if before.last_where(turn => turn.station == station) is some(own) {
-    if not can_move(line, own.last, acquire) { return none }
+    released = stations[station][own.wrap][own.last]
+    if not can_move(released, path[acquire], acquire - own.last) { return none }
   }
 
   for look in acquire..last {
-    if not can_move(line, look, look + 1) { return none }
+    if not can_move(path[look], path[look + 1], 1) { return none }
   }
 
-  Turn { station, acquire, first, last }
+  Turn { station, wrap, acquire, first, last }
 }
 
-// A drawing has a character for each step: the station's letter, or a dash if it's uncovered.
-pub fn is_allowed(lines: [Str], margin: Int, drawing: [u8]) -> Bool {
-  var turns = List<Turn>(), first = 0
-  for run in drawing.chunks_by(symbol => symbol) {
-    last = first + run.size
-    if run[0] != '-' {
-      turn = next_turn(lines, margin, turns, run[0] - 'a', first, last) else return false
-      turns.push(turn)
-    }
-
-    first = last
+// Whether the rest of a drawing can be flown, on some wraps. It has a character for each step: the
+// station's letter, or a dash if it's uncovered.
+pub fn is_allowed(stations: [Mount], margin: Int, drawing: [u8], before: [Turn] = []) -> Bool {
+  first = drawing.skip(before.last()?.last else 0, "-")
+  if first == drawing.size { return true }
+  last = first
+    + (drawing[first..].find_where(symbol => symbol != drawing[first]) else drawing.size - first)
+  station = drawing[first] - 'a'
+  for wrap in 0..stations[station].size {
+    turn = next_turn(stations, margin, before, station, wrap, first, last) else continue
+    if is_allowed(stations, margin, drawing, before + [turn]) { return true }
   }
 
-  true
+  false
 }
+
+fn step_count(stations: [Mount]) -> Int { stations[0][0].size - 1 }
 
 // Whether the rest of the pass can be covered with no break.
-pub fn can_cover(lines: [Str], margin: Int, before: [Turn] = []) -> Bool {
+pub fn can_cover(stations: [Mount], margin: Int, before: [Turn] = []) -> Bool {
   first = before.last()?.last else 0
-  if first == lines[0].size - 1 { return true }
-  for station in 0..lines.size {
+  if first == step_count(stations) { return true }
+  for station, wraps in stations {
     if before.last()?.station == station { continue }
-    for last in first + 1..lines[0].size {
-      turn = next_turn(lines, margin, before, station, first, last) else break
-      if can_cover(lines, margin, before + [turn]) { return true }
+    for wrap in 0..wraps.size {
+      for last in first + 1..step_count(stations) + 1 {
+        turn = next_turn(stations, margin, before, station, wrap, first, last) else break
+        if can_cover(stations, margin, before + [turn]) { return true }
+      }
     }
   }
 
@@ -72,21 +106,25 @@ pub fn can_cover(lines: [Str], margin: Int, before: [Turn] = []) -> Bool {
 
 // Returns the most steps that can be covered in the rest of the pass. With `may_drop`, a station
 // may let go of the satellite while it could still follow it, though no other takes over.
-pub fn most_covered(lines: [Str], margin: Int, may_drop: Bool, before: [Turn] = []) -> Int {
+pub fn most_covered(stations: [Mount], margin: Int, may_drop: Bool, before: [Turn] = []) -> Int {
   start = before.last()?.last else 0
-  end = lines[0].size - 1
+  end = step_count(stations)
   var most = 0
   for first in start..end {
     if first > start and not may_drop and before.last() is some(previous) {
-      if can_move(lines[previous.station], start, start + 1) { break }
+      path = stations[previous.station][previous.wrap]
+      if can_move(path[start], path[start + 1], 1) { break }
     }
 
-    for station in 0..lines.size {
+    for station, wraps in stations {
       if first == start and before.last()?.station == station { continue }
-      for last in reverse first + 1..end + 1 {
-        if most >= end - first { return most }
-        turn = next_turn(lines, margin, before, station, first, last) else continue
-        most = max(most, last - first + most_covered(lines, margin, may_drop, before + [turn]))
+      for wrap in 0..wraps.size {
+        for last in reverse first + 1..end + 1 {
+          if most >= end - first { return most }
+          turn = next_turn(stations, margin, before, station, wrap, first, last) else continue
+          rest = most_covered(stations, margin, may_drop, before + [turn])
+          most = max(most, last - first + rest)
+        }
       }
     }
   }
