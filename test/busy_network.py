@@ -1,6 +1,7 @@
 #!/usr/bin/env python3
 """Schedules a crowded day of simulated orbits with the built program, $PROGRAM, and checks what it
-prints against the spec. The geometry here is worked out separately, with plain vectors."""
+prints against the spec. The geometry here is worked out separately, with plain vectors. The day is
+scheduled once with mounts that turn freely, and then with end stops."""
 import os
 import random
 import re
@@ -68,13 +69,15 @@ def orbit(rng):
     return {ms: mix((6900 * cos(a), up), (6900 * sin(a), ahead)) for ms, a in angles.items()}
 
 
-def write_plan(passes):
+def write_plan(passes, stops):
     with open("plan", "w") as plan:
         print("origin lat=%s lon=%s height=%s" % ORIGIN, file=plan)
         print("margin", MARGIN_MS / 1000, file=plan)
         for name, (place, angles) in STATIONS.items():
             mount = "lat=%s lon=%s height=%s yaw=%s pitch=%s roll=%s" % (place + angles)
             limits = f"az_rate={AZ_RATE} el_rate={EL_RATE} mask={MASK}"
+            if name in stops:
+                limits += " az_min=%s az_max=%s" % stops[name]
             print("station", name, mount, limits, file=plan)
         origin = site(*ORIGIN)
         for number, positions in enumerate(passes):
@@ -103,7 +106,9 @@ def check_pass(positions, lines, duties):
         if kind == "segment":
             assert (carrier is None) == (overlap is None), line
             name, since = line.split()[4].rstrip(","), start if overlap is None else overlap
-            duties[name] += [(ms, at) for ms, at in positions.items() if since <= ms <= end]
+            path = [(ms, at) for ms, at in positions.items() if since <= ms <= end]
+            ends = re.search(r", azimuth (\S+) to (\S+)$", line)
+            duties[name].append((path, ends and (float(ends[1]), float(ends[2]))))
         reached, carrier, overlap = end, (name, since) if kind == "segment" else None, None
     assert reached == max(positions)
 
@@ -112,7 +117,7 @@ def check_figures(positions, heading, lines):
     """Checks the printed totals, and that each segment's peak rates are its real ones."""
     covered = 0
     for line in lines:
-        peaks = re.search(r"(\S+), peak az_rate (\S+), el_rate (\S+)", line)
+        peaks = re.search(r"(\S+), peak az_rate (\S+), el_rate ([^\s,]+)", line)
         if not peaks:
             continue
         start, end = times_in(line)
@@ -138,7 +143,7 @@ def check_station(name, duty):
     position, horizon = site(*place)
     mount = tilt(horizon, *angles)
     before = None
-    for ms, satellite in sorted(duty):
+    for ms, satellite in sorted(each for path, _ in duty for each in path):
         azimuth, elevation, _ = look(position, mount, satellite)
         assert min(elevation, look(position, horizon, satellite)[1]) >= MASK - ROUNDING, (name, ms)
         if before:
@@ -149,21 +154,50 @@ def check_station(name, duty):
         before = ms, azimuth, elevation
 
 
+def check_stops(name, duty, low, high):
+    """Follows the mount from each printed position, and checks its stops and its slews."""
+    place, angles = STATIONS[name]
+    position, horizon = site(*place)
+    mount = tilt(horizon, *angles)
+    before = None
+    for path, (first, last) in sorted(duty):
+        start = path[0][0]
+        if before:
+            assert abs(first - before[1]) <= AZ_RATE * (start - before[0]) / 1000 + 1e-9, (name, start)
+        wound = first
+        for ms, satellite in path:
+            wound += (look(position, mount, satellite)[0] - wound + 180) % 360 - 180
+            assert low - ROUNDING <= wound <= high + ROUNDING, (name, ms)
+            assert ms > start or abs(wound - first) <= ROUNDING, (name, ms)
+        assert abs(wound - last) <= ROUNDING, (name, ms)
+        before = ms, last
+
+
+def check_day(passes, stops):
+    write_plan(passes, stops)
+    output = subprocess.check_output([os.environ["PROGRAM"], "schedule", "plan"], text=True)
+    blocks = output.split("\n\n")
+    assert len(blocks) == PASSES
+
+    duties = {name: [] for name in STATIONS}
+    for positions, block in zip(passes, blocks):
+        heading, *lines = block.splitlines()
+        check_pass(positions, lines, duties)
+        check_figures(positions, heading, lines)
+    for name, duty in duties.items():
+        check_station(name, duty)
+        assert all((ends is not None) == (name in stops) for _, ends in duty), name
+        if name in stops:
+            check_stops(name, duty, *stops[name])
+
+    # A schedule that left everything uncovered would pass all of the above.
+    assert sum(len(path) for duty in duties.values() for path, _ in duty) > PASSES * 400
+    assert output.count("handoff") > PASSES / 4 and "busy" in output and "az_rate, slew" in output
+    assert ("az_stop" in output) == bool(stops)
+
+
 rng = random.Random(1)
 passes = [orbit(rng) for _ in range(PASSES)]
-write_plan(passes)
-output = subprocess.check_output([os.environ["PROGRAM"], "schedule", "plan"], text=True)
-blocks = output.split("\n\n")
-assert len(blocks) == PASSES
-
-duties = {name: [] for name in STATIONS}
-for positions, block in zip(passes, blocks):
-    heading, *lines = block.splitlines()
-    check_pass(positions, lines, duties)
-    check_figures(positions, heading, lines)
-for name, duty in duties.items():
-    check_station(name, duty)
-
-# A schedule that left everything uncovered would pass all of the above.
-assert sum(map(len, duties.values())) > PASSES * 400
-assert output.count("handoff") > PASSES / 4 and "busy" in output and "az_rate, slew" in output
+check_day(passes, {})
+check_day(passes, {"level": (0, 360), "near": (-270, 270), "far": (-360, 360)})
+check_day(passes, {"level": (-270, 270), "far": (20.5, 300)})

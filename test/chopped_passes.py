@@ -1,7 +1,8 @@
 #!/usr/bin/env python3
 """Checks that the built program, $PROGRAM, schedules a pass in time that's in proportion to its
-looks, even if the stations can only follow it in thousands of short stretches. The yardstick is
-the track command on the same plan, so the machine's speed doesn't matter."""
+looks, even if the stations can only follow it in thousands of short stretches, or it circles
+thousands of times. The yardstick is the track command on the same plan, so the machine's speed
+doesn't matter."""
 import os
 import resource
 import subprocess
@@ -19,17 +20,19 @@ def cpu_seconds(command):
     return after.ru_utime + after.ru_stime - before.ru_utime - before.ru_stime
 
 
-def check(case, margin, rate, step_ms, direction):
+def check(case, margin, rate, step_ms, direction, stops="", wraps=1):
     with open("plan", "w") as plan:
         print(f"origin lat=48 lon=11\nmargin {margin}", file=plan)
         for name in "a", "b":
-            print(f"station {name} lat=48 lon=11 az_rate={rate} el_rate={rate} mask=5", file=plan)
+            limits = f"az_rate={rate} el_rate={rate} mask=5 {stops}"
+            print(f"station {name} lat=48 lon=11 {limits}", file=plan)
         print("pass chopped", file=plan)
         for i in range(LOOKS):
             time = START + timedelta(milliseconds=i * step_ms)
             print(time.isoformat(), *direction(i), file=plan)
     ratio = cpu_seconds("schedule") / cpu_seconds("track")
-    assert ratio < MOST_TIMES_SLOWER, f"{case}: {ratio:.0f} times slower than track"
+    # Each wrap has its own windows, and each of those is tried with the windows of every wrap.
+    assert ratio < MOST_TIMES_SLOWER * wraps**2, f"{case}: {ratio:.0f} times slower than track"
 
 
 # A step of one millidegree in a millisecond is over the limit, and every third step is one.
@@ -40,3 +43,14 @@ check("a look every millisecond", 20, 0.35, 1, lambda i: (90, 10 + i * 0.0003))
 for margin, rate, every in product((0, 5000, 1_000_000), (0, 0.001, 0.1), (2, 30)):
     case = f"margin {margin}, rate {rate}, a jump every {every} looks"
     check(case, margin, rate, 1000, lambda i: (i // every * 5.003 % 360, 30))
+
+# The satellite circles, and each turn has its own window. The mounts can just keep up, or can unwind
+# at once.
+ONE_TURN, TWO_TURNS = "az_min=0 az_max=360", "az_min=-360 az_max=360"
+for margin, degrees, rate in (0, 1, 1), (5000, 100, 100), (0, 100, 1000):
+    case = f"margin {margin}, rate {rate}, {degrees} degrees a look"
+    for stops, wraps in (ONE_TURN, 1), (TWO_TURNS, 2):
+        check(f"{case}, {stops}", margin, rate, 1000, lambda i: (i * degrees % 360, 30), stops, wraps)
+
+# It circles in jumps, so every short stretch fits on two wraps.
+check("circling in jumps", 0, 4, 1000, lambda i: (i // 2 * 5.003 % 360, 30), TWO_TURNS, 2)

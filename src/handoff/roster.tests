@@ -1,5 +1,7 @@
 import random
+import model/motion { Stops }
 import ./sketches { limits, sketch }
+import ./windows { Obstacle }
 
 // Schedules the passes in order, and gives each one's segments as (station, start, end) in seconds.
 fn booked(margin: Milliseconds, passes: [List<Str>]) -> List<List<(Int, Int, Int)>> {
@@ -102,4 +104,80 @@ test "a pass that one free station can follow is one segment" (seed: u32, margin
     times.map(time => Pointing { time, azimuth: 0, elevation: 5000, horizon_elevation: 5000 })
   intervals = roster.add_pass(times, tracks).intervals
   expect intervals.size == 1 and intervals[0].segment is not none
+}
+
+// A mount's position at a time. Its elevation is always the same.
+type Place { time: Int, position: Int }
+
+const quick = Limits { ..limits, azimuth_rate: 60_000 }
+
+fn can_slew(from: Place, to: Place) -> Bool {
+  (to.position - from.position).abs() <= 60 * (to.time - from.time)
+}
+
+// A satellite that mostly circles one way, by multiples of 30 degrees so that it lands on stops.
+fn random_circling(edit rng: random.Rng) -> List<Place> {
+  var path: List<Place> = [Place { time: rng.below(60) * 1000, position: rng.below(12) * 30_000 }]
+  direction = rng.below(2) * 2 - 1
+  for i in 0..1 + rng.below(20) {
+    path.push(Place {
+      time: path[i].time + 1000,
+      position: path[i].position + direction * (rng.below(4) - 1) * 30_000,
+    })
+  }
+
+  path
+}
+
+// Returns the path on each wrap that it could possibly have.
+fn wound(path: [Place]) -> List<List<Place>> {
+  List.filled_by(15, i => path.map(at => Place { ..at, position: at.position + (i - 7) * 360_000 }))
+}
+
+// This is written from the ticket. `day` has each stretch that the mount is already booked for.
+fn obstacle_to(stretch: [Place], stops: Stops, day: [(Place, Place)]) -> Obstacle {
+  if not stretch.all(at => stops.low <= at.position <= stops.high) { return :azimuth_stop }
+  (start, end) = (stretch[0], stretch[stretch.size - 1])
+  if day.all(((from, to)) => can_slew(to, start) or can_slew(end, from)) {
+    :changeover
+  } else {
+    :busy
+  }
+}
+
+test "a mount with stops gets a day that it can fly, and true reasons for the rest" (seed: u32) {
+  var rng = random.new(seed)
+  width = 1 + rng.below(24)
+  low = rng.below(49 - width) - 24
+  stops = Stops { low: low * 30_000, high: (low + width) * 30_000 }
+  var roster = Roster([Limits { ..quick, stops }], 0), day = List<(Place, Place)>()
+  for _ in 0..5 {
+    path = random_circling(edit rng)
+    track = path.map(at => Pointing {
+      time: at.time,
+      azimuth: at.position.floor_mod(360_000),
+      elevation: 5000,
+      horizon_elevation: 5000,
+    })
+
+    pass = roster.add_pass(track.map(each => each.time), [track])
+    for step in 0..path.size - 1 {
+      reasons = wound(path[step..step + 2]).map(stretch => obstacle_to(stretch, stops, day))
+      expected = [Obstacle.changeover, :busy].first_where(each => reasons.has(each))
+      expect pass.seen.obstacles(0, path[step].time, path[step + 1].time)
+        == [expected else :azimuth_stop]
+    }
+
+    if wound(path).any(stretch => obstacle_to(stretch, stops, day) == :changeover) {
+      expect pass.intervals.size == 1 and pass.intervals[0].segment is not none
+    }
+
+    for segment in pass.intervals.filter_map(interval => interval.segment) {
+      flown = segments.pointings(pass.seen, segment)[segment.first..segment.last + 1]
+        .map(each => Place { time: each.time, position: each.position() })
+      expect wound(path[segment.first..segment.last + 1]).has(flown)
+      expect obstacle_to(flown, stops, day) == :changeover
+      day.push((flown[0], flown[flown.size - 1]))
+    }
+  }
 }
