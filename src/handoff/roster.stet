@@ -35,9 +35,7 @@ pub fn Roster.add_pass(
 
   // The schedule is for the pass that was given, so all of timeline's claims hold of it.
   claim result.seen.times == times and are_views(old @diaries, result.seen.views)
-  claim every station, view in result.seen.views {
-    has_paths(view, wraps.paths(view.limits.stops, (old tracks)[station]))
-  }
+  claim every station, view in result.seen.views { shows_track(view, (old tracks)[station]) }
 
   claim result.intervals == timeline.schedule(result.seen, @margin)
 
@@ -49,9 +47,7 @@ pub fn Roster.add_pass(
   var views = List<View>()
   for station, pointings in take tracks {
     invariant are_views(@diaries[..station], views)
-    invariant every s, view in views {
-      has_paths(view, wraps.paths(view.limits.stops, (old tracks)[s]))
-    }
+    invariant every s, view in views { shows_track(view, (old tracks)[s]) }
 
     views.push(view_of(@diaries[station], pointings))
   }
@@ -76,12 +72,19 @@ pub fn Roster.add_pass(
 fn view_of(diary: Diary, take track: List<Pointing>) -> View {
   proved require is_in_order(track)
   claim never panics
-  claim is_view(diary, result) and has_paths(result, wraps.paths(diary.limits.stops, old track))
+  claim is_view(diary, result) and shows_track(result, old track)
 
   var found = List<Wrap>()
   paths = wraps.paths(diary.limits.stops, track)
-  for path in take paths { found.push(wrap_of(diary, path)) }
+  spec given = paths
+  for at, path in take paths {
+    invariant found.size == at
+    invariant every i, wrap in found { is_wrap(diary, wrap) and wrap.pointings == given[i] }
 
+    found.push(wrap_of(diary, path))
+  }
+
+  prove found.map(wrap => wrap.pointings) == given
   View { limits: diary.limits, wraps: found }
 }
 
@@ -122,8 +125,9 @@ spec fn is_in_order(pointings: [Pointing]) -> Bool {
   pointings.size >= 2 and every i in 1..pointings.size { pointings[i - 1].time < pointings[i].time }
 }
 
-spec fn has_paths(view: View, paths: [List<Pointing>]) -> Bool {
-  view.wraps.size == paths.size and every at, wrap in view.wraps { wrap.pointings == paths[at] }
+// The view's wraps are the track's, and none is missing.
+spec fn shows_track(view: View, track: [Pointing]) -> Bool {
+  wraps.are_paths(view.limits.stops, track, view.wraps.map(wrap => wrap.pointings))
 }
 
 // A step is busy on a wrap exactly when some booking is in its way.
@@ -184,4 +188,32 @@ spec fn are_tracks(times: [Time], tracks: [List<Pointing>]) -> Bool {
     and every track in tracks {
       track.size == times.size and every i, pointing in track { pointing.time == times[i] }
     }
+}
+
+// A schedule's claims speak of the wraps in a view, and those are all that there are. If a free
+// mount could fly a stretch of the track with any turns at all, it can follow one of the wraps.
+proof fn no_wrap_is_missed(
+  diary: Diary,
+  view: View,
+  track: [Pointing],
+  flown: [Pointing],
+  first: Int,
+  last: Int,
+) {
+  require view.limits.stops is not none, is_view(diary, view), shows_track(view, track)
+  require wraps.is_copy(track, flown), 0 <= first < last < track.size
+  require every step in first..last {
+    is_free(diary, flown[step], flown[step + 1])
+      and motion.is_above_mask(view.limits, flown[step])
+      and motion.is_above_mask(view.limits, flown[step + 1])
+      and motion.is_within_rates(view.limits, flown[step], flown[step + 1])
+      and motion.is_clear_of_stops(view.limits, flown[step], flown[step + 1])
+  }
+
+  claim any wrap in 0..view.wraps.size {
+    every step in first..last { windows.can_follow_step(view, wrap, step) }
+  }
+
+  paths = view.wraps.map(wrap => wrap.pointings)
+  wraps.some_path_matches(view.limits, track, paths, flown, first, last)
 }

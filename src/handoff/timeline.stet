@@ -5,7 +5,7 @@ import model/units { Milliseconds, Time }
 import ./centering
 import ./planner
 import ./segments { Segment, is_chain, is_flyable, leaves_time_to_slew }
-import ./windows { PassViews, View, can_follow, can_follow_step }
+import ./windows { PassViews, View, Window, can_follow, can_follow_step }
 
 // This includes `start` and not `end`. It's uncovered if it has no segment.
 pub data Interval { start: Time, end: Time, segment: Segment? }
@@ -21,6 +21,10 @@ pub fn schedule(pass: PassViews, margin: Milliseconds) -> List<Interval> {
   claim every i in 1..result.size { is_safe_handoff(pass, margin, result[i - 1], result[i]) }
   claim has_clean_breaks(margin, result)
   claim has_time_for_slews(pass, result)
+  claim every interval in result { stays_between_stops(pass, interval) }
+  claim every at in 0..segments_of(result).size {
+    centering.is_centered(pass, segments_of(result), at)
+  }
 
   // At least as much is covered as any one station could follow on one wrap without a break.
   claim every station, view in pass.views {
@@ -47,16 +51,25 @@ pub fn schedule(pass: PassViews, margin: Milliseconds) -> List<Interval> {
   found = pass.windows()
   chain = centering.center(pass, planner.choose_segments(pass, margin, found))
   intervals = fill_gaps(pass, margin, chain)
-  prove every window in found {
-    every first in window.first..window.last { pass.times[window.first] <= pass.times[first] }
+  spec covered = covered_time(intervals)
+  prove every window in found { planner.beats_window(pass, covered, chain.size, window) }
+  prove every station, view in pass.views {
+    every wrap in 0..view.wraps.size {
+      every last in 0..pass.times.size {
+        every first in 0..last {
+          if can_follow(pass, station, wrap, first, last) {
+            alone = pass.times[last] - pass.times[first]
+            covered > alone or (covered == alone and chain.size <= 1)
+          }
+        }
+      }
+    }
   } by {
-    windows.times_rise(pass, window.first, first)
+    beats_stretch(pass, found, covered, chain.size, station, wrap, first, last)
   }
 
-  prove every window in found {
-    every last in window.first..window.last { pass.times[last] <= pass.times[window.last] }
-  } by {
-    windows.times_rise(pass, last, window.last)
+  prove every interval in intervals { stays_between_stops(pass, interval) } by {
+    timed_is_between_stops(pass, interval)
   }
 
   prove every interval in intervals { is_within_limits(pass, interval) } by {
@@ -85,6 +98,7 @@ fn fill_gaps(pass: PassViews, margin: Milliseconds, chain: [Segment]) -> List<In
   claim every i in 1..result.size { is_linked(pass, margin, result[i - 1], result[i]) }
   claim has_clean_breaks(margin, result)
   claim has_time_for_slews(pass, result)
+  claim segments_of(result) == chain
   claim covered_time(result) == segments.covered_time(pass, chain)
   claim if covered_time(result) >= pass.times[pass.times.size - 1] - pass.times[0] {
     covered_time(result) == pass.times[pass.times.size - 1] - pass.times[0]
@@ -105,6 +119,7 @@ fn fill_gaps(pass: PassViews, margin: Milliseconds, chain: [Segment]) -> List<In
     invariant every interval in intervals { is_timed(pass, interval) }
     invariant has_clean_breaks(margin, intervals)
     invariant has_time_for_slews(pass, intervals)
+    invariant segments_of(intervals) == chain[..at]
     invariant covered_time(intervals) == segments.covered_time(pass, chain[..at])
     invariant covered_time(intervals) <= reached - pass.times[0]
     invariant if covered_time(intervals) == reached - pass.times[0] {
@@ -218,6 +233,24 @@ pub spec fn has_time_for_slews(pass: PassViews, intervals: [Interval]) -> Bool {
   }
 }
 
+// No mount is driven into a stop while it's on the satellite. A slew goes straight from the end of
+// one segment to the start of another, so it can't meet one either.
+spec fn stays_between_stops(pass: PassViews, interval: Interval) -> Bool {
+  if interval.segment is some(segment) {
+    windows.is_spot(pass, segment.station, segment.end())
+      and if pass.views[segment.station].limits.stops is some(stops) {
+        every look in segment.acquire..segment.last + 1 {
+          at = pass.views[segment.station].wraps[segment.wrap].pointings[look]
+          stops.low <= at.azimuth + 360_000 * at.turns <= stops.high
+        }
+      }
+  }
+}
+
+spec fn segments_of(intervals: [Interval]) -> [Segment] {
+  intervals.filter_map(each => each.segment)
+}
+
 spec fn covered_time(intervals: [Interval]) -> Int {
   intervals.sum(each => if each.segment is none { 0 } else { each.end - each.start })
 }
@@ -241,4 +274,40 @@ proof fn tracks_between(pass: PassViews, segment: Segment, start: Int, end: Int)
   require is_flyable(pass, segment)
   require pass.times[segment.acquire] <= start, end <= pass.times[segment.last]
   claim tracks_throughout(pass, segment, start, end)
+}
+
+proof fn timed_is_between_stops(pass: PassViews, interval: Interval) {
+  require is_timed(pass, interval)
+  claim stays_between_stops(pass, interval)
+
+  if interval.segment is some(segment) {
+    prove can_follow_step(pass.views[segment.station], segment.wrap, segment.last - 1)
+  }
+}
+
+// Every stretch is inside a window, so whatever beats all of the windows beats the stretch.
+proof fn beats_stretch(
+  pass: PassViews,
+  found: [Window],
+  covered: Int,
+  segment_count: Int,
+  station: Int,
+  wrap: Int,
+  first: Int,
+  last: Int,
+) {
+  require can_follow(pass, station, wrap, first, last), windows.has_every_wrap(pass, found, station)
+  require every window in found {
+    windows.is_open(pass, window) and planner.beats_window(pass, covered, segment_count, window)
+  }
+
+  claim covered >= pass.times[last] - pass.times[first]
+  claim covered > pass.times[last] - pass.times[first] or segment_count <= 1
+
+  prove windows.has_every_stretch(pass, found, station, wrap, pass.times.size)
+
+  if found.first_where(each => each.first <= first and last <= each.last) is some(window) {
+    windows.times_rise(pass, window.first, first)
+    windows.times_rise(pass, last, window.last)
+  }
 }

@@ -179,6 +179,8 @@ pub spec fn is_spot(pass: PassViews, station: Int, spot: Spot) -> Bool {
 
 // The station's mount has time to turn from one spot to the other.
 pub spec fn can_reach(pass: PassViews, station: Int, from: Spot, to: Spot) -> Bool {
+  opaque
+
   is_spot(pass, station, from)
     and is_spot(pass, station, to)
     and motion.is_within_rates(
