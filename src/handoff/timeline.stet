@@ -137,12 +137,22 @@ fn fill_gaps(pass: PassViews, margin: Milliseconds, chain: [Segment]) -> List<In
     }
 
     start = pass.times[segment.first]
+    spec so_far = covered_time(intervals)
+
+    // No segment starts before the last one has ended.
+    prove reached <= start by {
+      if at > 0 { windows.times_rise(pass, chain[at - 1].last, segment.first) }
+    }
+
     if reached < start {
       intervals.push(Interval { start: reached, end: start, segment: none })
     }
 
     reached = pass.times[segment.last]
     intervals.push(Interval { start, end: reached, segment })
+
+    // An uncovered interval adds nothing.
+    prove covered_time(intervals) == so_far + reached - start
   }
 
   end = pass.times[pass.times.size - 1]
