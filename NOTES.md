@@ -47,8 +47,8 @@ None.
 - A schedule needn't cover the most that's possible, but a change mustn't cover less than today's
   planner does. That can fall short in two ways. A station never drops a satellite that it could
   still follow, with nobody to take over, though a head start on its slew might win back more. And
-  the search is cut down if a station has more than four separate stretches of one pass, or there are
-  very many ways to share it.
+  the search is cut down if a station has more than four separate stretches of one pass, counting
+  those on each wrap, or there are very many ways to share it.
 - A handoff comes as early as it can, which gives the outgoing mount the most time to slew.
 - Between segments, a mount slews at its rate limits: from position to position if it has stops,
   and otherwise the shorter way around. Acceleration isn't modeled, and a mount can be anywhere for

@@ -19,8 +19,8 @@ pass overhead: 540.000 s of 600.000 s covered
 ```
 
 An interval includes its start and not its end. An uncovered one says what stands in each station's
-way: its `mask`, its `az_rate` or `el_rate`, being `busy` with another pass, or having no time for a
-`slew or margin`.
+way: its `mask`, its `az_rate` or `el_rate`, an `az_stop`, being `busy` with another pass, or having
+no time for a `slew or margin`.
 
 `./keyhole track examples/overhead.plan` prints each mount's azimuth, elevation and rates at every
 look, with the unwrapped azimuth and the elevation above the horizon.
@@ -43,7 +43,7 @@ pass overhead
 |-|-|
 | `origin` | Where the shared frame is. Looks are measured from the level horizon there. |
 | `margin` | The seconds for which both stations track before a handoff. |
-| `station` | A name, a place, the mount's orientation, its rate limits in degrees a second, and its elevation mask. |
+| `station` | A name, a place, the mount's orientation, its rate limits in degrees a second, its elevation mask, and optionally its azimuth end stops. |
 | `pass` | A name. Two or more looks follow it, in order of time. |
 | a look | An RFC 3339 time in whole milliseconds, the azimuth clockwise from north, the elevation, and optionally the range in km. |
 
@@ -70,6 +70,43 @@ pass overhead
 
 NOTES.md has the choices that were made where the spec is silent.
 
+## End stops and wraps
+
+A station whose mount can't turn around forever gives `az_min` and `az_max`, in degrees in the mount's
+own frame. Each is from -720 to 720, with at most three decimals, and `az_min` is below `az_max` by at
+most 720. A station that gives neither turns freely.
+
+Such a mount's *position* is its azimuth plus some whole turns, which are its *wrap*. With stops at
+-270 and 270, it can point at azimuth 200 from position 200 or from -160. It stays on one wrap for a
+whole segment and the overlap before it, and slews from position to position: with stops at 0 and
+360, going from 350 to 10 is 340 degrees. When it meets a stop it may hand off, or unwind and take
+the pass up again.
+
+In examples/stops.plan, a satellite crosses north, from azimuth 315 to 25:
+
+```text
+station field lat=48 lon=11 az_rate=3 el_rate=2 mask=5 az_min=0 az_max=360
+station roof  lat=48 lon=11 az_rate=3 el_rate=2 mask=5 az_min=-20 az_max=200
+```
+
+```text
+pass north: 70.000 s of 70.000 s covered
+  segment    2027-01-07T10:00:00.000Z to 2027-01-07T10:00:40.000Z  field, peak az_rate 1.000, el_rate 0.200, azimuth 315.000 to 355.000
+  handoff    2027-01-07T10:00:40.000Z  field to roof, both tracking from 2027-01-07T10:00:30.000Z
+  segment    2027-01-07T10:00:40.000Z to 2027-01-07T10:01:10.000Z  roof, peak az_rate 1.000, el_rate 0.100, azimuth -15.000 to 25.000
+```
+
+Each segment ends with its first position and its last. The first is where to put the mount, so it's
+from the start of the overlap: `roof` waits at -15 for 10:00:30.
+
+- The planner chooses wraps along with stations. If several would do as well, a segment takes the one
+  that starts nearest the middle of the stops, and the lower on a tie.
+- A pass never changes the wraps of those listed before it, even to make room for itself.
+- An uncovered step is `az_stop` if it fits between the stops on no wrap, and `busy` if other passes
+  rule out every wrap that it fits on. Unwinding within a pass is `slew or margin`.
+- `track` prints the same with or without stops, so its unwrapped azimuth may be whole turns away from
+  a segment's position.
+
 ## What's proved
 
 These hold for any stations and passes, given the mount angles in whole millidegrees. They're about
@@ -83,10 +120,17 @@ the looks, and the steps from one look to the next.
   within their rate limits for all of it. If the station changes with no handoff, the break lasts for
   at least the margin.
 - An antenna is never wanted in two places at once, and always has time to slew between its segments,
-  in one pass or in different ones. That includes the overlap before it takes over.
-- A station only counts as busy where a pass that's already scheduled has it, or needs it to slew.
-- A pass that one free station can follow from end to end is one segment. Any other pass gets at least
-  as much time as the longest stretch that one free station could follow.
+  in one pass or in different ones. That includes the overlap before it takes over. A mount with stops
+  has time to go from position to position, even if that's the long way around.
+- A mount with stops is between them at every look of a segment and its overlap, and so at both ends
+  of every slew. It follows the unwrapped azimuth without a jump.
+- A station only counts as busy on a wrap where a pass that's already scheduled has it, or needs it to
+  slew. Scheduling a pass leaves the earlier ones booked just as they were.
+- A pass that one free station can follow from end to end, on any one wrap, is one segment. Any other
+  pass gets at least as much time as the longest stretch that one free station could follow on one
+  wrap.
+- With the rest of the schedule as it is, no segment could be flown on a wrap that starts nearer the
+  middle of the stops, or as near and lower.
 - Once a pass's angles are worked out, scheduling it always finishes and never crashes, unless memory
   runs out.
 - Every azimuth step is above -180,000 millidegrees and at most 180,000, and ends at the right azimuth.
@@ -106,14 +150,15 @@ These hold for both commands, given the stations' distances in whole meters:
 - The rotations that give the mount angles. They're compared with separate geometry, on a crowded day
   of simulated orbits.
 - The stations' distances, which are compared with separate geometry too.
-- All that's printed, including the totals, peak rates and reasons, the warnings' words, number and
-  order, and the exit codes. That a warning changes no schedule, track or exit code.
-- Which station wins a tie, how early a handoff comes, and that there are few segments.
+- All that's printed, including the totals, peak rates, positions and reasons, the warnings' words,
+  number and order, and the exit codes. That a warning changes no schedule, track or exit code.
+- Which station wins a tie, how early a handoff comes, and that there are few segments. That of two
+  segments whose wraps depend on each other, the earlier one chooses.
 - That a pass is split at all, and any coverage beyond the longest stretch. On small passes with one to
-  four free stations, it's compared with an exhaustive search. The planner covers a whole pass whenever
-  the search can, and otherwise as much as any schedule that never drops a satellite which it could
-  still follow.
-- That the time taken is in proportion to a pass's looks.
+  four free stations, or up to three with stops, it's compared with an exhaustive search. The planner
+  covers a whole pass whenever the search can, and otherwise as much as any schedule that never drops a
+  satellite which it could still follow.
+- That the time taken is in proportion to a pass's looks, even if it circles many times.
 
 With slews, or with passes that compete, the schedule may not cover the most that's possible. NOTES.md
 says where it falls short.

@@ -787,10 +787,13 @@ test "a pass that's listed later takes a wrap that suits the earlier ones" with 
 
 const example_plan: Str = embed "../examples/overhead.plan"
 const example_schedule: Str = embed "../examples/overhead.schedule"
+const stops_plan: Str = embed "../examples/stops.plan"
+const stops_schedule: Str = embed "../examples/stops.schedule"
 
-test "the README's example" with scenarios {
-  with_plan(example_plan, () => {
-    expect run_command("schedule plan") == CommandResult { stdout: example_schedule }
+test "the README's examples" with scenarios {
+  (plan, stdout) = each((example_plan, example_schedule), (stops_plan, stops_schedule))
+  with_plan(plan, () => {
+    expect run_command("schedule plan") == CommandResult { stdout }
   })
 }
 
