@@ -1,7 +1,10 @@
 # Notes
 
 ## Open questions about the spec
-None.
+- Should a whole pass that's shorter than `min_segment` be left uncovered? The ticket for
+  `min_segment` allows no shorter segment, but doesn't name rule 6, which says that a pass that one
+  free station can follow from end to end is never left uncovered. Rule 6 is kept, so such a pass is
+  one segment, however short. If it should be dropped, rule 6 needs that exception.
 
 ## Rules that must always hold
 1. No segment asks a mount for an azimuth or elevation rate above that station's limit, or for a
@@ -19,6 +22,8 @@ None.
    a warning.
 8. A warning never changes a schedule, a track or an exit code.
 9. No segment, overlap or slew takes a mount past an end stop.
+10. No pass is cut up into segments shorter than `min_segment`. The only shorter segment is a whole
+    pass, under rule 6.
 
 ## Other rules that a user would notice
 - A look that's exactly at the mask counts as above it, and a rate that's exactly at the limit is
@@ -36,20 +41,26 @@ None.
 - A plan may have any number of passes, in any order. The time grows with their square unless they're
   in order of time: in reverse, 20,000 take half a second, and 100,000 take 14 s.
 - Mount angles are rounded to the nearest millidegree, and rates are then rounded up. Rate limits,
-  masks and the margin may have at most three decimals.
+  masks, the margin and `min_segment` may have at most three decimals.
 - On the mount's own axis, the azimuth stays where it was.
 - The planner prefers more time covered, and then fewer segments. Of stations that could each follow
   a whole pass, it takes the one that's listed first. It chooses wraps by the same preferences, and
-  a pass gets at least the longest stretch that one free station could follow on one wrap.
+  a pass gets at least the longest stretch that one free station could follow on one wrap, if
+  that's as long as `min_segment`.
+- A segment's length is from its printed start to its printed end, without the overlap before it.
+  Exactly `min_segment` is long enough. Time that's given up as too short books no antenna.
 - If a segment could be flown on several wraps, with the same times and the same overlap, it takes
   the one whose first position is nearest the middle of the stops, and the lower on a tie. If one
   station's segments of a pass depend on each other's wraps, the earliest chooses first.
 - A schedule needn't cover the most that's possible, but a change mustn't cover less than today's
   planner does. That can fall short in two ways. A station never drops a satellite that it could
-  still follow, with nobody to take over, though a head start on its slew might win back more. And
-  the search is cut down if a station has more than four separate stretches of one pass, counting
-  those on each wrap, or there are very many ways to share it.
-- A handoff comes as early as it can, which gives the outgoing mount the most time to slew.
+  still follow, with nobody to take over, though a head start on its slew might win back more, or an
+  earlier break might leave the next segment long enough. And the search is cut down if a station has
+  more than four separate stretches of one pass that are long enough, counting those on each wrap, or
+  there are very many ways to share it.
+- A handoff comes as early as it can, which gives the outgoing mount the most time to slew. It waits
+  until the outgoing segment is as long as `min_segment`, and isn't made if the incoming one would then
+  be too short. The overlap of one that waited starts at the last look that gives the whole margin.
 - Between segments, a mount slews at its rate limits: from position to position if it has stops,
   and otherwise the shorter way around. Acceleration isn't modeled, and a mount can be anywhere for
   its first segment.
@@ -67,7 +78,11 @@ None.
 - A `#` starts a comment even inside a word, so `pass NOAA#19` is named NOAA.
 - A leap second is read as the second after it, so a pass can't have looks at both.
 - An uncovered interval gives one reason for each of a station's steps: the first that applies of
-  `mask`, `az_rate`, `el_rate`, `az_stop` and `busy`, or else `slew or margin`. Others may lie behind
-  it. A step is `az_stop` if it fits between the stops on no wrap, and `busy` only if passes that are
-  already scheduled rule out every wrap that it fits on. Unwinding within a pass is `slew or margin`.
+  `mask`, `az_rate`, `el_rate`, `az_stop`, `busy` and `min_segment`, or else `slew or margin`. Others
+  may lie behind it. A step is `az_stop` if it fits between the stops on no wrap, and `busy` only if
+  passes that are already scheduled rule out every wrap that it fits on. Unwinding within a pass is
+  `slew or margin`.
+- A step is `min_segment` if, on every wrap where the station is free to follow it, the unbroken
+  stretch around it is too short. If the stretch is long enough, but a slew or the margin leaves too
+  little of it, that's `slew or margin`.
 - A segment's peak rates leave out the overlap before it takes over.
