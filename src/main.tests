@@ -785,6 +785,45 @@ test "a pass that's listed later takes a wrap that suits the earlier ones" with 
   })
 }
 
+// The satellite is below the mask for 20 s, between stretches of 30 s and 40 s.
+const dip = """
+  origin lat=48 lon=11
+  margin 10
+  min_segment 30
+  station field lat=48 lon=11 az_rate=3 el_rate=2 mask=5
+  pass dip
+  2027-01-07T10:00:00Z 90 8
+  2027-01-07T10:00:10Z 91 7
+  2027-01-07T10:00:20Z 92 6
+  2027-01-07T10:00:30Z 93 5
+  2027-01-07T10:00:40Z 94 4
+  2027-01-07T10:00:50Z 95 5
+  2027-01-07T10:01:00Z 96 6
+  2027-01-07T10:01:10Z 97 7
+  2027-01-07T10:01:20Z 98 8
+  2027-01-07T10:01:30Z 99 9
+  """
+
+test "track prints the same with or without min_segment" with scenarios {
+  with_plan(dip, () => {
+    without = run_command("track -", input: dip.replace("min_segment 30", ""))
+    expect without.exit_code == 0 and run_command("track plan") == without
+  })
+}
+
+test "a plan with a bad or repeated min_segment is refused" with scenarios {
+  (plan, message) = each(
+    (
+      dip.replace("min_segment 30", "min_segment -30"),
+      `line 3: min_segment must be a number from 0 up, with at most 3 decimals, not "-30"`,
+    ),
+    (dip + "\nmin_segment 30", "line 16: min_segment is given twice"),
+  )
+  with_plan(plan, () => {
+    expect run_command("{each("schedule", "track")} plan") == refused(message)
+  })
+}
+
 const example_plan: Str = embed "../examples/overhead.plan"
 const example_schedule: Str = embed "../examples/overhead.schedule"
 const stops_plan: Str = embed "../examples/stops.plan"

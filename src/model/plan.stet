@@ -7,6 +7,7 @@ import ./units { Milliseconds, Time }
 pub data Plan {
   origin: Location,  // The shared frame is the level horizon here.
   margin: Milliseconds,
+  min_segment: Milliseconds = 0,
   stations: List<Station>,
   passes: List<Pass>,
 }

@@ -20,6 +20,7 @@ const farthest = 1e15
 type Draft {
   origin: Location? = none,
   margin: Milliseconds? = none,
+  min_segment: Milliseconds? = none,
   stations: Map<Text, Station> = Map(),
   pass_names: Set<Text> = Set(),
   passes: List<DraftPass> = [],
@@ -51,6 +52,11 @@ fn Draft.add_line(edit self, words: [Str], line: Int) {
       @margin = Field { name: "the margin", text: seconds }.thousandths()
     }
     ["margin", ..] => fail Mistake { message: "expected: margin SECONDS" }
+    ["min_segment", seconds] => {
+      if @min_segment is not none { fail Mistake { message: "min_segment is given twice" } }
+      @min_segment = Field { name: "min_segment", text: seconds }.thousandths()
+    }
+    ["min_segment", ..] => fail Mistake { message: "expected: min_segment SECONDS" }
     ["station", name, ..] if not name.contains("=") => {
       if @stations.has(name) { fail Mistake { message: "there's already a station {name}" } }
       @stations[name] = parse_station(name, words[2..])
@@ -101,7 +107,7 @@ fn Draft.finish(take self) -> Plan {
     passes.push(Pass { name: pass.name, looks: pass.looks })
   }
 
-  Plan { origin, margin, stations: @stations.values(), passes }
+  Plan { origin, margin, min_segment: @min_segment else 0, stations: @stations.values(), passes }
 }
 
 // Names are printed as they are, so they mustn't be able to control a terminal.

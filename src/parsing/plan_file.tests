@@ -159,3 +159,22 @@ test "refuses stops that are equal, in the wrong order or over two turns apart" 
   expect refusal("yaw=1", "az_min=-10 az_max={high}")
     == "5: az_max must be above az_min, by at most 720, not \"{high}\""
 }
+
+test "reads min_segment at the top of a plan, or among a pass's looks" {
+  (text, min_segment) = each(("0", 0), ("30", 30_000), ("0.001", 1))
+  line = each("# Two looks.", "1970-01-01T01")
+  expect parse(sample.replace(line, "min_segment {text}\n{line}"))
+    == Plan { ..parse(sample), min_segment }
+}
+
+test "refuses a min_segment that's negative, too exact or not a number" {
+  text = each("-0.001", "1.0005", "30s", "nan")
+  expect refusal("# Two looks.", "min_segment {text}")
+    == "1: min_segment must be a number from 0 up, with at most 3 decimals, not \"{text}\""
+}
+
+test "refuses a min_segment line that's repeated, or of the wrong shape" {
+  expect refusal("# Two looks.", "min_segment 0\nmin_segment 0") == "2: min_segment is given twice"
+  expect refusal("# Two looks.", each("min_segment", "min_segment 30 s"))
+    == "1: expected: min_segment SECONDS"
+}
