@@ -62,7 +62,8 @@ fn warn_if_ranges_are_needed(plan: Plan, pass: Pass, outlier: Outlier?) {
 
 fn print_schedule(plan: Plan) {
   outlier = ranges.outlier(plan)
-  var roster = Roster(plan.stations.map(station => station.limits), plan.margin), separator = ""
+  limits = plan.stations.map(station => station.limits)
+  var roster = Roster(limits, plan.margin, plan.min_segment), separator = ""
   for pass in plan.passes {
     warn_if_ranges_are_needed(plan, pass, outlier)
     tracks = plan.stations.map(station => mounts.track(plan.origin, station, pass.looks))

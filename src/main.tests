@@ -824,6 +824,89 @@ test "a plan with a bad or repeated min_segment is refused" with scenarios {
   })
 }
 
+test "a segment may be exactly as long as min_segment" with scenarios {
+  stdout = """
+    pass dip: 70.000 s of 90.000 s covered
+      segment    2027-01-07T10:00:00.000Z to 2027-01-07T10:00:30.000Z  field, peak az_rate 0.100, el_rate 0.100
+      uncovered  2027-01-07T10:00:30.000Z to 2027-01-07T10:00:50.000Z  field: mask
+      segment    2027-01-07T10:00:50.000Z to 2027-01-07T10:01:30.000Z  field, peak az_rate 0.100, el_rate 0.100
+
+    """
+  with_plan(dip, () => {
+    expect run_command("schedule plan") == CommandResult { stdout }
+  })
+}
+
+test "a handoff waits until the outgoing segment is as long as min_segment" with scenarios {
+  plan = """
+    origin lat=48 lon=11
+    margin 10
+    min_segment 30
+    station field lat=48 lon=11 az_rate=0.5 el_rate=2 mask=5
+    station roof lat=48 lon=11 az_rate=3 el_rate=2 mask=11
+    pass rise
+    2027-01-07T10:00:00Z 100 10
+    2027-01-07T10:00:10Z 101 11
+    2027-01-07T10:00:20Z 102 12
+    2027-01-07T10:00:30Z 104 13
+    2027-01-07T10:00:40Z 107 14
+    2027-01-07T10:00:50Z 111 15
+    2027-01-07T10:01:00Z 117 16
+    2027-01-07T10:01:10Z 124 17
+    2027-01-07T10:01:20Z 132 18
+    """
+  stdout = """
+    pass rise: 80.000 s of 80.000 s covered
+      segment    2027-01-07T10:00:00.000Z to 2027-01-07T10:00:30.000Z  field, peak az_rate 0.200, el_rate 0.100
+      handoff    2027-01-07T10:00:30.000Z  field to roof, both tracking from 2027-01-07T10:00:20.000Z
+      segment    2027-01-07T10:00:30.000Z to 2027-01-07T10:01:20.000Z  roof, peak az_rate 0.800, el_rate 0.100
+
+    """
+  with_plan(plan, () => {
+    expect run_command("schedule plan") == CommandResult { stdout }
+  })
+}
+
+test "there's no handoff if the incoming segment would be too short" with scenarios {
+  plan = """
+    origin lat=48 lon=11
+    margin 10
+    min_segment 30
+    station field lat=48 lon=11 az_rate=0.5 el_rate=2 mask=5
+    station roof lat=48 lon=11 az_rate=3 el_rate=2 mask=14
+    pass late
+    2027-01-07T10:00:00Z 100 10
+    2027-01-07T10:00:10Z 101 11
+    2027-01-07T10:00:20Z 102 12
+    2027-01-07T10:00:30Z 103 13
+    2027-01-07T10:00:40Z 105 14
+    2027-01-07T10:00:50Z 108 15
+    2027-01-07T10:01:00Z 112 16
+    2027-01-07T10:01:10Z 118 17
+    """
+  stdout = """
+    pass late: 60.000 s of 70.000 s covered
+      segment    2027-01-07T10:00:00.000Z to 2027-01-07T10:01:00.000Z  field, peak az_rate 0.400, el_rate 0.100
+      uncovered  2027-01-07T10:01:00.000Z to 2027-01-07T10:01:10.000Z  field: az_rate; roof: slew or margin
+
+    """
+  with_plan(plan, () => {
+    expect run_command("schedule plan") == CommandResult { stdout }
+  })
+}
+
+test "a pass that one free station can follow is covered, though it's under min_segment"
+    with scenarios {
+  stdout = """
+    pass north: 4.000 s of 4.000 s covered
+      segment    2027-01-07T10:00:00.000Z to 2027-01-07T10:00:04.000Z  level, peak az_rate 2.000, el_rate 1.000
+
+    """
+  with_plan(across_north + "\nmin_segment 30", () => {
+    expect run_command("schedule plan") == CommandResult { stdout }
+  })
+}
+
 const example_plan: Str = embed "../examples/overhead.plan"
 const example_schedule: Str = embed "../examples/overhead.schedule"
 const stops_plan: Str = embed "../examples/stops.plan"

@@ -100,6 +100,38 @@ test "a station unwinds while another carries the pass" {
   expect drawn_with_stops(1000, [(0, 8, "123456701222"), (0, 8, "..11111111..")]) == "aaabbbbbaaa"
 }
 
+fn drawn_with_min(min_segment: Milliseconds, margin: Milliseconds, stations: [Str]) -> Text {
+  drawing_of(PassViews { ..sketch(stations), min_segment }, margin)
+}
+
+test "a stretch is used only if it's as long as min_segment" {
+  expect drawn_with_min(2000, 0, ["000.0000.00"]) == "aa--aaa---"
+  expect drawn_with_min(2001, 0, ["000.0000.00"]) == "----aaa---"
+}
+
+test "a whole pass is one segment, even if it's shorter than min_segment" {
+  min_segment = each(3001, Int.max_value())
+  expect drawn_with_min(min_segment, 0, ["000.", "0000"]) == "bbb"
+  expect drawn_with_min(min_segment, 0, ["000.", ".000"]) == "---"
+}
+
+test "each handoff waits until the outgoing segment is long enough" {
+  lines: List<Str> = ["00002222222", "..00000000."]
+  expect drawn_with_min(3000, 1000, lines) == "aaabbbaaaa"
+  expect drawn_with_min(3000, 1000, ["000011333333", ".0000000000."]) == "aaabbbbaaaa"
+  expect drawn_with_min(4000, 1000, ["0000113333333", ".0000000000.."]) == "aaaabbbbaaaa"
+}
+
+test "a mount doesn't resume if its slew leaves too little of the stretch" {
+  expect drawn_with_min(4000, 0, ["0000000555555555"]) == "aaaaaa-----aaaa"
+  expect drawn_with_min(4001, 0, ["0000000555555555"]) == "-------aaaaaaaa"
+}
+
+test "stretches that are too short don't crowd out one that's long enough" {
+  line = "000" + ".00".repeat(20) + ".000" + ".00".repeat(20)
+  expect drawn_with_min(2000, 0, [line]) == "aa" + "-".repeat(62) + "aa" + "-".repeat(60)
+}
+
 // Whether each station is above its mask at each look. Nobody has to slew.
 type Sky = [[Bool; 10]; 3]
 

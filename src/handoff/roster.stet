@@ -9,17 +9,22 @@ import ./timeline { Interval }
 import ./windows { PassViews, View, Wrap }
 import ./wraps
 
-pub type Roster { margin: Milliseconds, diaries: List<Diary> }
+pub type Roster { margin: Milliseconds, min_segment: Milliseconds, diaries: List<Diary> }
 
 pub data PassSchedule { seen: PassViews, intervals: List<Interval> }
 
-pub fn Roster.new(stations: [Limits], margin: Milliseconds) -> Roster {
-  claim result.margin == margin and result.diaries.size == stations.size
+pub fn Roster.new(
+  stations: [Limits],
+  margin: Milliseconds,
+  min_segment: Milliseconds = 0,
+) -> Roster {
+  claim result.margin == margin and result.min_segment == min_segment
+  claim result.diaries.size == stations.size
   claim every station, diary in result.diaries {
     diary.limits == stations[station] and diary.visits.is_empty()
   }
 
-  Roster { margin, diaries: stations.map(limits => Diary(limits)) }
+  Roster { margin, min_segment, diaries: stations.map(limits => Diary(limits)) }
 }
 
 // `tracks` has a list for each station, with a pointing for each of the times.
@@ -37,12 +42,13 @@ pub fn Roster.add_pass(
   claim result.seen.times == times and are_views(old @diaries, result.seen.views)
   claim every station, view in result.seen.views { shows_track(view, (old tracks)[station]) }
 
+  claim result.seen.min_segment == @min_segment
   claim result.intervals == timeline.schedule(result.seen, @margin)
 
   // No segment clashes with an earlier pass, and later passes will find each one booked.
   claim every interval in result.intervals { is_clear(old @diaries, result.seen, interval) }
   claim are_booked(old @diaries, @diaries, result.seen, result.intervals)
-  claim @margin == old @margin
+  claim @margin == old @margin and @min_segment == old @min_segment
 
   var views = List<View>()
   for station, pointings in take tracks {
@@ -52,7 +58,7 @@ pub fn Roster.add_pass(
     views.push(view_of(@diaries[station], pointings))
   }
 
-  seen = PassViews { times, views }
+  seen = PassViews { times, views, min_segment: @min_segment }
   intervals = timeline.schedule(seen, @margin)
   prove every interval in intervals { is_clear(@diaries, seen, interval) } by {
     if interval.segment is some(segment) {

@@ -91,7 +91,9 @@ internal fn continuation(
   claim every look in previous.first + 1..min(previous.last + 1, window.last) {
     if window.station != previous.station
         and ready <= look
-        and windows.time_between(pass, max(ready, previous.acquire), look) >= margin {
+        and windows.time_between(pass, max(ready, previous.acquire), look) >= margin
+        and windows.time_between(pass, previous.first, look) >= pass.min_segment
+        and windows.time_between(pass, look, window.last) >= pass.min_segment {
       result is some(next) and next.first <= look
     }
   }
@@ -99,9 +101,15 @@ internal fn continuation(
   Window { station, wrap, last, .. } = window
   var after_break = previous.last + 1
   if station != previous.station {
-    acquire = max(ready, previous.acquire)
-    handoff = max(look_after(pass, acquire, margin), previous.first + 1)
-    if handoff <= previous.last and handoff < last {
+    var acquire = max(ready, previous.acquire)
+    var handoff = max(look_after(pass, acquire, margin), previous.first + 1)
+    if handoff <= previous.last and not pass.is_long_enough(previous.first, handoff) {
+      // The handoff waits, and its overlap is no longer than the margin needs.
+      handoff = look_after(pass, previous.first, pass.shortest())
+      acquire = look_before(pass, handoff, margin)
+    }
+
+    if handoff <= previous.last and handoff < last and pass.is_long_enough(handoff, last) {
       return Segment { station, wrap, acquire, first: handoff, last }
     }
 
@@ -109,7 +117,8 @@ internal fn continuation(
   }
 
   first = max(ready, after_break)
-  if first < last { Segment { station, wrap, acquire: first, first, last } } else { none }
+  if first >= last or not pass.is_long_enough(first, last) { return none }
+  Segment { station, wrap, acquire: first, first, last }
 }
 
 // Returns the first look that's at least `wait` after `look`, or the number of looks if none is.
@@ -120,6 +129,13 @@ fn look_after(pass: PassViews, look: Size, wait: Milliseconds) -> Size {
   claim every earlier in look..result { pass.times[earlier] - pass.times[look] < wait }
 
   look + pass.times[look..].partition_point(time => time - pass.times[look] < wait)
+}
+
+// Returns the last look that's at least `lead` before `look`.
+fn look_before(pass: PassViews, look: Size, lead: Milliseconds) -> Size {
+  require look < pass.times.size, pass.times[look] - pass.times[0] >= lead
+
+  pass.times[..look + 1].partition_point(time => pass.times[look] - time >= lead) - 1
 }
 
 pub spec fn duration(pass: PassViews, segment: Segment) -> Int {

@@ -2,8 +2,13 @@ import ./sketches { sketch }
 
 // Station 0 can follow until look 4, and the window runs from `ready` to look 8. Returns where the
 // next segment is acquired and where it starts.
-fn entry(station: Size, ready: Size, margin: Milliseconds) -> (Int, Int)? {
-  pass = sketch(["000009999", "000000000"])
+fn entry(
+  station: Size,
+  ready: Size,
+  margin: Milliseconds,
+  min_segment: Milliseconds = 0,
+) -> (Int, Int)? {
+  pass = PassViews { ..sketch(["000009999", "000000000"]), min_segment }
   previous = Segment { station: 0, wrap: 0, acquire: 1, first: 1, last: 4 }
   window = Window { station, wrap: 0, first: ready, last: 8 }
   next = try continuation(pass, margin, previous, window, ready)
@@ -29,4 +34,19 @@ test "a station needs no margin to resume its own pass" {
 
 test "the largest margin doesn't overflow" {
   expect entry(1, ready: 0, margin: Int.max_value()) is none
+}
+
+test "the overlap of a handoff that waited starts at the last look that gives the margin" {
+  expect entry(1, ready: 0, margin: 1000, min_segment: 2001) == (3, 4)
+  expect entry(1, ready: 0, margin: 1001, min_segment: 2001) == (2, 4)
+  expect entry(1, ready: 0, margin: 0, min_segment: 2001) == (4, 4)
+}
+
+test "a handoff that needn't wait keeps its overlap" {
+  expect entry(1, ready: 0, margin: 0, min_segment: 1000) == (1, 2)
+}
+
+test "a segment after a break has to be long enough" {
+  expect entry(1, ready: 4, margin: 2000, min_segment: 2000) == (6, 6)
+  expect entry(1, ready: 4, margin: 2000, min_segment: 2001) is none
 }

@@ -5,7 +5,7 @@
 pub module
 
 import model/motion { Limits, Pointing }
-import model/units { Time }
+import model/units { Milliseconds, Time }
 import ./wraps { most_wraps }
 
 // One way for a mount to be wound at each look. Along a stretch that it can follow, that's one
@@ -20,7 +20,7 @@ pub data View { limits: Limits, wraps: List<Wrap> }
 
 // A pass as all the stations see it. A station is named by its place in `views`, and a wrap by its
 // place in the station's `wraps`.
-pub data PassViews { times: List<Time>, views: List<View> }
+pub data PassViews { times: List<Time>, views: List<View>, min_segment: Milliseconds = 0 }
   where times.size >= 2
     and (every i in 1..times.size { times[i - 1] < times[i] })
     and every view in views {
@@ -30,6 +30,18 @@ pub data PassViews { times: List<Time>, views: List<View> }
           and every i in 0..times.size { wrap.pointings[i].time == times[i] }
       }
     }
+
+// How short a segment may be. A pass that one station can follow from end to end is never left
+// uncovered, so a whole pass is always long enough.
+internal fn PassViews.shortest(self) -> Milliseconds {
+  min(@min_segment, @times[@times.size - 1] - @times[0])
+}
+
+internal fn PassViews.is_long_enough(self, first: Size, last: Size) -> Bool {
+  require first <= last < @times.size
+
+  @times[last] - @times[first] >= @shortest()
+}
 
 // These are in the order that they're looked for.
 pub type Obstacle =
@@ -87,7 +99,8 @@ pub fn PassViews.obstacles(self, station: Size, start: Time, end: Time) -> List<
 
 fn PassViews.look_at(self, time: Time) -> Size { @times.partition_point(each => each < time) }
 
-// Returns every station's longest windows on each wrap, in the order that they end.
+// Returns every station's longest windows on each wrap, in the order that they end. It leaves out
+// those that are too short for a segment.
 internal fn PassViews.windows(self) -> List<Window> {
   claim every window in result { is_open(self, window) }
   claim every i in 1..result.size { result[i - 1].last <= result[i].last }
@@ -132,7 +145,10 @@ fn PassViews.windows_on(self, station: Size, wrap: Size) -> List<Window> {
     invariant has_every_stretch(self, found, station, wrap, first)
 
     if look == final_look or @obstacle(station, wrap, look) is not none {
-      if first < look { found.push(Window { station, wrap, first, last: look }) }
+      if first < look and @is_long_enough(first, look) {
+        found.push(Window { station, wrap, first, last: look })
+      }
+
       first = look + 1
     }
   }
