@@ -907,6 +907,87 @@ test "a pass that one free station can follow is covered, though it's under min_
   })
 }
 
+test "a stretch that's a millisecond too short is uncovered, and says why" with scenarios {
+  stdout = """
+    pass dip: 40.000 s of 90.000 s covered
+      uncovered  2027-01-07T10:00:00.000Z to 2027-01-07T10:00:50.000Z  field: min_segment, mask
+      segment    2027-01-07T10:00:50.000Z to 2027-01-07T10:01:30.000Z  field, peak az_rate 0.100, el_rate 0.100
+
+    """
+  with_plan(dip.replace("min_segment 30", "min_segment 30.001"), () => {
+    expect run_command("schedule plan") == CommandResult { stdout }
+  })
+}
+
+test "time that's given up books no antenna, and another pass can leave too little" with scenarios {
+  plan = """
+    origin lat=48 lon=11
+    margin 10
+    min_segment 30
+    station field lat=48 lon=11 az_rate=3 el_rate=2 mask=5 az_min=0 az_max=360
+    pass low
+    2027-01-07T10:00:00Z 340 6
+    2027-01-07T10:00:10Z 341 5
+    2027-01-07T10:00:20Z 342 4
+    2027-01-07T10:00:30Z 343 3
+    2027-01-07T10:00:40Z 344 2
+    2027-01-07T10:00:50Z 345 1
+    pass other
+    2027-01-07T10:00:00Z 120 20
+    2027-01-07T10:00:10Z 122 21
+    2027-01-07T10:00:20Z 124 22
+    2027-01-07T10:00:30Z 126 23
+    2027-01-07T10:00:40Z 128 24
+    pass third
+    2027-01-07T10:00:20Z 126 23
+    2027-01-07T10:00:30Z 128 24
+    2027-01-07T10:00:40Z 130 25
+    2027-01-07T10:00:50Z 132 26
+    2027-01-07T10:01:00Z 134 27
+    """
+  stdout = """
+    pass low: 0.000 s of 50.000 s covered
+      uncovered  2027-01-07T10:00:00.000Z to 2027-01-07T10:00:50.000Z  field: min_segment, mask
+
+    pass other: 40.000 s of 40.000 s covered
+      segment    2027-01-07T10:00:00.000Z to 2027-01-07T10:00:40.000Z  field, peak az_rate 0.200, el_rate 0.100, azimuth 120.000 to 128.000
+
+    pass third: 0.000 s of 40.000 s covered
+      uncovered  2027-01-07T10:00:20.000Z to 2027-01-07T10:01:00.000Z  field: busy, min_segment
+
+    """
+  with_plan(plan, () => {
+    expect run_command("schedule plan") == CommandResult { stdout }
+  })
+}
+
+test "a stop can leave a stretch too short" with scenarios {
+  plan = """
+    origin lat=48 lon=11
+    margin 10
+    min_segment 30
+    station field lat=48 lon=11 az_rate=40 el_rate=2 mask=5 az_min=0 az_max=360
+    station roof lat=48 lon=11 az_rate=3 el_rate=2 mask=22 az_min=-90 az_max=90
+    pass north
+    2027-01-07T10:00:00Z 350 23
+    2027-01-07T10:00:10Z 355 22
+    2027-01-07T10:00:20Z 5 21
+    2027-01-07T10:00:30Z 10 20
+    2027-01-07T10:00:40Z 15 19
+    2027-01-07T10:00:50Z 20 18
+    2027-01-07T10:01:00Z 25 17
+    """
+  stdout = """
+    pass north: 40.000 s of 60.000 s covered
+      uncovered  2027-01-07T10:00:00.000Z to 2027-01-07T10:00:20.000Z  field: min_segment, az_stop; roof: min_segment, mask
+      segment    2027-01-07T10:00:20.000Z to 2027-01-07T10:01:00.000Z  field, peak az_rate 0.500, el_rate 0.100, azimuth 5.000 to 25.000
+
+    """
+  with_plan(plan, () => {
+    expect run_command("schedule plan") == CommandResult { stdout }
+  })
+}
+
 const example_plan: Str = embed "../examples/overhead.plan"
 const example_schedule: Str = embed "../examples/overhead.schedule"
 const stops_plan: Str = embed "../examples/stops.plan"

@@ -75,6 +75,7 @@ table describe(obstacle: Obstacle) -> Str {
   :elevation_rate => "el_rate"
   :azimuth_stop   => "az_stop"
   :busy           => "busy"
+  :too_short      => "min_segment"
   :changeover     => "slew or margin"
 }
 

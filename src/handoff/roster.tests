@@ -145,12 +145,30 @@ fn obstacle_to(stretch: [Place], stops: Stops, day: [(Place, Place)]) -> Obstacl
   }
 }
 
+// Whether the step is part of a stretch of so many steps that the mount is free to follow.
+fn is_in_free_stretch(
+  path: [Place],
+  step: Int,
+  length: Int,
+  stops: Stops,
+  day: [(Place, Place)],
+) -> Bool {
+  for first in max(step + 1 - length, 0)..min(step + 1, path.size - length) {
+    stretches = wound(path[first..first + length + 1])
+    if stretches.any(stretch => obstacle_to(stretch, stops, day) == :changeover) { return true }
+  }
+
+  false
+}
+
 test "a mount with stops gets a day that it can fly, and true reasons for the rest" (seed: u32) {
+  min_steps = each(0, 3, 8)
   var rng = random.new(seed)
   width = 1 + rng.below(24)
   low = rng.below(49 - width) - 24
   stops = Stops { low: low * 30_000, high: (low + width) * 30_000 }
-  var roster = Roster([Limits { ..quick, stops }], 0), day = List<(Place, Place)>()
+  var roster = Roster([Limits { ..quick, stops }], 0, min_steps * 1000)
+  var day = List<(Place, Place)>()
   for _ in 0..5 {
     path = random_circling(edit rng)
     track = path.map(at => Pointing {
@@ -161,9 +179,14 @@ test "a mount with stops gets a day that it can fly, and true reasons for the re
     })
 
     pass = roster.add_pass(track.map(each => each.time), [track])
+    shortest = min_steps.clamp(1, path.size - 1)
     for step in 0..path.size - 1 {
       reasons = wound(path[step..step + 2]).map(stretch => obstacle_to(stretch, stops, day))
-      expected = [Obstacle.changeover, :busy].first_where(each => reasons.has(each))
+      var expected = [Obstacle.changeover, :busy].first_where(each => reasons.has(each))
+      if expected == :changeover and not is_in_free_stretch(path, step, shortest, stops, day) {
+        expected = :too_short
+      }
+
       expect pass.seen.obstacles(0, path[step].time, path[step + 1].time)
         == [expected else :azimuth_stop]
     }
@@ -176,7 +199,7 @@ test "a mount with stops gets a day that it can fly, and true reasons for the re
       flown = segments.pointings(pass.seen, segment)[segment.first..segment.last + 1]
         .map(each => Place { time: each.time, position: each.position() })
       expect wound(path[segment.first..segment.last + 1]).has(flown)
-      expect obstacle_to(flown, stops, day) == :changeover
+      expect obstacle_to(flown, stops, day) == :changeover and flown.size > shortest
       day.push((flown[0], flown[flown.size - 1]))
     }
   }

@@ -50,6 +50,7 @@ pub type Obstacle =
   | elevation_rate
   | azimuth_stop
   | busy
+  | too_short   // It could follow the step, but not for as long as `min_segment`.
   | changeover  // It could follow the step, but there's no time for a slew or for the margin.
 
 // Looks that a station can follow on one wrap without a break. `last` is one of them.
@@ -83,11 +84,23 @@ internal fn PassViews.obstacle(self, station: Size, wrap: Size, step: Size) -> O
 // Returns what first stops the station at each step of an uncovered interval, with no repeats.
 pub fn PassViews.obstacles(self, station: Size, start: Time, end: Time) -> List<Obstacle> {
   var found = List<Obstacle>()
+
+  // For each wrap, the last stretch that was measured. That answers for all of its steps.
+  var stretches: [Window?; most_wraps] = [none; most_wraps]
   for step in @look_at(start)..@look_at(end) {
     // The wrap that gets the furthest gives the reason.
     var reason = Obstacle.mask
     for wrap in 0..@views[station].wraps.size {
-      obstacle = @obstacle(station, wrap, step) else :changeover
+      obstacle = @obstacle(station, wrap, step) else {
+        stretch = match stretches[wrap] {
+          some(known) if step < known.last => known
+          else => @stretch_around(station, wrap, step)
+        }
+
+        stretches[wrap] = stretch
+        if @is_long_enough(stretch.first, stretch.last) { :changeover } else { :too_short }
+      }
+
       if Int(obstacle) > Int(reason) { reason = obstacle }
     }
 
@@ -95,6 +108,22 @@ pub fn PassViews.obstacles(self, station: Size, start: Time, end: Time) -> List<
   }
 
   found
+}
+
+// Widens a step that the station can follow, until it's long enough or can go no further.
+fn PassViews.stretch_around(self, station: Size, wrap: Size, step: Size) -> Window {
+  var first = step, last = step + 1
+  while not @is_long_enough(first, last) {
+    if last + 1 < @times.size and @obstacle(station, wrap, last) is none {
+      last += 1
+    } else if first > 0 and @obstacle(station, wrap, first - 1) is none {
+      first -= 1
+    } else {
+      break
+    }
+  }
+
+  Window { station, wrap, first, last }
 }
 
 fn PassViews.look_at(self, time: Time) -> Size { @times.partition_point(each => each < time) }

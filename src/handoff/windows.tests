@@ -16,7 +16,7 @@ test "names what stops a station at each step" {
 fn with_busy_wrap(pass: PassViews, wrap: Size) -> PassViews {
   var view = pass.views[0]
   view.wraps[wrap].is_busy = List.filled(pass.times.size - 1, true)
-  PassViews { times: pass.times, views: [view] }
+  PassViews { ..pass, views: [view] }
 }
 
 test "a station is only called busy if it could otherwise follow" {
@@ -58,4 +58,18 @@ test "a step is only called busy if every wrap that it fits on is" {
 test "each wrap has its own window, which ends at a stop" {
   windows = sketch_with_stops([(-2, 8, "45670123")]).windows()
   expect windows.map(window => (window.first, window.last)) == [(0, 4), (2, 7)]
+}
+
+test "a stretch is measured beyond the interval that's asked about" {
+  pass = PassViews { ..sketch(["0000.000"]), min_segment: 3000 }
+  step = each(0..3)
+  expect pass.obstacles(0, step * 1000, step * 1000 + 1000) == [:changeover]
+  expect pass.obstacles(0, 0, 7000) == [:changeover, :mask, :too_short]
+}
+
+test "a step is only called too short if it's so on every wrap that's free" {
+  // The lower wrap fits all three steps, and the upper one only the first.
+  pass = PassViews { ..sketch_with_stops([(0, 9, "0123")]), min_segment: 2000 }
+  expect pass.obstacles(0, 0, 3000) == [:changeover]
+  expect with_busy_wrap(pass, 0).obstacles(0, 0, 3000) == [:too_short, :busy]
 }
