@@ -249,6 +249,36 @@ test "with stops, the planner covers as much as a search of every wrap" (seed: u
   }
 }
 
+// Looks are a second apart, so `min_segment` and the margin are in both seconds and steps.
+fn expect_match(pass: PassViews, mounts: [search.Mount], margin: Int, min_segment: Int) {
+  drawing = drawing_of(PassViews { ..pass, min_segment: min_segment * 1000 }, margin * 1000)
+  expect search.is_allowed(mounts, margin, drawing, min_segment)
+  expect drawing.contains("-") == not search.can_cover(mounts, margin, min_segment)
+  expect drawing.size - drawing.count("-")
+    == search.most_covered(mounts, margin, may_drop: false, min_segment: min_segment)
+}
+
+test "with min_segment, the planner covers as much as a search" (seed: u32) {
+  station_count = each(1, 2, 3, 4)
+  var rng = random.new(seed)
+  for _ in 0..10 {
+    texts = random_lines(edit rng, station_count, 3 + rng.below(11))
+    stations = texts.map(line => line[..])
+    expect_match(sketch(stations), search.mounts(stations), rng.below(3), 2 + rng.below(3))
+  }
+}
+
+test "with min_segment and stops, the planner covers as much as a search" (seed: u32) {
+  (station_count, look_count) = each((1, 20), (2, 13), (3, 11))
+  var rng = random.new(seed)
+  for _ in 0..5 {
+    texts = List.filled_by(station_count, _ => random_circling(edit rng, look_count))
+    stations = texts.map(each => (each.0, each.1, each.2[..]))
+    mounts = search.mounts_with_stops(stations)
+    expect_match(sketch_with_stops(stations), mounts, rng.below(3), 2 + rng.below(3))
+  }
+}
+
 // The planner doesn't always find the best schedule, so this holds it to what it finds today. If a
 // change covers more, raise the third number.
 test "with slews, the planner stays close to the most that a search can cover" {
@@ -274,4 +304,10 @@ test "the planner misses a schedule that drops the satellite early" {
   // The satellite first moves away from where the mount will have to go.
   early: List<Str> = ["2210555555"]
   expect drawn(0, early) == "----aaaaa" and search.is_allowed(search.mounts(early), 0, "a---aaaaa")
+}
+
+test "the planner misses an early break that would leave the next segment long enough" {
+  lines: List<Str> = ["000000...", ".....0000"]
+  expect drawn_with_min(3000, 1000, lines) == "aaaaa---"
+  expect search.is_allowed(search.mounts(lines), 1, "aaaa-bbb", min_segment: 3)
 }

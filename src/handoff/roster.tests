@@ -71,13 +71,15 @@ fn is_gentle(path: [Pointing]) -> Bool {
 }
 
 test "each antenna's whole day is one path that it can fly" (seed: u32, margin: u16) {
-  var rng = random.new(seed), roster = Roster([limits; 3], margin % 5000)
+  min_segment = each(0, 4321)
+  var rng = random.new(seed), roster = Roster([limits; 3], margin % 5000, min_segment)
   var visits = List.filled(3, List<List<Pointing>>())
   for _ in 0..4 {
     (times, tracks) = random_pass(edit rng)
     var previous: Interval? = none
     for interval in roster.add_pass(times, tracks).intervals {
       segment = interval.segment else continue
+      expect interval.end - interval.start >= min(min_segment, times[times.size - 1] - times[0])
       from = times[segment.acquire]
       track = tracks[segment.station]
       visits[segment.station].push(track.filter(each => from <= each.time <= interval.end))
@@ -97,7 +99,7 @@ test "each antenna's whole day is one path that it can fly" (seed: u32, margin: 
 }
 
 test "a pass that one free station can follow is one segment" (seed: u32, margin: u16) {
-  var rng = random.new(seed), roster = Roster([limits; 3], margin)
+  var rng = random.new(seed), roster = Roster([limits; 3], margin, each(0, 30_000))
   (times, random_tracks) = random_pass(edit rng)
   var tracks = copy random_tracks
   tracks[rng.below(3)] =

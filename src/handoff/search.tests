@@ -36,6 +36,11 @@ fn can_move(from: Int?, to: Int?, looks: Int) -> Bool {
   from is some(start) and to is some(end) and (end - start).abs() <= looks
 }
 
+// No pass is cut up into turns of fewer steps than `min_segment`.
+fn is_too_short(stations: [Mount], min_segment: Int, first: Int, last: Int) -> Bool {
+  last - first < min_segment and last - first < step_count(stations)
+}
+
 // Returns the turn that carries the pass between these looks, if it may follow those before it.
 fn next_turn(
   stations: [Mount],
@@ -71,15 +76,22 @@ fn next_turn(
 
 // Whether the rest of a drawing can be flown, on some wraps. It has a character for each step: the
 // station's letter, or a dash if it's uncovered.
-pub fn is_allowed(stations: [Mount], margin: Int, drawing: [u8], before: [Turn] = []) -> Bool {
+pub fn is_allowed(
+  stations: [Mount],
+  margin: Int,
+  drawing: [u8],
+  min_segment: Int = 0,
+  before: [Turn] = [],
+) -> Bool {
   first = drawing.skip(before.last()?.last else 0, "-")
   if first == drawing.size { return true }
   last = first
     + (drawing[first..].find_where(symbol => symbol != drawing[first]) else drawing.size - first)
+  if is_too_short(stations, min_segment, first, last) { return false }
   station = drawing[first] - 'a'
   for wrap in 0..stations[station].size {
     turn = next_turn(stations, margin, before, station, wrap, first, last) else continue
-    if is_allowed(stations, margin, drawing, before + [turn]) { return true }
+    if is_allowed(stations, margin, drawing, min_segment, before + [turn]) { return true }
   }
 
   false
@@ -88,7 +100,12 @@ pub fn is_allowed(stations: [Mount], margin: Int, drawing: [u8], before: [Turn] 
 fn step_count(stations: [Mount]) -> Int { stations[0][0].size - 1 }
 
 // Whether the rest of the pass can be covered with no break.
-pub fn can_cover(stations: [Mount], margin: Int, before: [Turn] = []) -> Bool {
+pub fn can_cover(
+  stations: [Mount],
+  margin: Int,
+  min_segment: Int = 0,
+  before: [Turn] = [],
+) -> Bool {
   first = before.last()?.last else 0
   if first == step_count(stations) { return true }
   for station, wraps in stations {
@@ -96,7 +113,8 @@ pub fn can_cover(stations: [Mount], margin: Int, before: [Turn] = []) -> Bool {
     for wrap in 0..wraps.size {
       for last in first + 1..step_count(stations) + 1 {
         turn = next_turn(stations, margin, before, station, wrap, first, last) else break
-        if can_cover(stations, margin, before + [turn]) { return true }
+        if is_too_short(stations, min_segment, first, last) { continue }
+        if can_cover(stations, margin, min_segment, before + [turn]) { return true }
       }
     }
   }
@@ -106,7 +124,13 @@ pub fn can_cover(stations: [Mount], margin: Int, before: [Turn] = []) -> Bool {
 
 // Returns the most steps that can be covered in the rest of the pass. With `may_drop`, a station
 // may let go of the satellite while it could still follow it, though no other takes over.
-pub fn most_covered(stations: [Mount], margin: Int, may_drop: Bool, before: [Turn] = []) -> Int {
+pub fn most_covered(
+  stations: [Mount],
+  margin: Int,
+  may_drop: Bool,
+  min_segment: Int = 0,
+  before: [Turn] = [],
+) -> Int {
   start = before.last()?.last else 0
   end = step_count(stations)
   var most = 0
@@ -121,8 +145,9 @@ pub fn most_covered(stations: [Mount], margin: Int, may_drop: Bool, before: [Tur
       for wrap in 0..wraps.size {
         for last in reverse first + 1..end + 1 {
           if most >= end - first { return most }
+          if is_too_short(stations, min_segment, first, last) { break }
           turn = next_turn(stations, margin, before, station, wrap, first, last) else continue
-          rest = most_covered(stations, margin, may_drop, before + [turn])
+          rest = most_covered(stations, margin, may_drop, min_segment, before + [turn])
           most = max(most, last - first + rest)
         }
       }
