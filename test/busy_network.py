@@ -1,7 +1,7 @@
 #!/usr/bin/env python3
 """Schedules a crowded day of simulated orbits with the built program, $PROGRAM, and checks what it
 prints against the spec. The geometry here is worked out separately, with plain vectors. The day is
-scheduled once with mounts that turn freely, and then with end stops."""
+scheduled once with mounts that turn freely, then with end stops, and then with min_segment."""
 import os
 import random
 import re
@@ -69,10 +69,12 @@ def orbit(rng):
     return {ms: mix((6900 * cos(a), up), (6900 * sin(a), ahead)) for ms, a in angles.items()}
 
 
-def write_plan(passes, stops):
+def write_plan(passes, stops, min_segment):
     with open("plan", "w") as plan:
         print("origin lat=%s lon=%s height=%s" % ORIGIN, file=plan)
         print("margin", MARGIN_MS / 1000, file=plan)
+        if min_segment:
+            print("min_segment", min_segment, file=plan)
         for name, (place, angles) in STATIONS.items():
             mount = "lat=%s lon=%s height=%s yaw=%s pitch=%s roll=%s" % (place + angles)
             limits = f"az_rate={AZ_RATE} el_rate={EL_RATE} mask={MASK}"
@@ -173,8 +175,8 @@ def check_stops(name, duty, low, high):
         before = ms, last
 
 
-def check_day(passes, stops):
-    write_plan(passes, stops)
+def check_day(passes, stops, min_segment=0):
+    write_plan(passes, stops, min_segment)
     output = subprocess.check_output([os.environ["PROGRAM"], "schedule", "plan"], text=True)
     blocks = output.split("\n\n")
     assert len(blocks) == PASSES
@@ -190,10 +192,14 @@ def check_day(passes, stops):
         if name in stops:
             check_stops(name, duty, *stops[name])
 
+    spans = [times_in(line) for line in output.splitlines() if line.startswith("  segment")]
+    assert min(end - start for start, end in spans) >= min_segment * 1000
+
     # A schedule that left everything uncovered would pass all of the above.
     assert sum(len(path) for duty in duties.values() for path, _ in duty) > PASSES * 400
     assert output.count("handoff") > PASSES / 4 and "busy" in output and "az_rate, slew" in output
     assert ("az_stop" in output) == bool(stops)
+    assert ("min_segment" in output) == bool(min_segment)
 
 
 rng = random.Random(1)
@@ -201,3 +207,4 @@ passes = [orbit(rng) for _ in range(PASSES)]
 check_day(passes, {})
 check_day(passes, {"level": (0, 360), "near": (-270, 270), "far": (-360, 360)})
 check_day(passes, {"level": (-270, 270), "far": (20.5, 300)})
+check_day(passes, {"level": (0, 360), "near": (-270, 270), "far": (-360, 360)}, min_segment=30)

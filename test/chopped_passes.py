@@ -20,9 +20,11 @@ def cpu_seconds(command):
     return after.ru_utime + after.ru_stime - before.ru_utime - before.ru_stime
 
 
-def check(case, margin, rate, step_ms, direction, stops="", wraps=1):
+def check(case, margin, rate, step_ms, direction, stops="", wraps=1, min_segment=0):
     with open("plan", "w") as plan:
         print(f"origin lat=48 lon=11\nmargin {margin}", file=plan)
+        if min_segment:
+            print("min_segment", min_segment, file=plan)
         for name in "a", "b":
             limits = f"az_rate={rate} el_rate={rate} mask=5 {stops}"
             print(f"station {name} lat=48 lon=11 {limits}", file=plan)
@@ -54,3 +56,9 @@ for margin, degrees, rate in (0, 1, 1), (5000, 100, 100), (0, 100, 1000):
 
 # It circles in jumps, so every short stretch fits on two wraps.
 check("circling in jumps", 0, 4, 1000, lambda i: (i // 2 * 5.003 % 360, 30), TWO_TURNS, 2)
+
+# The stretches are all too short, or just long enough, or they're thousands of looks long and still
+# too short.
+for margin, (every, least) in product((0, 5000), ((30, 30), (30, 29), (20_000, 20_000))):
+    case = f"margin {margin}, min_segment {least}, a jump every {every} looks"
+    check(case, margin, 0.1, 1000, lambda i: (i // every * 5.003 % 360, 30), min_segment=least)
