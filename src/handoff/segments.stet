@@ -3,7 +3,7 @@ pub module
 
 import model/motion { Pointing }
 import model/units { Milliseconds }
-import ./windows { PassViews, Spot, Window }
+import ./windows { PassViews, Spot, Window, is_worth_having }
 
 // A station carries the pass from look `first` to look `last`. It's on the satellite from look
 // `acquire`, which is earlier than `first` only for the overlap of a handoff. It stays on one wrap.
@@ -24,8 +24,13 @@ pub spec fn is_flyable(pass: PassViews, segment: Segment) -> Bool {
     and windows.can_follow(pass, segment.station, segment.wrap, segment.acquire, segment.last)
 }
 
+pub spec fn is_long_enough(pass: PassViews, segment: Segment) -> Bool {
+  is_worth_having(pass, segment.first, segment.last)
+}
+
 // Either `next` takes over after both stations have tracked for the margin, or it starts after a
 // break. A break between two stations is at least the margin, or a tiny one would dodge the rule.
+// A handoff leaves `previous` long enough.
 pub spec fn may_come_after(
   pass: PassViews,
   margin: Milliseconds,
@@ -38,6 +43,7 @@ pub spec fn may_come_after(
     next.station != previous.station
       and previous.acquire <= next.acquire
       and times[next.first] - times[next.acquire] >= margin
+      and is_worth_having(pass, previous.first, next.first)
   } else {
     next.acquire == next.first
       and (next.station == previous.station or times[next.first] - times[previous.last] >= margin)
@@ -48,7 +54,7 @@ pub spec fn may_come_after(
 // to overlap with.
 pub spec fn is_chain(pass: PassViews, margin: Milliseconds, chain: [Segment]) -> Bool {
   (chain.size == 0 or chain[0].acquire == chain[0].first)
-    and (every segment in chain { is_flyable(pass, segment) })
+    and (every segment in chain { is_flyable(pass, segment) and is_long_enough(pass, segment) })
     and every i in 1..chain.size {
       chain[i - 1].last <= chain[i].first and may_come_after(pass, margin, chain[i - 1], chain[i])
     }
@@ -75,7 +81,7 @@ internal fn continuation(
   window: Window,
   ready: Size,
 ) -> Segment? {
-  proved require is_flyable(pass, previous)
+  proved require is_flyable(pass, previous) and is_long_enough(pass, previous)
   proved require windows.is_open(pass, window)
   require window.first <= ready <= window.last
   claim if result is some(next) {
@@ -84,6 +90,7 @@ internal fn continuation(
       and ready <= next.acquire
       and next.last == window.last
       and is_flyable(pass, next)
+      and is_long_enough(pass, next)
       and may_come_after(pass, margin, previous, next)
   }
 
@@ -95,6 +102,17 @@ internal fn continuation(
         and windows.time_between(pass, previous.first, look) >= pass.min_segment
         and windows.time_between(pass, look, window.last) >= pass.min_segment {
       result is some(next) and next.first <= look
+    }
+  }
+
+  // A handoff that could have come a look sooner, but for `min_segment`, has waited. Its overlap
+  // starts at the last look that gives the whole margin.
+  claim if result is some(next)
+      and previous.first + 1 < next.first <= previous.last
+      and windows.time_between(pass, max(ready, previous.acquire), next.first - 1) >= margin
+      and max(ready, previous.acquire) < next.first {
+    every look in next.acquire + 1..next.first + 1 {
+      windows.time_between(pass, look, next.first) < margin
     }
   }
 
@@ -134,6 +152,8 @@ fn look_after(pass: PassViews, look: Size, wait: Milliseconds) -> Size {
 // Returns the last look that's at least `lead` before `look`.
 fn look_before(pass: PassViews, look: Size, lead: Milliseconds) -> Size {
   require look < pass.times.size, pass.times[look] - pass.times[0] >= lead
+  claim result <= look and pass.times[look] - pass.times[result] >= lead
+  claim every later in result + 1..look + 1 { pass.times[look] - pass.times[later] < lead }
 
   pass.times[..look + 1].partition_point(time => pass.times[look] - time >= lead) - 1
 }

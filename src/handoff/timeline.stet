@@ -5,7 +5,7 @@ import model/units { Milliseconds, Time }
 import ./centering
 import ./planner
 import ./segments { Segment, is_chain, is_flyable, leaves_time_to_slew }
-import ./windows { PassViews, View, Window, can_follow, can_follow_step }
+import ./windows { PassViews, View, Window, can_follow, can_follow_step, is_worth_having }
 
 // This includes `start` and not `end`. It's uncovered if it has no segment.
 pub data Interval { start: Time, end: Time, segment: Segment? }
@@ -26,12 +26,21 @@ pub fn schedule(pass: PassViews, margin: Milliseconds) -> List<Interval> {
     centering.is_centered(pass, segments_of(result), at)
   }
 
-  // At least as much is covered as any one station could follow on one wrap without a break.
+  // No pass is cut up into segments that are shorter than `min_segment`.
+  claim every interval in result {
+    if interval.segment is not none and interval.end - interval.start < pass.min_segment {
+      interval.start == pass.times[0] and interval.end == pass.times[pass.times.size - 1]
+    }
+  }
+
+  // At least as much is covered as any one station could follow on one wrap without a break, if
+  // that's long enough for a segment.
   claim every station, view in pass.views {
     every wrap in 0..view.wraps.size {
       every last in 0..pass.times.size {
         every first in 0..last {
-          if can_follow(pass, station, wrap, first, last) {
+          if can_follow(pass, station, wrap, first, last)
+              and pass.times[last] - pass.times[first] >= pass.min_segment {
             covered_time(result) >= pass.times[last] - pass.times[first]
           }
         }
@@ -57,7 +66,7 @@ pub fn schedule(pass: PassViews, margin: Milliseconds) -> List<Interval> {
     every wrap in 0..view.wraps.size {
       every last in 0..pass.times.size {
         every first in 0..last {
-          if can_follow(pass, station, wrap, first, last) {
+          if can_follow(pass, station, wrap, first, last) and is_worth_having(pass, first, last) {
             alone = pass.times[last] - pass.times[first]
             covered > alone or (covered == alone and chain.size <= 1)
           }
@@ -163,10 +172,12 @@ fn fill_gaps(pass: PassViews, margin: Milliseconds, chain: [Segment]) -> List<In
   intervals
 }
 
-// The looks that a segment names are the ones at its interval's start and end.
+// The looks that a segment names are the ones at its interval's start and end, and they're far
+// enough apart.
 pub spec fn is_timed(pass: PassViews, interval: Interval) -> Bool {
   if interval.segment is some(segment) {
     is_flyable(pass, segment)
+      and segments.is_long_enough(pass, segment)
       and interval.start == pass.times[segment.first]
       and interval.end == pass.times[segment.last]
   }
@@ -295,7 +306,8 @@ proof fn timed_is_between_stops(pass: PassViews, interval: Interval) {
   }
 }
 
-// Every stretch is inside a window, so whatever beats all of the windows beats the stretch.
+// Every stretch that's long enough is inside a window, so whatever beats all of the windows beats
+// the stretch.
 proof fn beats_stretch(
   pass: PassViews,
   found: [Window],
@@ -307,6 +319,7 @@ proof fn beats_stretch(
   last: Int,
 ) {
   require can_follow(pass, station, wrap, first, last), windows.has_every_wrap(pass, found, station)
+  require is_worth_having(pass, first, last)
   require every window in found {
     windows.is_open(pass, window) and planner.beats_window(pass, covered, segment_count, window)
   }

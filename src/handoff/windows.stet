@@ -39,6 +39,7 @@ internal fn PassViews.shortest(self) -> Milliseconds {
 
 internal fn PassViews.is_long_enough(self, first: Size, last: Size) -> Bool {
   require first <= last < @times.size
+  claim result == is_worth_having(self, first, last)
 
   @times[last] - @times[first] >= @shortest()
 }
@@ -112,8 +113,24 @@ pub fn PassViews.obstacles(self, station: Size, start: Time, end: Time) -> List<
 
 // Widens a step that the station can follow, until it's long enough or can go no further.
 fn PassViews.stretch_around(self, station: Size, wrap: Size, step: Size) -> Window {
+  require station < @views.size, wrap < @views[station].wraps.size, step + 1 < @times.size
+  proved require can_follow_step(@views[station], wrap, step)
+  claim result.first <= step < result.last
+  claim can_follow(self, station, wrap, result.first, result.last)
+
+  // If it's too short, no stretch that has the step goes any further.
+  claim is_worth_having(self, result.first, result.last) or every last in step + 1..@times.size {
+    every first in 0..step + 1 {
+      if can_follow(self, station, wrap, first, last) {
+        result.first <= first and last <= result.last
+      }
+    }
+  }
+
   var first = step, last = step + 1
   while not @is_long_enough(first, last) {
+    invariant first <= step < last and can_follow(self, station, wrap, first, last)
+
     if last + 1 < @times.size and @obstacle(station, wrap, last) is none {
       last += 1
     } else if first > 0 and @obstacle(station, wrap, first - 1) is none {
@@ -174,6 +191,7 @@ fn PassViews.windows_on(self, station: Size, wrap: Size) -> List<Window> {
     invariant has_every_stretch(self, found, station, wrap, first)
 
     if look == final_look or @obstacle(station, wrap, look) is not none {
+      proof parts_are_no_longer(self, first, look)
       if first < look and @is_long_enough(first, look) {
         found.push(Window { station, wrap, first, last: look })
       }
@@ -211,11 +229,31 @@ pub spec fn has_wrap(pass: PassViews, station: Int, wrap: Int) -> Bool {
 
 internal spec fn is_open(pass: PassViews, window: Window) -> Bool {
   can_follow(pass, window.station, window.wrap, window.first, window.last)
+    and is_worth_having(pass, window.first, window.last)
+}
+
+// The stretch lasts for `min_segment`, or else for as long as the whole pass.
+pub spec fn is_worth_having(pass: PassViews, first: Int, last: Int) -> Bool {
+  time_between(pass, first, last) >= pass.min_segment
+    or time_between(pass, first, last) >= time_between(pass, 0, pass.times.size - 1)
 }
 
 pub proof fn times_rise(pass: PassViews, earlier: Int, later: Int) {
   require 0 <= earlier <= later < pass.times.size
   claim pass.times[later] - pass.times[earlier] >= later - earlier
+}
+
+// If a stretch is too short, so is every part of it.
+proof fn parts_are_no_longer(pass: PassViews, first: Int, last: Int) {
+  require 0 <= first <= last < pass.times.size
+  claim every end in first..last + 1 {
+    every start in first..end {
+      if is_worth_having(pass, start, end) { is_worth_having(pass, first, last) }
+    }
+  } by {
+    times_rise(pass, first, start)
+    times_rise(pass, end, last)
+  }
 }
 
 pub spec fn is_spot(pass: PassViews, station: Int, spot: Spot) -> Bool {
@@ -269,7 +307,7 @@ internal spec fn has_every_wrap(pass: PassViews, found: [Window], station: Int) 
 }
 
 // Every stretch that the station can follow on the wrap, before look `end`, is inside one of the
-// windows.
+// windows if it's long enough.
 internal spec fn has_every_stretch(
   pass: PassViews,
   found: [Window],
@@ -279,7 +317,7 @@ internal spec fn has_every_stretch(
 ) -> Bool {
   every last in 0..end {
     every first in 0..last {
-      if can_follow(pass, station, wrap, first, last) {
+      if can_follow(pass, station, wrap, first, last) and is_worth_having(pass, first, last) {
         any window in found {
           window.station == station and window.first <= first and last <= window.last
         }
