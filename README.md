@@ -19,8 +19,8 @@ pass overhead: 540.000 s of 600.000 s covered
 ```
 
 An interval includes its start and not its end. An uncovered one says what stands in each station's
-way: its `mask`, its `az_rate` or `el_rate`, an `az_stop`, being `busy` with another pass, or having
-no time for a `slew or margin`.
+way: its `mask`, its `az_rate` or `el_rate`, an `az_stop`, being `busy` with another pass, a
+stretch that's shorter than `min_segment`, or having no time for a `slew or margin`.
 
 `./keyhole track examples/overhead.plan` prints each mount's azimuth, elevation and rates at every
 look, with the unwrapped azimuth and the elevation above the horizon.
@@ -43,6 +43,7 @@ pass overhead
 |-|-|
 | `origin` | Where the shared frame is. Looks are measured from the level horizon there. |
 | `margin` | The seconds for which both stations track before a handoff. |
+| `min_segment` | Optionally, the seconds in the shortest segment that's worth having. |
 | `station` | A name, a place, the mount's orientation, its rate limits in degrees a second, its elevation mask, and optionally its azimuth end stops. |
 | `pass` | A name. Two or more looks follow it, in order of time. |
 | a look | An RFC 3339 time in whole milliseconds, the azimuth clockwise from north, the elevation, and optionally the range in km. |
@@ -107,6 +108,32 @@ from the start of the overlap: `roof` waits at -15 for 10:00:30.
 - `track` prints the same with or without stops, so its unwrapped azimuth may be whole turns away from
   a segment's position.
 
+## The shortest segment
+
+A receiver takes a while to lock, so a few seconds on a satellite only tie up an antenna. With a line
+such as `min_segment 30`, no pass is cut up into segments shorter than 30 s. The number is from 0 up,
+with at most three decimals, and is 0 if the line is left out. This is examples/short.plan's schedule:
+
+```text
+pass low: 60.000 s of 90.000 s covered
+  segment    2027-01-07T10:00:00.000Z to 2027-01-07T10:00:30.000Z  field, peak az_rate 0.400, el_rate 0.100
+  handoff    2027-01-07T10:00:30.000Z  field to roof, both tracking from 2027-01-07T10:00:20.000Z
+  segment    2027-01-07T10:00:30.000Z to 2027-01-07T10:01:00.000Z  roof, peak az_rate 0.600, el_rate 0.100
+  uncovered  2027-01-07T10:01:00.000Z to 2027-01-07T10:01:30.000Z  field: mask, min_segment; roof: mask
+```
+
+- A segment is measured from its printed start to its printed end, without the overlap before it.
+  Exactly `min_segment` is long enough.
+- A handoff waits until the outgoing segment is long enough. Here it would otherwise come at 10:00:20.
+  Its overlap then starts at the last look that gives the whole margin.
+- An uncovered step is `min_segment` if the station could follow it, but on no wrap is it part of an
+  unbroken stretch that's long enough and that the station is free to follow. If it is, but a slew or
+  the margin leaves too little of that stretch, the reason is `slew or margin`.
+- Time that's given up books no antenna, so passes that are listed later may use it.
+- **A whole pass that one free station can follow is still scheduled,** as one segment, even if it's
+  shorter than `min_segment`. Leave it out of the plan if you don't want it.
+- `track` prints the same with or without the line.
+
 ## What's proved
 
 These hold for any stations and passes, given the mount angles in whole millidegrees. They're about
@@ -128,7 +155,8 @@ the looks, and the steps from one look to the next.
   slew. Scheduling a pass leaves the earlier ones booked just as they were.
 - A pass that one free station can follow from end to end, on any one wrap, is one segment. Any other
   pass gets at least as much time as the longest stretch that one free station could follow on one
-  wrap.
+  wrap, if that's as long as `min_segment`.
+- No segment is shorter than `min_segment`, unless it's a whole pass.
 - With the rest of the schedule as it is, no segment could be flown on a wrap that starts nearer the
   middle of the stops, or as near and lower.
 - Once a pass's angles are worked out, scheduling it always finishes and never crashes, unless memory
@@ -142,23 +170,23 @@ These hold for both commands, given the stations' distances in whole meters:
 - The station that's chosen for that warning is the first of the farthest, and there's none if all
   are within 30 m.
 
-**The proofs of a schedule start** at the mount angles, limits and margin that the scheduler is given,
-**and stop** at the schedule that it returns. These are only tested:
+**The proofs of a schedule start** at the mount angles, limits, margin and `min_segment` that the
+scheduler is given, **and stop** at the schedule that it returns. These are only tested:
 
-- Reading the plan, and passing its stations, margin and passes to the scheduler in order. That a
-  pass has two or more looks, in order of time, is also checked on every run.
+- Reading the plan, and passing its stations, margin, `min_segment` and passes to the scheduler in
+  order. That a pass has two or more looks, in order of time, is also checked on every run.
 - The rotations that give the mount angles. They're compared with separate geometry, on a crowded day
   of simulated orbits.
 - The stations' distances, which are compared with separate geometry too.
 - All that's printed, including the totals, peak rates, positions and reasons, the warnings' words,
   number and order, and the exit codes. That a warning changes no schedule, track or exit code.
-- Which station wins a tie, how early a handoff comes, and that there are few segments. That of two
-  segments whose wraps depend on each other, the earlier one chooses.
+- Which station wins a tie, how early a handoff and its overlap come, and that there are few segments.
+  That of two segments whose wraps depend on each other, the earlier one chooses.
 - That a pass is split at all, and any coverage beyond the longest stretch. On small passes with one to
-  four free stations, or up to three with stops, it's compared with an exhaustive search. The planner
-  covers a whole pass whenever the search can, and otherwise as much as any schedule that never drops a
-  satellite which it could still follow.
+  four free stations, or up to three with stops, it's compared with an exhaustive search, with and
+  without `min_segment`. The planner covers a whole pass whenever the search can, and otherwise as much
+  as any schedule that never drops a satellite which it could still follow.
 - That the time taken is in proportion to a pass's looks, even if it circles many times.
 
-With slews, or with passes that compete, the schedule may not cover the most that's possible. NOTES.md
-says where it falls short.
+With slews, `min_segment` or passes that compete, the schedule may not cover the most that's possible.
+NOTES.md says where it falls short.

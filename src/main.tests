@@ -992,9 +992,15 @@ const example_plan: Str = embed "../examples/overhead.plan"
 const example_schedule: Str = embed "../examples/overhead.schedule"
 const stops_plan: Str = embed "../examples/stops.plan"
 const stops_schedule: Str = embed "../examples/stops.schedule"
+const short_plan: Str = embed "../examples/short.plan"
+const short_schedule: Str = embed "../examples/short.schedule"
 
 test "the README's examples" with scenarios {
-  (plan, stdout) = each((example_plan, example_schedule), (stops_plan, stops_schedule))
+  (plan, stdout) = each(
+    (example_plan, example_schedule),
+    (stops_plan, stops_schedule),
+    (short_plan, short_schedule),
+  )
   with_plan(plan, () => {
     expect run_command("schedule plan") == CommandResult { stdout }
   })
