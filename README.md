@@ -136,57 +136,57 @@ pass low: 60.000 s of 90.000 s covered
 
 ## What's proved
 
-These hold for any stations and passes, given the mount angles in whole millidegrees. They're about
-the looks, and the steps from one look to the next.
+The rules for a schedule are proved for any stations and passes, **given each mount's angles at the
+looks,** in whole millidegrees. A mount is taken to turn evenly from one look to the next, and to reach
+its rate limits at once. So the proofs don't show that it stays on the satellite between looks, and
+they leave it no time to speed up or settle.
 
-- No step of a segment is faster than the station's rate limits, and none of its looks is below the
-  mask.
+- No segment asks a mount to turn faster than its rate limits, or to look below its mask.
 - A pass's segments and uncovered intervals run from its first look to its last, with no overlap and
   no gap.
 - A handoff's overlap lasts for at least the margin, and both stations are above their masks and
   within their rate limits for all of it. If the station changes with no handoff, the break lasts for
   at least the margin.
-- An antenna is never wanted in two places at once, and always has time to slew between its segments,
-  in one pass or in different ones. That includes the overlap before it takes over. A mount with stops
-  has time to go from position to position, even if that's the long way around.
-- A mount with stops is between them at every look of a segment and its overlap, and so at both ends
-  of every slew. It follows the unwrapped azimuth without a jump.
-- A station only counts as busy on a wrap where a pass that's already scheduled has it, or needs it to
-  slew. Scheduling a pass leaves the earlier ones booked just as they were.
-- A pass that one free station can follow from end to end, on any one wrap, is one segment. Any other
-  pass gets at least as much time as the longest stretch that one free station could follow on one
-  wrap, if that's as long as `min_segment`.
+- Across all of a plan's passes, an antenna is never wanted in two places at once. It always has time
+  to slew from one segment to the next, or to the overlap before it, even if its stops send it the
+  long way around.
+- No segment, overlap or slew takes a mount past a stop, and its position never jumps by a turn.
+- A station counts as free unless a pass that's listed earlier has it, or leaves it no time to slew.
+  A pass never changes the segments of those listed before it.
+- A pass that one free station can follow from end to end, on any one wrap, is one segment.
+- Any other pass gets at least as much time as the longest unbroken stretch that one free station
+  could follow on one wrap, unless that stretch is shorter than `min_segment`.
 - No segment is shorter than `min_segment`, unless it's a whole pass.
-- With the rest of the schedule as it is, no segment could be flown on a wrap that starts nearer the
-  middle of the stops, or as near and lower.
-- Once a pass's angles are worked out, scheduling it always finishes and never crashes, unless memory
-  runs out.
+- Each segment is on the wrap that starts nearest the middle of its stops, of those that fit the rest
+  of the schedule. The lower wins a tie.
+- Scheduling a pass from its angles always finishes and never crashes, unless memory runs out.
 - Every azimuth step is above -180,000 millidegrees and at most 180,000, and ends at the right azimuth.
 
-These hold for both commands, given the stations' distances in whole meters:
+Two rules are proved for both commands, given the stations' distances in whole meters:
 
-- No pass without ranges is turned into the angles of a station over 30 m from the origin until a
-  warning has been sent to standard error.
-- The station that's chosen for that warning is the first of the farthest, and there's none if all
-  are within 30 m.
+- If a station is over 30 m from the origin, a pass without ranges gets a warning on standard error
+  before that station's angles are worked out.
+- That warning is about the farthest station, or the first listed of those that tie. There's no such
+  warning if all are within 30 m.
 
-**The proofs of a schedule start** at the mount angles, limits, margin and `min_segment` that the
-scheduler is given, **and stop** at the schedule that it returns. These are only tested:
+These are **only tested:**
 
 - Reading the plan, and passing its stations, margin, `min_segment` and passes to the scheduler in
   order. That a pass has two or more looks, in order of time, is also checked on every run.
-- The rotations that give the mount angles. They're compared with separate geometry, on a crowded day
-  of simulated orbits.
-- The stations' distances, which are compared with separate geometry too.
-- All that's printed, including the totals, peak rates, positions and reasons, the warnings' words,
-  number and order, and the exit codes. That a warning changes no schedule, track or exit code.
+- Working out the mount angles and the stations' distances. Both are compared with separate geometry,
+  the angles on a crowded day of simulated orbits.
+- All that's printed, including the times, totals, peak rates, positions and reasons, the warnings'
+  words, number and order, and the exit codes. That a warning changes no schedule, track or exit code.
 - Which station wins a tie, how early a handoff and its overlap come, and that there are few segments.
   That of two segments whose wraps depend on each other, the earlier one chooses.
-- That a pass is split at all, and any coverage beyond the longest stretch. On small passes with one to
-  four free stations, or up to three with stops, it's compared with an exhaustive search, with and
-  without `min_segment`. The planner covers a whole pass whenever the search can, and otherwise as much
-  as any schedule that never drops a satellite which it could still follow.
+- That a pass is split at all, and any coverage beyond the longest stretch. Small passes, with up to
+  four free stations or three with stops, are compared with an exhaustive search, with and without
+  `min_segment`. On those, the planner covers a whole pass whenever that's possible, and otherwise as
+  much as any schedule that never drops a satellite which it could still follow.
 - That the time taken is in proportion to a pass's looks, even if it circles many times.
 
-With slews, `min_segment` or passes that compete, the schedule may not cover the most that's possible.
-NOTES.md says where it falls short.
+**A schedule may cover less than is possible,** so time that's uncovered isn't always out of reach.
+With slews, `min_segment` or passes that compete, the planner can miss a better schedule. It can miss
+minutes if rounding chops a pass into many short stretches, as it may with ten looks a second, or with
+angles given to one decimal. A `min_segment` of a few seconds can win that time back. NOTES.md says
+where the planner falls short.
