@@ -11,7 +11,7 @@
 - Simulated orbits with 1 to 20 looks a second and up to 16 stations. In 1,200 of them, taking
   stations away never covered more. Raising `min_segment` sometimes did, which is gap 1 below.
 - The warning about sparse looks, against the true stray on 6,000 orbits. The estimate was within a
-  third on all but 20, whose looks were two minutes apart or more.
+  third on all but 20, whose looks were a minute or more apart, and in 19 had some left out.
 - Odd times and numbers, the largest limits, CRLF, a byte order mark, a plan that's cut short or given
   twice, links, pipes, and output that's full or closed. None caused a panic.
 - A million looks take 1.8 s with 3 stations, and 10 s with 12.
