@@ -71,3 +71,92 @@ most is first.
 5. **A pass of only two looks can be far off with no warning.** From a simulated low orbit, the looks
    `152.281 1.110` and, 240 s later, `153.626 52.594` are one segment for a level mount. It would point
    up to 16 degrees off the satellite.
+
+## 2027-01-07, a second look
+
+**Three bugs were found,** all in code that isn't proved. The five gaps above still stand. This review
+went where the last one didn't, again through the built program, and these showed nothing wrong:
+
+- Every column of `track`, and the distance in the warning about ranges, against separate geometry.
+  That was 100,000 looks from anywhere on earth, with the poles, longitude 180 and upside-down mounts.
+- 300 simulated plans with up to 24 stations, against builds from before `min_segment` and before end
+  stops. A plan that uses neither gets the same output, and `min_segment` hasn't slowed a plan without
+  it. Listing the stations in reverse never changed the first pass's coverage.
+- Decimal commas, other line endings and spaces, time zones, lines out of order, bad command lines, and
+  the order of warnings and output in one stream.
+
+### Bugs, worst first
+
+Each plan begins with these lines:
+
+```text
+origin lat=48 lon=11
+margin 10
+station a lat=48 lon=11 az_rate=3 el_rate=2 mask=5
+```
+
+1. **Hours with the satellite below the horizon can be scheduled as covered, with no warning.** It
+   happens if one `pass` holds a listing of only the visible looks, or a `pass` line is forgotten, and
+   the satellite rises near where it set. These looks are from a simulated low orbit, which is as much
+   as 79 degrees below the horizon between the second and the third:
+
+   ```text
+   pass first
+   2027-01-08T10:07:51Z 355.954 5.063
+   2027-01-08T10:07:52Z 356.119 5.041
+   2027-01-08T13:27:31Z 356.756 5.036
+   2027-01-08T13:27:32Z 356.906 5.073
+   pass second
+   2027-01-08T12:00:00Z 90 20
+   2027-01-08T12:00:10Z 91 21
+   ```
+
+   - **Right:** at least a warning about `first`. README.md promises one if looks are "so sparse that
+     an antenna would stray over a degree between two of them".
+   - **Got:** `first` is one segment, "11981.000 s of 11981.000 s covered", and standard error is
+     empty. `second` gets nothing, as `a: busy`, though it gets all 10 s by itself.
+   - **How often:** with two visible stretches in one pass, the gap was scheduled every time. There was
+     no warning for 18 of 3,000 low orbits, or for any of the 31 geosynchronous ones, inclined by
+     10 degrees, that went below the horizon. GPS and Molniya orbits always got one.
+
+2. **With looks an hour apart, a high orbit can be 4 degrees off with no warning.** These are from a
+   simulated transfer orbit, with a semi-major axis of 24,400 km and an eccentricity of 0.73:
+
+   ```text
+   pass gto
+   2027-01-09T19:00:00Z 145.05 30.53
+   2027-01-09T20:00:00Z 151.38 36.72
+   2027-01-09T21:00:00Z 153.62 42.10
+   2027-01-09T22:00:00Z 135.29 42.34
+   ```
+
+   - **Right:** a warning of about 4.1 degrees. At 21:30 the satellite is at `149.547 43.978`, and the
+     mount is at `144.455 42.220`. README.md says that the estimate "on simulated orbits is right to
+     within a third". Unlike gap 5, this pass has more than two looks.
+   - **Got:** one segment for the whole pass, and standard error is empty.
+   - **How often:** with hourly looks, 52 of 237 transfer orbits and 13 of 249 GPS orbits strayed over
+     1.5 degrees with no warning. Another was warned of 1.1 degrees, and strayed 5.8. With looks 30
+     minutes apart or closer, none strayed that far without a warning.
+
+3. **A pass that stays on the mount's own axis is refused, though the mount could follow it.** This is
+   rare, but a calibration at the zenith would meet it. Add `az_min=90 az_max=270` to the station:
+
+   ```text
+   pass zenith
+   2027-01-07T10:00:00Z 180 90
+   2027-01-07T10:05:00Z 180 90
+   ```
+
+   - **Right:** one segment of 300 s, by rule 6 in NOTES.md. Any azimuth points there, and the one
+     that's given is between the stops. With an elevation of 89.999, it gets all 300 s.
+   - **Got:** 0 s, as `a: az_stop`.
+   - **Without stops** it also gets 0 s, as `a: busy`, if it's listed after a pass that ends at `180 89`
+     at 09:59:50. With a look every second, it loses its first 50 s. The mount has only a degree to
+     move, and NOTES.md says that on its own axis "the azimuth stays where it was".
+
+### Also seen, and not counted
+
+- Two looks that are very close can set off a false warning. A pass had looks every 30 s to two
+  decimals, and one more at its highest point, 15 ms after another. It was warned of 2.9 degrees, and
+  strayed 0.05. That was 1 of 1,200 such passes.
+- For a misspelled `min_segment`, the error lists the kinds of line, and leaves that one out.
