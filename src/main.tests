@@ -988,6 +988,64 @@ test "a stop can leave a stretch too short" with scenarios {
   })
 }
 
+const one_station = """
+  origin lat=48 lon=11
+  margin 10
+  station a lat=48 lon=11 az_rate=3 el_rate=2 mask=5
+
+  """
+
+test "a pass with over 30 minutes between two looks is a bad plan" with scenarios {
+  two_passes_as_one = """
+    pass first
+    2027-01-08T10:07:51Z 355.954 5.063
+    2027-01-08T10:07:52Z 356.119 5.041
+    2027-01-08T13:27:31Z 356.756 5.036
+    2027-01-08T13:27:32Z 356.906 5.073
+    pass second
+    2027-01-08T12:00:00Z 90 20
+    2027-01-08T12:00:10Z 91 21
+    """
+  hourly = """
+    pass low
+    2027-01-09T12:00:00Z 90 20
+    2027-01-09T12:00:10Z 91 21
+    pass gto
+    2027-01-09T19:00:00Z 145.05 30.53
+    2027-01-09T20:00:00Z 151.38 36.72
+    2027-01-09T21:00:00Z 153.62 42.10
+    2027-01-09T22:00:00Z 135.29 42.34
+    """
+  (passes, line) = each((two_passes_as_one, 7), (hourly, 9))
+  with_plan(one_station + passes, () => {
+    expect run_command("{each("schedule", "track")} plan")
+      == refused("line {line}: each look must be at most 30 minutes after the one before it")
+  })
+}
+
+test "looks may be exactly 30 minutes apart, and passes any time apart" with scenarios {
+  passes = """
+    pass geo
+    2027-01-09T19:00:00Z 170 34
+    2027-01-09T19:30:00Z 170.1 34.5
+    2027-01-09T20:00:00Z 170.2 35
+    pass later
+    2027-01-10T12:00:00Z 90 20
+    2027-01-10T12:00:10Z 91 21
+    """
+  stdout = """
+    pass geo: 3600.000 s of 3600.000 s covered
+      segment    2027-01-09T19:00:00.000Z to 2027-01-09T20:00:00.000Z  a, peak az_rate 0.001, el_rate 0.001
+
+    pass later: 10.000 s of 10.000 s covered
+      segment    2027-01-10T12:00:00.000Z to 2027-01-10T12:00:10.000Z  a, peak az_rate 0.100, el_rate 0.100
+
+    """
+  with_plan(one_station + passes, () => {
+    expect run_command("schedule plan") == CommandResult { stdout }
+  })
+}
+
 const example_plan: Str = embed "../examples/overhead.plan"
 const example_schedule: Str = embed "../examples/overhead.schedule"
 const stops_plan: Str = embed "../examples/stops.plan"
