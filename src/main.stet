@@ -31,6 +31,11 @@ claim before mounts.track(origin, station, looks) {
   }
 }
 
+// No antenna is scheduled across more than 30 minutes without a look.
+claim before Roster.add_pass(_, times, _) {
+  every i in 1..times.size { times[i] - times[i - 1] <= 30 * 60 * 1000 }
+}
+
 // The ways that a run can fail. Each one holds the message for the user.
 type Failure = bad_input(Text) | write_failed(Text)
 
