@@ -24,6 +24,7 @@
 9. No segment, overlap or slew takes a mount past an end stop.
 10. No pass is cut up into segments shorter than `min_segment`. The only shorter segment is a whole
     pass, under rule 6.
+11. No antenna is scheduled across more than 30 minutes without a look.
 
 ## Other rules that a user would notice
 - A look that's exactly at the mask counts as above it, and a rate that's exactly at the limit is

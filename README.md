@@ -61,6 +61,8 @@ pass overhead
 
       keyhole: warning: pass over needs ranges: east is 10000 m from the origin
 
+- A look may be at most 30 minutes after the one before it in its pass. The looks can't say what
+  happens in a longer gap, so it's a bad plan for both commands. Passes may be any time apart.
 - Rates are measured from look to look, and segments begin and end at looks, so give one about every
   second. You get a warning if they're so sparse that an antenna would stray over a degree between
   two of them. That's an estimate from the looks on either side, which on simulated orbits is right to
@@ -172,7 +174,8 @@ Two rules are proved for both commands, given the stations' distances in whole m
 These are **only tested:**
 
 - Reading the plan, and passing its stations, margin, `min_segment` and passes to the scheduler in
-  order. That a pass has two or more looks, in order of time, is also checked on every run.
+  order. That a pass has two or more looks, in order of time and at most 30 minutes apart, is also
+  checked on every run. It's proved that no pass gets to the scheduler without that check.
 - Working out the mount angles and the stations' distances. Both are compared with separate geometry,
   the angles on a crowded day of simulated orbits.
 - All that's printed, including the times, totals, peak rates, positions and reasons, the warnings'

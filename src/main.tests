@@ -184,14 +184,20 @@ test "the earliest and latest times and the largest limits are scheduled" with s
     origin lat=90 lon=0 height=-1e15
     margin 9223372036854775.807
     station only lat=90 lon=0 height=-1e15 az_rate=9223372036854775.807 el_rate=0 mask=-90
-    pass long
+    pass first
     0000-01-01T00:00:00Z 0 0
     0000-01-01T00:00:00.001Z 0.5 0
+    0000-01-01T00:30:00.001Z 0 0
+    pass last
+    9999-12-31T23:29:59.999Z 0.5 0
     9999-12-31T23:59:59.999Z 0 0
     """
   stdout = """
-    pass long: 315569519999.999 s of 315569519999.999 s covered
-      segment    0000-01-01T00:00:00.000Z to 9999-12-31T23:59:59.999Z  only, peak az_rate 500.000, el_rate 0.000
+    pass first: 1800.001 s of 1800.001 s covered
+      segment    0000-01-01T00:00:00.000Z to 0000-01-01T00:30:00.001Z  only, peak az_rate 500.000, el_rate 0.000
+
+    pass last: 1800.000 s of 1800.000 s covered
+      segment    9999-12-31T23:29:59.999Z to 9999-12-31T23:59:59.999Z  only, peak az_rate 0.001, el_rate 0.000
 
     """
   with_plan(plan, () => {

@@ -25,5 +25,10 @@ pub data Station { name: Text, location: Location, orientation: Orientation, lim
 // taken to be so far away that it's in the same direction from every station.
 pub data Look { time: Time, azimuth: F64, elevation: F64, range_km: F64? = none }
 
+// The looks can't say where the satellite goes in a longer gap than this.
+pub const longest_gap_minutes = 30
+
 pub data Pass { name: Text, looks: List<Look> }
-  where looks.size >= 2 and every i in 1..looks.size { looks[i - 1].time < looks[i].time }
+  where looks.size >= 2 and every i in 1..looks.size {
+    0 < looks[i].time - looks[i - 1].time <= longest_gap_minutes * 60_000
+  }

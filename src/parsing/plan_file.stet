@@ -2,7 +2,7 @@
 pub module
 
 import model/motion { Limits, Stops }
-import model/plan { Location, Look, Orientation, Pass, Plan, Station }
+import model/plan { Location, Look, Orientation, Pass, Plan, Station, longest_gap_minutes }
 import model/units { Milliseconds, full_turn }
 import ./fields { Field, Mistake, Settings }
 
@@ -85,6 +85,12 @@ fn Draft.add_look(edit self, look: Look) {
     // A mixture would make the satellite seem to jump.
     if (look.range_km is none) != (previous.range_km is none) {
       fail Mistake { message: "a pass must have a range on all of its looks, or on none" }
+    }
+
+    if look.time - previous.time > longest_gap_minutes * 60_000 {
+      fail Mistake {
+        message: "each look must be at most {longest_gap_minutes} minutes after the one before it",
+      }
     }
   }
 

@@ -101,6 +101,12 @@ test "refuses times that aren't whole, rising milliseconds" {
     == "8: each look must be later than the one before it"
 }
 
+test "refuses a look that's over 30 minutes after the one before it" {
+  expect refusal("01:00:01.001", "01:30:01") == "accepted"
+  expect refusal("1970-01-01T01:00:01.001", each("1970-01-01T01:30:01.001", "9999-12-31T23:59:59"))
+    == "8: each look must be at most 30 minutes after the one before it"
+}
+
 test "refuses a key that's unknown, repeated or missing" {
   expect refusal("lon=11", "long=11") == `2: unknown key "long": the keys are lat, lon, height`
   expect refusal("lon=11", "lon 11") == `2: expected key=value, not "lon"`
