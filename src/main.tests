@@ -1052,6 +1052,39 @@ test "looks may be exactly 30 minutes apart, and passes any time apart" with sce
   })
 }
 
+test "a few short stretches don't hide a handoff to a long one" with scenarios {
+  plan = """
+    origin lat=48 lon=11
+    margin 0
+    station a lat=48 lon=11 az_rate=1 el_rate=2 mask=5
+    station b lat=48 lon=11 az_rate=1 el_rate=0.5 mask=10
+    pass p
+    2027-01-07T10:00:00Z 0 9
+    2027-01-07T10:01:40Z 0 10
+    2027-01-07T10:05:00Z 0 10
+    2027-01-07T10:05:01Z 0 11
+    2027-01-07T10:05:02Z 0 11
+    2027-01-07T10:05:03Z 0 12
+    2027-01-07T10:05:04Z 0 12
+    2027-01-07T10:05:05Z 0 13
+    2027-01-07T10:05:06Z 0 13
+    2027-01-07T10:05:07Z 0 14
+    2027-01-07T10:05:08Z 0 14
+    2027-01-07T10:05:09Z 180 9
+    2027-01-07T10:08:20Z 180 9
+    """
+  stdout = """
+    pass p: 491.000 s of 500.000 s covered
+      segment    2027-01-07T10:00:00.000Z to 2027-01-07T10:01:40.000Z  a, peak az_rate 0.000, el_rate 0.010
+      handoff    2027-01-07T10:01:40.000Z  a to b, both tracking from 2027-01-07T10:01:40.000Z
+      segment    2027-01-07T10:01:40.000Z to 2027-01-07T10:05:00.000Z  b, peak az_rate 0.000, el_rate 0.000
+      uncovered  2027-01-07T10:05:00.000Z to 2027-01-07T10:05:09.000Z  a: slew or margin, az_rate; b: el_rate, slew or margin, mask
+      segment    2027-01-07T10:05:09.000Z to 2027-01-07T10:08:20.000Z  a, peak az_rate 0.000, el_rate 0.000
+
+    """
+  with_plan(plan, () => { expect run_command("schedule plan").stdout == stdout })
+}
+
 const example_plan: Str = embed "../examples/overhead.plan"
 const example_schedule: Str = embed "../examples/overhead.schedule"
 const stops_plan: Str = embed "../examples/stops.plan"
