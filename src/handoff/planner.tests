@@ -279,6 +279,36 @@ test "with min_segment and stops, the planner covers as much as a search" (seed:
   }
 }
 
+// The mounts take ten seconds to turn by a digit. Each has spells that it can't see, long ones that
+// it can follow, and ones that are chopped into single steps.
+fn random_chopped(edit rng: random.Rng, station_count: Int) -> PassViews {
+  var texts = List<Text>()
+  for _ in 0..station_count {
+    var line = ""
+    while line.size < 300 {
+      digit = "{rng.below(10)}"
+      line.add(".".repeat(rng.below(20)) + digit.repeat(rng.below(80)))
+      line.add(".{digit}{digit}".repeat(rng.below(10)))
+    }
+
+    texts.push(line[..300])
+  }
+
+  var pass = sketch(texts.map(line => line[..]))
+  for edit view in pass.views { view.limits.azimuth_rate = 1000 }
+  pass
+}
+
+test "min_segment only takes choices away, so it wins no time for a chopped pass" (seed: u32) {
+  var rng = random.new(seed)
+  pass = random_chopped(edit rng, each(1, 2, 3, 4))
+  margin = rng.below(5) * 1000
+  uncovered = drawing_of(pass, margin).count("-")
+  for min_segment in [2000, 5000, 10_000, 30_000] {
+    expect uncovered <= drawing_of(PassViews { ..pass, min_segment }, margin).count("-")
+  }
+}
+
 // The planner doesn't always find the best schedule, so this holds it to what it finds today. If a
 // change covers more, raise the third number.
 test "with slews, the planner stays close to the most that a search can cover" {
