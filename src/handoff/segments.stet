@@ -117,13 +117,14 @@ internal fn continuation(
   }
 
   Window { station, wrap, last, .. } = window
-  var after_break = previous.last + 1
+  too_late = previous.last + 1  // for a handoff
+  var first = max(ready, too_late)
   if station != previous.station {
     var acquire = max(ready, previous.acquire)
-    var handoff = max(look_after(pass, acquire, margin), previous.first + 1)
+    var handoff = max(look_after(pass, acquire, margin, acquire, too_late), previous.first + 1)
     if handoff <= previous.last and not pass.is_long_enough(previous.first, handoff) {
       // The handoff waits, and its overlap is no longer than the margin needs.
-      handoff = look_after(pass, previous.first, pass.shortest())
+      handoff = look_after(pass, previous.first, pass.shortest(), handoff, too_late)
       acquire = look_before(pass, handoff, margin)
     }
 
@@ -131,22 +132,23 @@ internal fn continuation(
       return Segment { station, wrap, acquire, first: handoff, last }
     }
 
-    after_break = max(after_break, look_after(pass, previous.last, margin))
+    first = look_after(pass, previous.last, margin, first, last)
   }
 
-  first = max(ready, after_break)
   if first >= last or not pass.is_long_enough(first, last) { return none }
   Segment { station, wrap, acquire: first, first, last }
 }
 
-// Returns the first look that's at least `wait` after `look`, or the number of looks if none is.
-fn look_after(pass: PassViews, look: Size, wait: Milliseconds) -> Size {
-  require look < pass.times.size
-  claim look <= result <= pass.times.size
-  claim every later in result..pass.times.size { pass.times[later] - pass.times[look] >= wait }
-  claim every earlier in look..result { pass.times[earlier] - pass.times[look] < wait }
+// Returns the first look from `start` on that's at least `wait` after `look`. It gives up at `end`,
+// so that a short window of a long pass is quick to try.
+fn look_after(pass: PassViews, look: Size, wait: Milliseconds, start: Size, end: Size) -> Size {
+  require look < pass.times.size, end <= pass.times.size
+  claim start <= result <= max(start, end)
+  claim every later in result..end { pass.times[later] - pass.times[look] >= wait }
+  claim every earlier in start..result { pass.times[earlier] - pass.times[look] < wait }
 
-  look + pass.times[look..].partition_point(time => time - pass.times[look] < wait)
+  if start >= end { return start }
+  start + pass.times[start..end].partition_point(time => time - pass.times[look] < wait)
 }
 
 // Returns the last look that's at least `lead` before `look`.
