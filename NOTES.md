@@ -25,6 +25,7 @@
 10. No pass is cut up into segments shorter than `min_segment`. The only shorter segment is a whole
     pass, under rule 6.
 11. No antenna is scheduled across more than 30 minutes without a look.
+12. The time that a pass takes to schedule stays in proportion to its looks, however it's chopped.
 
 ## Other rules that a user would notice
 - A look that's exactly at the mask counts as above it, and a rate that's exactly at the limit is
@@ -59,6 +60,10 @@
   earlier break might leave the next segment long enough. And the search is cut down if a station has
   more than four separate stretches of one pass that are long enough, counting those on each wrap, or
   there are very many ways to share it.
+- A pass with more than four such stretches is also searched as if `min_segment` were 0.2, 0.5, 1, 2,
+  5, 10 or 30 s, each if it would leave some stretch out. One of those schedules is taken only if it
+  covers more, and its handoffs don't wait for that length. The short stretches that it leaves out
+  are `slew or margin`.
 - A handoff comes as early as it can, which gives the outgoing mount the most time to slew. It waits
   until the outgoing segment is as long as `min_segment`, and isn't made if the incoming one would then
   be too short. The overlap of one that waited starts at the last look that gives the whole margin.

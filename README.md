@@ -186,10 +186,13 @@ These are **only tested:**
   four free stations or three with stops, are compared with an exhaustive search, with and without
   `min_segment`. On those, the planner covers a whole pass whenever that's possible, and otherwise as
   much as any schedule that never drops a satellite which it could still follow.
-- That the time taken is in proportion to a pass's looks, even if it circles many times.
+- That a pass which rounding chops into short stretches gets as much time as it would with
+  `min_segment 2` or `min_segment 10`, to within 10 s. That's tried on simulated near-zenith passes.
+- That the time taken is in proportion to a pass's looks, even if it's chopped or circles many times.
 
 **A schedule may cover less than is possible,** so time that's uncovered isn't always out of reach.
-With slews, `min_segment` or passes that compete, the planner can miss a better schedule. It can miss
-minutes if rounding chops a pass into many short stretches, as it may with ten looks a second, or with
-angles given to one decimal. A `min_segment` of a few seconds can win that time back. NOTES.md says
-where the planner falls short.
+With slews, `min_segment` or passes that compete, the planner can miss a better schedule. Rounding may
+chop a pass into many short stretches, as with ten looks a second, or angles given to one decimal. The
+planner then also tries several values of `min_segment` by itself, and keeps what covers the most. A
+value that it doesn't try can still cover more. NOTES.md lists them, and says where the planner falls
+short.

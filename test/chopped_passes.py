@@ -20,7 +20,7 @@ def cpu_seconds(command):
     return after.ru_utime + after.ru_stime - before.ru_utime - before.ru_stime
 
 
-def check(case, margin, rate, step_ms, direction, stops="", wraps=1, min_segment=0):
+def check(case, margin, rate, step_ms, direction, stops="", wraps=1, min_segment=0, retries=0):
     with open("plan", "w") as plan:
         print(f"origin lat=48 lon=11\nmargin {margin}", file=plan)
         if min_segment:
@@ -29,12 +29,15 @@ def check(case, margin, rate, step_ms, direction, stops="", wraps=1, min_segment
             limits = f"az_rate={rate} el_rate={rate} mask=5 {stops}"
             print(f"station {name} lat=48 lon=11 {limits}", file=plan)
         print("pass chopped", file=plan)
+        if retries:
+            print("2027-01-06T23:59:59.8Z 100 30\n2027-01-06T23:59:59.9Z 100 30", file=plan)
         for i in range(LOOKS):
             time = START + timedelta(milliseconds=i * step_ms)
             print(time.isoformat(), *direction(i), file=plan)
     ratio = cpu_seconds("schedule") / cpu_seconds("track")
     # Each wrap has its own windows, and each of those is tried with the windows of every wrap.
-    assert ratio < MOST_TIMES_SLOWER * wraps**2, f"{case}: {ratio:.0f} times slower than track"
+    most = MOST_TIMES_SLOWER * wraps**2 * (1 + retries)
+    assert ratio < most, f"{case}: {ratio:.0f} times slower than track"
 
 
 # A step of one millidegree in a millisecond is over the limit, and every third step is one.
@@ -62,3 +65,9 @@ check("circling in jumps", 0, 4, 1000, lambda i: (i // 2 * 5.003 % 360, 30), TWO
 for margin, (every, least) in product((0, 5000), ((30, 30), (30, 29), (20_000, 20_000))):
     case = f"margin {margin}, min_segment {least}, a jump every {every} looks"
     check(case, margin, 0.1, 1000, lambda i: (i // every * 5.003 % 360, 30), min_segment=least)
+
+# The pass starts with a stretch of 0.1 s, so it's searched again with each stricter min_segment that
+# its other stretches are long enough for.
+for step_ms, retries in (1000, 3), (60_000, 7):
+    case = f"one short stretch, and the rest of {step_ms} ms"
+    check(case, 0, 0.01, step_ms, lambda i: (i // 2 * 5.003 % 360, 30), retries=retries)

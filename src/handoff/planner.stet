@@ -3,7 +3,7 @@
 // It sweeps through the pass, extending routes from window to window. The route that has covered
 // the most may leave a mount pointing the wrong way for later, so each window keeps every route
 // into it that no other outdoes.
-part planner_proofs
+part planner_retries, planner_proofs
 
 import model/units { Milliseconds }
 import ./segments { Segment, is_flyable, is_long_enough, leaves_time_to_slew, may_come_after }
@@ -46,9 +46,32 @@ internal fn choose_segments(
     beats_window(pass, segments.covered_time(pass, result), result.size, w)
   }
 
+  // A retry never loses time.
+  claim every route in find_routes(pass, margin, windows).0 {
+    segments.covered_time(pass, result) >= route.covered
+  }
+
   (routes, releases) = find_routes(pass, margin, windows)
-  best = routes.find_min_by(route => (-route.covered, route.segment_count)) else return []
-  trace_back(pass, margin, routes, proof_only(releases), best)
+  best = find_best(routes) else return []
+  var chain = trace_back(pass, margin, routes, proof_only(releases), best)
+  var covered = routes[best].covered
+  for itinerary in retries(pass, margin, windows, covered) {
+    invariant segments.is_chain(pass, margin, chain) and segments.has_time_for_slews(pass, chain)
+    invariant covered == segments.covered_time(pass, chain) and covered >= routes[best].covered
+    invariant covered > routes[best].covered or chain.size == routes[best].segment_count
+
+    (other, other_covered) = fly(pass, margin, itinerary)
+    if other_covered > covered {
+      chain = other
+      covered = other_covered
+    }
+  }
+
+  chain
+}
+
+fn find_best(routes: [Route]) -> Size? {
+  routes.find_min_by(route => (-route.covered, route.segment_count))
 }
 
 // Returns the routes that were worth extending, and their releases. The first ones are the windows
@@ -62,6 +85,7 @@ fn find_routes(
   claim never panics
   claim are_sound(pass, margin, result.0, result.1)
   claim beat_their_windows(pass, result.0, windows)
+  claim every route in result.0 { route.window < windows.size }
 
   by_wrap = windows_by_wrap(pass, windows)
   var routes = List.filled_by(windows.size, at => first_route(pass, windows, at))
@@ -83,6 +107,7 @@ fn find_routes(
     invariant beat_their_windows(pass, routes, windows)
     invariant are_offers(pass, margin, routes, releases, windows.size, offers)
     invariant rivals.size == windows.size and are_positions(rivals, routes.size)
+    invariant every route in routes { route.window < windows.size }
 
     var due = replace(edit offers[look], [])
     due.sort_with((a, b) => a.rank() > b.rank())
@@ -92,6 +117,7 @@ fn find_routes(
       invariant are_offers(pass, margin, routes, releases, windows.size, offers)
       invariant every each in due { is_offer(pass, margin, routes, releases, windows.size, each) }
       invariant rivals.size == windows.size and are_positions(rivals, routes.size)
+      invariant every route in routes { route.window < windows.size }
 
       released = releases_after(pass, routes, releases, offer)
       if not make_room(edit rivals[offer.window], room, pass, routes, releases, offer, released) {
@@ -130,6 +156,7 @@ fn first_route(pass: PassViews, windows: [Window], at: Size) -> Route {
   proved require every w in windows { is_open(pass, w) }
   claim never panics
   claim result.previous is none and result.segment.acquire == result.segment.first
+  claim result.window == at
   claim is_flyable(pass, result.segment) and is_long_enough(pass, result.segment)
   claim is_tallied(pass, [], result)
   claim beats_window(pass, result.covered, result.segment_count, windows[at])
@@ -164,27 +191,49 @@ fn add_offers(
   claim never panics
   claim are_offers(pass, margin, routes, releases, windows.size, offers)
 
-  route = routes[at]
+  from = routes[at].segment
   for candidates in by_wrap {
     invariant are_offers(pass, margin, routes, releases, windows.size, offers)
 
-    for window in shortlist(pass, margin, route.segment, releases[at], windows, candidates) {
+    for window in shortlist(pass, margin, from, releases[at], windows, candidates) {
       invariant are_offers(pass, margin, routes, releases, windows.size, offers)
 
-      next = entry(pass, margin, route.segment, releases[at], windows[window]) else continue
-      proof times_rise(pass, route.segment.first, next.first)
-      proof times_rise(pass, next.first, next.last)
-      proof times_rise(pass, min(next.first, route.segment.last), next.first)
-      offers[next.first].push(Route {
-        segment: next,
-        window,
-        previous: at,
-        covered: route.covered
-          + pass.times[next.last]
-          - pass.times[max(next.first, route.segment.last)],
-        segment_count: route.segment_count + 1,
-      })
+      offer = extend(pass, margin, windows, routes, releases, at, window) else continue
+      offers[offer.segment.first].push(offer)
     }
+  }
+}
+
+// Returns the route that goes on from the one at `at` into the window, if it can get there.
+fn extend(
+  pass: PassViews,
+  margin: Milliseconds,
+  windows: [Window],
+  routes: [Route],
+  releases: [Releases],
+  at: Size,
+  window: Size,
+) -> Route? {
+  proved require window < windows.size and is_open(pass, windows[window])
+  proved require are_sound(pass, margin, routes, releases) and at < routes.size
+  claim never panics
+  claim if result is some(offer) {
+    is_offer(pass, margin, routes, releases, windows.size, offer)
+  }
+
+  route = routes[at]
+  next = try entry(pass, margin, route.segment, releases[at], windows[window])
+  proof times_rise(pass, route.segment.first, next.first)
+  proof times_rise(pass, next.first, next.last)
+  proof times_rise(pass, min(next.first, route.segment.last), next.first)
+  Route {
+    segment: next,
+    window,
+    previous: at,
+    covered: route.covered
+      + pass.times[next.last]
+      - pass.times[max(next.first, route.segment.last)],
+    segment_count: route.segment_count + 1,
   }
 }
 

@@ -279,8 +279,25 @@ test "with min_segment and stops, the planner covers as much as a search" (seed:
   }
 }
 
-// The mounts take ten seconds to turn by a digit. Each has spells that it can't see, long ones that
-// it can follow, and ones that are chopped into single steps.
+// These mounts take ten seconds to turn by a digit.
+fn slow_sketch(lines: [Text]) -> PassViews {
+  var pass = sketch(lines.map(line => line[..]))
+  for edit view in pass.views { view.limits.azimuth_rate = 1000 }
+  pass
+}
+
+test "a handoff that short stretches hid still comes as early as it can" {
+  lead = each(1, 3, 7)
+  pass = slow_sketch([
+    "0".repeat(31) + "2".repeat(21),
+    ".".repeat(lead) + "0".repeat(19 - lead) + ".99".repeat(4) + ".".repeat(21),
+  ])
+  expect drawing_of(pass, 0)
+    == "a".repeat(lead) + "b".repeat(18 - lead) + "-".repeat(13) + "a".repeat(20)
+}
+
+// Each mount has spells that it can't see, long ones that it can follow, and ones that are chopped
+// into single steps.
 fn random_chopped(edit rng: random.Rng, station_count: Int) -> PassViews {
   var texts = List<Text>()
   for _ in 0..station_count {
@@ -294,9 +311,7 @@ fn random_chopped(edit rng: random.Rng, station_count: Int) -> PassViews {
     texts.push(line[..300])
   }
 
-  var pass = sketch(texts.map(line => line[..]))
-  for edit view in pass.views { view.limits.azimuth_rate = 1000 }
-  pass
+  slow_sketch(texts)
 }
 
 test "min_segment only takes choices away, so it wins no time for a chopped pass" (seed: u32) {

@@ -168,3 +168,7 @@ spec fn are_spots(pass: PassViews, releases: [Spot?]) -> Bool {
     if release is some(spot) { is_spot(pass, station, spot) }
   }
 }
+
+spec fn is_itinerary(pass: PassViews, itinerary: [Window]) -> Bool {
+  itinerary.size > 0 and every window in itinerary { is_open(pass, window) }
+}
