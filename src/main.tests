@@ -1085,6 +1085,27 @@ test "a few short stretches don't hide a handoff to a long one" with scenarios {
   with_plan(plan, () => { expect run_command("schedule plan").stdout == stdout })
 }
 
+fn has_only_two(pass: Str) -> Text {
+  "keyhole: warning: pass {pass} needs closer looks: it has only two\n"
+}
+
+test "a pass of two looks that are far apart gets a warning" with scenarios {
+  passes = """
+    pass two
+    2027-01-07T10:00:00Z 152.281 1.110
+    2027-01-07T10:04:00Z 153.626 52.594
+    """
+  stdout = """
+    pass two: 240.000 s of 240.000 s covered
+      segment    2027-01-07T10:00:00.000Z to 2027-01-07T10:04:00.000Z  a, peak az_rate 0.006, el_rate 0.215
+
+    """
+  with_plan(one_station.replace("mask=5", "mask=0") + passes, () => {
+    expect run_command("schedule plan") == CommandResult { stdout, stderr: has_only_two("two") }
+    expect run_command("track plan").stderr == ""
+  })
+}
+
 const example_plan: Str = embed "../examples/overhead.plan"
 const example_schedule: Str = embed "../examples/overhead.schedule"
 const stops_plan: Str = embed "../examples/stops.plan"
