@@ -1106,6 +1106,41 @@ test "a pass of two looks that are far apart gets a warning" with scenarios {
   })
 }
 
+// This is the law of haversines, which the program's geometry doesn't use.
+fn degrees_apart(from: (F64, F64), to: (F64, F64)) -> F64 {
+  across = ((to.0 - from.0).to_radians() / 2).sin().powi(2)
+  up = ((to.1 - from.1).to_radians() / 2).sin().powi(2)
+  2 * (up + from.1.to_radians().cos() * to.1.to_radians().cos() * across).sqrt().asin().to_degrees()
+}
+
+test "two looks that get a segment are warned of once, if they're over 10 degrees apart" (seed: u32)
+    with scenarios {
+  var rng = random.new(seed)
+  from = (rng.float() * 300, rng.float() * 60)
+  to = (from.0 + rng.float() * each(10.0, 60.0), from.1 + rng.float() * 15)
+
+  // A station 1,000 km below the origin sees the looks closer together than they're given.
+  plan = """
+    origin lat=48 lon=11
+    margin 10
+    station a lat=48 lon=11 height={rng.below(2) * -1_000_000} az_rate=3 el_rate=2 mask=10
+    pass two
+    2027-01-07T10:00:00Z {from.0} {from.1} 500
+    2027-01-07T10:04:00Z {to.0} {to.1} 500
+    """
+  with_plan(plan, () => {
+    ran = run_command("schedule plan")
+    strays = ran.stderr.starts_with("keyhole: warning: pass two needs closer looks: after ")
+    if strays {
+      expect ran.stderr.lines().size == 1
+    } else if ran.stdout.contains("  segment") and degrees_apart(from, to) >= 10.0005 {
+      expect ran.stderr == has_only_two("two")
+    } else {
+      expect ran.stderr == ""
+    }
+  })
+}
+
 const example_plan: Str = embed "../examples/overhead.plan"
 const example_schedule: Str = embed "../examples/overhead.schedule"
 const stops_plan: Str = embed "../examples/stops.plan"
