@@ -81,6 +81,7 @@
   Of stations at the same distance, it names the one that's listed first.
 - That warning comes just before its pass's output, and so before any that the pass needs closer
   looks. A bad plan prints only its error.
+- In the angle between a pass's only two looks, half a millidegree rounds up, and ranges play no part.
 - A `#` starts a comment even inside a word, so `pass NOAA#19` is named NOAA.
 - A leap second is read as the second after it, so a pass can't have looks at both.
 - An uncovered interval gives one reason for each of a station's steps: the first that applies of

@@ -66,7 +66,13 @@ pass overhead
 - Rates are measured from look to look, and segments begin and end at looks, so give one about every
   second. You get a warning if they're so sparse that an antenna would stray over a degree between
   two of them. That's an estimate from the looks on either side, which on simulated orbits is right to
-  within a third. A pass of only two looks is taken to cross the sky at an even pace.
+  within a third.
+- A pass of only two looks is taken to cross the sky at an even pace, so that estimate can miss a lot.
+  If it gives no warning, `schedule` still warns of such a pass if it gets a segment and its looks are
+  over 10 degrees apart in the shared frame, to the nearest millidegree.
+
+      keyhole: warning: pass two needs closer looks: it has only two
+
 - Looks that are 10 ms apart or closer can chop a pass that a slow mount could follow. Each step is
   rounded to whole millidegrees, which adds up to 0.1 degrees a second at 10 ms, and up to 1 at 1 ms.
 - A station tracks one pass at a time, so list the most important passes first.

@@ -76,6 +76,8 @@ fn print_schedule(plan: Plan) {
     print(separator + report.schedule(pass.name, plan.stations, schedule))
     if sampling.worst_detour(schedule) is some(detour) {
       io.print_error("keyhole: {report.detour_warning(pass.name, plan.stations, detour)}")
+    } else if sampling.has_two_distant_looks(pass.looks, schedule) {
+      io.print_error("keyhole: {report.two_looks_warning(pass.name)}")
     }
 
     separator = "\n"

@@ -1106,6 +1106,25 @@ test "a pass of two looks that are far apart gets a warning" with scenarios {
   })
 }
 
+test "that warning starts over 10 degrees, and needs two looks, a segment and no estimate"
+    with scenarios {
+  estimate = "keyhole: warning: pass p needs closer looks: "
+    + "after 2027-01-07T10:00:00.000Z, a may point 20.0 degrees off\n"
+  (looks, stderr) = each(
+    ("90 20,90 30.0004", ""),
+    ("90 20,90 30.0005", has_only_two("p")),
+    ("90 20,90 31,90 42", ""),
+    ("90 4,90 40", ""),
+    ("180 70,0 70", estimate),
+  )
+  var plan = one_station + "pass p\n"
+  for minute, look in looks.split(',').list() { plan.add("2027-01-07T10:0{minute}:00Z {look}\n") }
+  with_plan(plan, () => {
+    ran = run_command("schedule plan")
+    expect (ran.exit_code, ran.stderr) == (0, stderr)
+  })
+}
+
 // This is the law of haversines, which the program's geometry doesn't use.
 fn degrees_apart(from: (F64, F64), to: (F64, F64)) -> F64 {
   across = ((to.0 - from.0).to_radians() / 2).sin().powi(2)

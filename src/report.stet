@@ -89,6 +89,10 @@ pub fn detour_warning(pass_name: Str, stations: [Station], detour: Detour) -> Te
   "warning: pass {pass_name} needs closer looks: after {timestamp(detour.start)}, {miss}"
 }
 
+pub fn two_looks_warning(pass_name: Str) -> Text {
+  "warning: pass {pass_name} needs closer looks: it has only two"
+}
+
 // Lists a station's pointings. Each rate is for the step that ends on its row.
 pub fn track(pass: Str, station: Str, pointings: [Pointing]) -> Text {
   var rows: List<List<Text>> = [

@@ -4,9 +4,11 @@ import geometry/mounts
 import handoff/roster { PassSchedule }
 import handoff/segments
 import model/motion { Pointing }
+import model/plan { Look }
 import model/units { Time }
 
 const tolerated_degrees = 1.0
+const tolerated_millidegrees_apart = 10_000
 
 // The step from `start` takes this station's antenna so many degrees off the satellite.
 pub data Detour { station: Size, start: Time, degrees: F64 }
@@ -34,4 +36,12 @@ fn stray(pointings: [Pointing], step: Size) -> F64 {
   neighbors = [step - 1, step + 2].filter_map(look => pointings.get(look))
   neighbors.map(neighbor => mounts.midway_error(from, to, neighbor)).max()
     else mounts.midway_error(from, to)
+}
+
+// It takes a third look to show how a satellite's pace changes. With only two, all that can be said
+// is that they're too far apart to trust.
+pub fn has_two_distant_looks(looks: [Look], pass: PassSchedule) -> Bool {
+  looks is [first, last]
+    and pass.intervals.any(interval => interval.segment is not none)
+    and mounts.millidegrees_apart(first, last) > tolerated_millidegrees_apart
 }

@@ -47,6 +47,14 @@ pub fn distance_m(from: Location, to: Location) -> Int {
     else panic("a plan's heights are far smaller than the largest Int")
 }
 
+// Returns the angle between two directions in the shared frame, to the nearest millidegree.
+pub fn millidegrees_apart(a: Look, b: Look) -> Int {
+  angle = space.angle_between(direction(a.azimuth, a.elevation), direction(b.azimuth, b.elevation))
+
+  // As with a distance, float error mustn't keep a half from rounding up.
+  (angle.to_degrees() * 1000).round_to(6).round().to_int() else panic("a plan's angles are finite")
+}
+
 // Returns the degrees between a mount that turns evenly on each axis and a satellite that goes
 // straight across the sky, halfway through the time between two pointings. `neighbor` is the one
 // just before or after them, and shows how the satellite's pace is changing.

@@ -104,6 +104,16 @@ test "the azimuth holds still on the mount's axis" {
   expect azimuths == [200_000, 200_000, 200_000, 20_000, 20_000]
 }
 
+test "the angle between two looks goes across north and the zenith, and a half rounds up" {
+  expect millidegrees_apart(look(355, 0), look(6, 0)) == 11_000
+  expect millidegrees_apart(look(10, 85), look(190, 86)) == 9000
+  expect millidegrees_apart(look(10, 30), look(10, 30)) == 0
+  expect millidegrees_apart(look(10, 30), look(190, -30)) == 180_000
+  for low in 0..80 {
+    expect millidegrees_apart(look(123, F64(low)), look(123, F64(low) + 10.0005)) == 10_001
+  }
+}
+
 fn error_between(from: Look, to: Look) -> F64 {
   pointings = track(here, station(here, level), [from, to])
   midway_error(pointings[0], pointings[1])
