@@ -1,3 +1,4 @@
+import random
 import model/motion { Limits }
 
 const here = Location { latitude: 48, longitude: 11 }
@@ -17,8 +18,7 @@ fn axes(origin: Location, station: Station, look: Look) -> (Int, Int) {
 
 test "a level mount at the origin sees each look unchanged" (azimuth: Azimuth, up: Elevation) {
   given = look(F64(azimuth) / 1000, F64(up) / 1000)
-  expected_azimuth = if up.abs() == 90_000 { 0 } else { azimuth }
-  expect axes(here, station(here, level), given) == (expected_azimuth, up)
+  expect axes(here, station(here, level), given) == (azimuth, up)
 }
 
 test "an azimuth that rounds up to a full turn is 0" {
@@ -102,6 +102,40 @@ test "the azimuth holds still on the mount's axis" {
   looks = [look(5, 90), look(200, 89), look(77, 90), look(20, 89), look(123, 90)]
   azimuths = track(here, station(here, level), looks).map(pointing => pointing.azimuth)
   expect azimuths == [200_000, 200_000, 200_000, 20_000, 20_000]
+}
+
+test "a level mount at the origin holds the first azimuth less its yaw, if it never leaves its axis" (
+  azimuth: Azimuth,
+  yaw: Azimuth,
+) {
+  up = each(90.0, 89.9996, -89.9996, -90.0)
+  turned = station(here, Orientation { ..level, yaw: F64(yaw) / 1000 })
+  for pointing in track(here, turned, [look(F64(azimuth) / 1000, up), look(77, up)]) {
+    expect pointing.azimuth == (azimuth - yaw).floor_mod(360_000)
+  }
+}
+
+// Returns the look at a satellite that's so many km up the mount's axis, or down it.
+fn along_axis(mount: Station, km: F64) -> Look {
+  axis = mount_to_horizon(mount.orientation).rotate(vec3(0.0, 0.0, -km))
+  satellite = position_km(mount.location) + horizon_to_earth(mount.location).rotate(axis)
+  toward = horizon_to_earth(here).inverse().rotate(satellite - position_km(here))
+  elevation = (-toward.z).atan2(toward.x.hypot(toward.y)).to_degrees()
+  Look { ..look(toward.y.atan2(toward.x).to_degrees(), elevation), range_km: toward.length() }
+}
+
+test "any mount that never leaves its axis holds the azimuth of a slightly lower look" (seed: u32) {
+  var rng = random.new(seed)
+  place = Location { latitude: 47 + rng.float() * 2, longitude: 10 + rng.float() * 2 }
+  tilt = Orientation { yaw: rng.float() * 360, pitch: rng.float() * 90, roll: rng.float() * 360 }
+  mount = station(place, tilt)
+  km = each(500.0, -500.0, 40_000.0)
+  first = along_axis(mount, km)
+  (lower, _) = axes(here, mount, Look { ..first, elevation: first.elevation - 0.002 })
+  for pointing in track(here, mount, [first, along_axis(mount, km * 2)]) {
+    expect pointing.elevation.abs() == 90_000
+    expect motion.azimuth_step(lower, pointing.azimuth).abs() <= 1
+  }
 }
 
 test "the angle between two looks goes across north and the zenith, and a half rounds up" {
