@@ -44,7 +44,9 @@
   in order of time: in reverse, 20,000 take half a second, and 100,000 take 14 s.
 - Mount angles are rounded to the nearest millidegree, and rates are then rounded up. Rate limits,
   masks, the margin and `min_segment` may have at most three decimals.
-- On the mount's own axis, the azimuth stays where it was.
+- On the mount's own axis, the azimuth stays where it was, or starts at the first one that the pass
+  will need. If the pass never leaves the axis and its first look is straight down, that look can't be
+  lower, so the mount holds the azimuth of one that's slightly higher.
 - The planner prefers more time covered, and then fewer segments. Of stations that could each follow
   a whole pass, it takes the one that's listed first. It chooses wraps by the same preferences, and
   a pass gets at least the longest stretch that one free station could follow on one wrap, if

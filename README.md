@@ -75,6 +75,9 @@ pass overhead
 
 - Looks that are 10 ms apart or closer can chop a pass that a slow mount could follow. Each step is
   rounded to whole millidegrees, which adds up to 0.1 degrees a second at 10 ms, and up to 1 at 1 ms.
+- If every look of a pass is on a mount's own axis, to the nearest millidegree, the mount holds the
+  azimuth that it would have if the first look were slightly lower. On a level mount at the origin,
+  that's the given azimuth less the yaw. So a calibration at the zenith can choose its azimuth.
 - A station tracks one pass at a time, so list the most important passes first.
 
 NOTES.md has the choices that were made where the spec is silent.

@@ -34,7 +34,15 @@ pub fn track(origin: Location, station: Station, looks: [Look]) -> List<Pointing
     }
   })
 
-  hold_azimuth_at_poles(edit pointings)
+  // The mount starts at the first azimuth that it will need. If it never leaves its axis, that's
+  // the one for a first look that's slightly lower.
+  start = pointings.first_where(each => not is_at_pole(each))?.azimuth else {
+    first = looks.first() else return pointings
+    lower = earth_to_horizon.rotate(shared_to_earth.rotate(downward(first)))
+    azimuth_of(horizon_to_mount.rotate(lower))
+  }
+
+  hold_azimuth_at_poles(edit pointings, start)
   pointings
 }
 
@@ -117,6 +125,12 @@ fn direction(azimuth: F64, elevation: F64) -> Vec3<F64> {
   vec3(around.x * up.x, around.y * up.x, -up.y)
 }
 
+// Returns the way that a look moves as it's lowered. One that's straight down can only be raised.
+fn downward(look: Look) -> Vec3<F64> {
+  is_lowest = millidegrees(look.elevation.to_radians()) == -quarter_turn
+  direction(look.azimuth, if is_lowest { 0 } else { look.elevation - 90 })
+}
+
 fn azimuth_of(toward: Vec3<F64>) -> Azimuth {
   millidegrees(toward.y.atan2(toward.x)).floor_mod(full_turn)
 }
@@ -131,9 +145,9 @@ fn millidegrees(radians: F64) -> Int {
 }
 
 // Along the mount's own axis, any azimuth will do, and the computed one is only rounding noise. So
-// the mount keeps the azimuth that it had, or starts at the first one that it will need.
-fn hold_azimuth_at_poles(edit pointings: List<Pointing>) {
-  var held: Azimuth = pointings.first_where(each => not is_at_pole(each))?.azimuth else 0
+// the mount keeps the azimuth that it had.
+fn hold_azimuth_at_poles(edit pointings: List<Pointing>, start: Azimuth) {
+  var held = start
   for edit pointing in pointings {
     if is_at_pole(pointing) { pointing.azimuth = held } else { held = pointing.azimuth }
   }
