@@ -1206,6 +1206,14 @@ test "a calibration at the zenith needs no slew after a pass that ends just belo
   })
 }
 
+test "the error for a misspelled min_segment lists it among the kinds of line" with scenarios {
+  with_plan(one_station + "min_segmnt 3\n" + low_pass, () => {
+    expect run_command("schedule plan") == refused(
+      `line 4: expected origin, margin, min_segment, station, pass or a time, not "min_segmnt"`
+    )
+  })
+}
+
 const example_plan: Str = embed "../examples/overhead.plan"
 const example_schedule: Str = embed "../examples/overhead.schedule"
 const stops_plan: Str = embed "../examples/stops.plan"
