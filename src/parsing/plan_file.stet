@@ -70,7 +70,7 @@ fn Draft.add_line(edit self, words: [Str], line: Int) {
     ["pass", ..] => fail Mistake { message: "expected: pass NAME" }
     [first, ..] if first.bytes[0].is_digit() => @add_look(parse_look(words))
     [first, ..] => fail Mistake {
-      message: "expected origin, margin, station, pass or a time, not \"{first}\"",
+      message: "expected origin, margin, min_segment, station, pass or a time, not \"{first}\"",
     }
   }
 }

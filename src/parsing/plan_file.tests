@@ -135,7 +135,7 @@ test "refuses a line of the wrong shape" {
   expect refusal("one", "o\u{1b}ne") == "6: a name can't have a control character"
   expect refusal("hill", "h\u{1b}ill") == "5: a name can't have a control character"
   expect refusal("margin", "overlap")
-    == `3: expected origin, margin, station, pass or a time, not "overlap"`
+    == `3: expected origin, margin, min_segment, station, pass or a time, not "overlap"`
 }
 
 test "reads a mount's stops, which may be under a turn apart, or two whole turns" {
