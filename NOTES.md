@@ -1,10 +1,7 @@
 # Notes
 
 ## Open questions about the spec
-- Should a whole pass that's shorter than `min_segment` be left uncovered? The ticket for
-  `min_segment` allows no shorter segment, but doesn't name rule 6, which says that a pass that one
-  free station can follow from end to end is never left uncovered. Rule 6 is kept, so such a pass is
-  one segment, however short. If it should be dropped, rule 6 needs that exception.
+None.
 
 ## Rules that must always hold
 1. No segment asks a mount for an azimuth or elevation rate above that station's limit, or for a
