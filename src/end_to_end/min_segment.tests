@@ -1,0 +1,193 @@
+// Plans with a min_segment line.
+import server/scenarios { CommandResult, run_command }
+import ../main { across_north, with_plan }
+
+// The satellite is below the mask for 20 s, between stretches of 30 s and 40 s.
+pub const dip = """
+  origin lat=48 lon=11
+  margin 10
+  min_segment 30
+  station field lat=48 lon=11 az_rate=3 el_rate=2 mask=5
+  pass dip
+  2027-01-07T10:00:00Z 90 8
+  2027-01-07T10:00:10Z 91 7
+  2027-01-07T10:00:20Z 92 6
+  2027-01-07T10:00:30Z 93 5
+  2027-01-07T10:00:40Z 94 4
+  2027-01-07T10:00:50Z 95 5
+  2027-01-07T10:01:00Z 96 6
+  2027-01-07T10:01:10Z 97 7
+  2027-01-07T10:01:20Z 98 8
+  2027-01-07T10:01:30Z 99 9
+  """
+
+test "track prints the same with or without min_segment" with scenarios {
+  with_plan(dip, () => {
+    without = run_command("track -", input: dip.replace("min_segment 30", ""))
+    expect without.exit_code == 0 and run_command("track plan") == without
+  })
+}
+
+test "a segment may be exactly as long as min_segment" with scenarios {
+  stdout = """
+    pass dip: 70.000 s of 90.000 s covered
+      segment    2027-01-07T10:00:00.000Z to 2027-01-07T10:00:30.000Z  field, peak az_rate 0.100, el_rate 0.100
+      uncovered  2027-01-07T10:00:30.000Z to 2027-01-07T10:00:50.000Z  field: mask
+      segment    2027-01-07T10:00:50.000Z to 2027-01-07T10:01:30.000Z  field, peak az_rate 0.100, el_rate 0.100
+
+    """
+  with_plan(dip, () => {
+    expect run_command("schedule plan") == CommandResult { stdout }
+  })
+}
+
+test "a handoff waits until the outgoing segment is as long as min_segment" with scenarios {
+  plan = """
+    origin lat=48 lon=11
+    margin 10
+    min_segment 30
+    station field lat=48 lon=11 az_rate=0.5 el_rate=2 mask=5
+    station roof lat=48 lon=11 az_rate=3 el_rate=2 mask=11
+    pass rise
+    2027-01-07T10:00:00Z 100 10
+    2027-01-07T10:00:10Z 101 11
+    2027-01-07T10:00:20Z 102 12
+    2027-01-07T10:00:30Z 104 13
+    2027-01-07T10:00:40Z 107 14
+    2027-01-07T10:00:50Z 111 15
+    2027-01-07T10:01:00Z 117 16
+    2027-01-07T10:01:10Z 124 17
+    2027-01-07T10:01:20Z 132 18
+    """
+  stdout = """
+    pass rise: 80.000 s of 80.000 s covered
+      segment    2027-01-07T10:00:00.000Z to 2027-01-07T10:00:30.000Z  field, peak az_rate 0.200, el_rate 0.100
+      handoff    2027-01-07T10:00:30.000Z  field to roof, both tracking from 2027-01-07T10:00:20.000Z
+      segment    2027-01-07T10:00:30.000Z to 2027-01-07T10:01:20.000Z  roof, peak az_rate 0.800, el_rate 0.100
+
+    """
+  with_plan(plan, () => {
+    expect run_command("schedule plan") == CommandResult { stdout }
+  })
+}
+
+test "there's no handoff if the incoming segment would be too short" with scenarios {
+  plan = """
+    origin lat=48 lon=11
+    margin 10
+    min_segment 30
+    station field lat=48 lon=11 az_rate=0.5 el_rate=2 mask=5
+    station roof lat=48 lon=11 az_rate=3 el_rate=2 mask=14
+    pass late
+    2027-01-07T10:00:00Z 100 10
+    2027-01-07T10:00:10Z 101 11
+    2027-01-07T10:00:20Z 102 12
+    2027-01-07T10:00:30Z 103 13
+    2027-01-07T10:00:40Z 105 14
+    2027-01-07T10:00:50Z 108 15
+    2027-01-07T10:01:00Z 112 16
+    2027-01-07T10:01:10Z 118 17
+    """
+  stdout = """
+    pass late: 60.000 s of 70.000 s covered
+      segment    2027-01-07T10:00:00.000Z to 2027-01-07T10:01:00.000Z  field, peak az_rate 0.400, el_rate 0.100
+      uncovered  2027-01-07T10:01:00.000Z to 2027-01-07T10:01:10.000Z  field: az_rate; roof: slew or margin
+
+    """
+  with_plan(plan, () => {
+    expect run_command("schedule plan") == CommandResult { stdout }
+  })
+}
+
+test "a pass that one free station can follow is covered, though it's under min_segment"
+    with scenarios {
+  stdout = """
+    pass north: 4.000 s of 4.000 s covered
+      segment    2027-01-07T10:00:00.000Z to 2027-01-07T10:00:04.000Z  level, peak az_rate 2.000, el_rate 1.000
+
+    """
+  with_plan(across_north + "\nmin_segment 30", () => {
+    expect run_command("schedule plan") == CommandResult { stdout }
+  })
+}
+
+test "a stretch that's a millisecond too short is uncovered, and says why" with scenarios {
+  stdout = """
+    pass dip: 40.000 s of 90.000 s covered
+      uncovered  2027-01-07T10:00:00.000Z to 2027-01-07T10:00:50.000Z  field: min_segment, mask
+      segment    2027-01-07T10:00:50.000Z to 2027-01-07T10:01:30.000Z  field, peak az_rate 0.100, el_rate 0.100
+
+    """
+  with_plan(dip.replace("min_segment 30", "min_segment 30.001"), () => {
+    expect run_command("schedule plan") == CommandResult { stdout }
+  })
+}
+
+test "time that's given up books no antenna, and another pass can leave too little" with scenarios {
+  plan = """
+    origin lat=48 lon=11
+    margin 10
+    min_segment 30
+    station field lat=48 lon=11 az_rate=3 el_rate=2 mask=5 az_min=0 az_max=360
+    pass low
+    2027-01-07T10:00:00Z 340 6
+    2027-01-07T10:00:10Z 341 5
+    2027-01-07T10:00:20Z 342 4
+    2027-01-07T10:00:30Z 343 3
+    2027-01-07T10:00:40Z 344 2
+    2027-01-07T10:00:50Z 345 1
+    pass other
+    2027-01-07T10:00:00Z 120 20
+    2027-01-07T10:00:10Z 122 21
+    2027-01-07T10:00:20Z 124 22
+    2027-01-07T10:00:30Z 126 23
+    2027-01-07T10:00:40Z 128 24
+    pass third
+    2027-01-07T10:00:20Z 126 23
+    2027-01-07T10:00:30Z 128 24
+    2027-01-07T10:00:40Z 130 25
+    2027-01-07T10:00:50Z 132 26
+    2027-01-07T10:01:00Z 134 27
+    """
+  stdout = """
+    pass low: 0.000 s of 50.000 s covered
+      uncovered  2027-01-07T10:00:00.000Z to 2027-01-07T10:00:50.000Z  field: min_segment, mask
+
+    pass other: 40.000 s of 40.000 s covered
+      segment    2027-01-07T10:00:00.000Z to 2027-01-07T10:00:40.000Z  field, peak az_rate 0.200, el_rate 0.100, azimuth 120.000 to 128.000
+
+    pass third: 0.000 s of 40.000 s covered
+      uncovered  2027-01-07T10:00:20.000Z to 2027-01-07T10:01:00.000Z  field: busy, min_segment
+
+    """
+  with_plan(plan, () => {
+    expect run_command("schedule plan") == CommandResult { stdout }
+  })
+}
+
+test "a stop can leave a stretch too short" with scenarios {
+  plan = """
+    origin lat=48 lon=11
+    margin 10
+    min_segment 30
+    station field lat=48 lon=11 az_rate=40 el_rate=2 mask=5 az_min=0 az_max=360
+    station roof lat=48 lon=11 az_rate=3 el_rate=2 mask=22 az_min=-90 az_max=90
+    pass north
+    2027-01-07T10:00:00Z 350 23
+    2027-01-07T10:00:10Z 355 22
+    2027-01-07T10:00:20Z 5 21
+    2027-01-07T10:00:30Z 10 20
+    2027-01-07T10:00:40Z 15 19
+    2027-01-07T10:00:50Z 20 18
+    2027-01-07T10:01:00Z 25 17
+    """
+  stdout = """
+    pass north: 40.000 s of 60.000 s covered
+      uncovered  2027-01-07T10:00:00.000Z to 2027-01-07T10:00:20.000Z  field: min_segment, az_stop; roof: min_segment, mask
+      segment    2027-01-07T10:00:20.000Z to 2027-01-07T10:01:00.000Z  field, peak az_rate 0.500, el_rate 0.100, azimuth 5.000 to 25.000
+
+    """
+  with_plan(plan, () => {
+    expect run_command("schedule plan") == CommandResult { stdout }
+  })
+}

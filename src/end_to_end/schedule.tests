@@ -1,0 +1,217 @@
+// Segments, handoffs and uncovered intervals, and passes that want the same station.
+import server/scenarios { CommandResult, run_command }
+import ../main { one_station, overhead, overhead_warning, with_plan }
+
+test "a tilted mount carries an overhead pass through the keyhole" with scenarios {
+  stdout = """
+    pass overhead: 159.999 s of 180.000 s covered
+      uncovered  2027-01-07T10:00:00.000Z to 2027-01-07T10:00:20.001Z  level: mask; tilted: mask
+      segment    2027-01-07T10:00:20.001Z to 2027-01-07T10:01:00.000Z  level, peak az_rate 0.000, el_rate 1.001
+      handoff    2027-01-07T10:01:00.000Z  level to tilted, both tracking from 2027-01-07T10:00:40.000Z
+      segment    2027-01-07T10:01:00.000Z to 2027-01-07T10:02:20.000Z  tilted, peak az_rate 2.340, el_rate 0.799
+      handoff    2027-01-07T10:02:20.000Z  tilted to level, both tracking from 2027-01-07T10:02:00.000Z
+      segment    2027-01-07T10:02:20.000Z to 2027-01-07T10:03:00.000Z  level, peak az_rate 0.000, el_rate 1.000
+
+    """
+  with_plan(overhead, () => {
+    expect run_command("schedule plan") == CommandResult { stdout, stderr: overhead_warning }
+  })
+}
+
+test "a level mount alone loses the keyhole, and the time that it takes to slew" with scenarios {
+  stdout = """
+    pass overhead: 99.999 s of 180.000 s covered
+      uncovered  2027-01-07T10:00:00.000Z to 2027-01-07T10:00:20.001Z  level: mask
+      segment    2027-01-07T10:00:20.001Z to 2027-01-07T10:01:40.000Z  level, peak az_rate 0.000, el_rate 1.001
+      uncovered  2027-01-07T10:01:40.000Z to 2027-01-07T10:02:40.000Z  level: az_rate, slew or margin
+      segment    2027-01-07T10:02:40.000Z to 2027-01-07T10:03:00.000Z  level, peak az_rate 0.000, el_rate 1.000
+
+    """
+
+  // The satellite doubles its pace at the second look.
+  stderr = "keyhole: warning: pass overhead needs closer looks: "
+    + "after 2027-01-07T10:00:20.001Z, level may point 1.8 degrees off\n"
+  with_plan(overhead.replace("station tilted", "#"), () => {
+    expect run_command("schedule plan") == CommandResult { stdout, stderr }
+  })
+}
+
+test "with no room for the margin, one station carries what it can" with scenarios {
+  stdout = """
+    pass overhead: 120.000 s of 180.000 s covered
+      uncovered  2027-01-07T10:00:00.000Z to 2027-01-07T10:00:40.000Z  level: mask, slew or margin; tilted: mask
+      segment    2027-01-07T10:00:40.000Z to 2027-01-07T10:02:40.000Z  tilted, peak az_rate 2.340, el_rate 0.901
+      uncovered  2027-01-07T10:02:40.000Z to 2027-01-07T10:03:00.000Z  level: slew or margin; tilted: mask
+
+    """
+  with_plan(overhead.replace("margin 15", "margin 81"), () => {
+    expect run_command("schedule plan") == CommandResult { stdout, stderr: overhead_warning }
+  })
+}
+
+test "a slow station is saved for the part that only it can see" with scenarios {
+  // Only `high` can cross the zenith, and only `slow` can see the end. Turning around would take
+  // `slow` three minutes, so it has to leave the start to `spare`, and wait on the far side.
+  plan = """
+    origin lat=48 lon=11
+    margin 20
+    station slow  lat=48 lon=11 az_rate=1 el_rate=3 mask=5
+    station spare lat=48 lon=11 az_rate=1 el_rate=3 mask=20
+    station high  lat=48 lon=11 roll=20 az_rate=3 el_rate=3 mask=40
+    pass overhead
+    2027-01-07T10:00:00Z 180 25
+    2027-01-07T10:00:20Z 180 45
+    2027-01-07T10:00:40Z 180 55
+    2027-01-07T10:01:00Z 180 75
+    2027-01-07T10:01:20Z 0 85
+    2027-01-07T10:01:40Z 0 65
+    2027-01-07T10:02:00Z 0 45
+    2027-01-07T10:02:20Z 0 15
+    """
+  stdout = """
+    pass overhead: 140.000 s of 140.000 s covered
+      segment    2027-01-07T10:00:00.000Z to 2027-01-07T10:00:40.000Z  spare, peak az_rate 0.000, el_rate 1.000
+      handoff    2027-01-07T10:00:40.000Z  spare to high, both tracking from 2027-01-07T10:00:20.000Z
+      segment    2027-01-07T10:00:40.000Z to 2027-01-07T10:01:40.000Z  high, peak az_rate 2.622, el_rate 0.743
+      handoff    2027-01-07T10:01:40.000Z  high to slow, both tracking from 2027-01-07T10:01:20.000Z
+      segment    2027-01-07T10:01:40.000Z to 2027-01-07T10:02:20.000Z  slow, peak az_rate 0.000, el_rate 1.500
+
+    """
+  with_plan(plan, () => { expect run_command("schedule plan").stdout == stdout })
+}
+
+test "the margin counts to the millisecond" with scenarios {
+  (margin, handoff) = each(("20", "10:02:20"), ("20.001", "10:02:40"))
+  with_plan(overhead.replace("margin 15", "margin {margin}"), () => {
+    expect run_command("schedule plan").stdout
+      .contains("{handoff}.000Z  tilted to level, both tracking from 2027-01-07T10:02:00.000Z")
+  })
+}
+
+test "a few short stretches don't hide a handoff to a long one" with scenarios {
+  plan = """
+    origin lat=48 lon=11
+    margin 0
+    station a lat=48 lon=11 az_rate=1 el_rate=2 mask=5
+    station b lat=48 lon=11 az_rate=1 el_rate=0.5 mask=10
+    pass p
+    2027-01-07T10:00:00Z 0 9
+    2027-01-07T10:01:40Z 0 10
+    2027-01-07T10:05:00Z 0 10
+    2027-01-07T10:05:01Z 0 11
+    2027-01-07T10:05:02Z 0 11
+    2027-01-07T10:05:03Z 0 12
+    2027-01-07T10:05:04Z 0 12
+    2027-01-07T10:05:05Z 0 13
+    2027-01-07T10:05:06Z 0 13
+    2027-01-07T10:05:07Z 0 14
+    2027-01-07T10:05:08Z 0 14
+    2027-01-07T10:05:09Z 180 9
+    2027-01-07T10:08:20Z 180 9
+    """
+  stdout = """
+    pass p: 491.000 s of 500.000 s covered
+      segment    2027-01-07T10:00:00.000Z to 2027-01-07T10:01:40.000Z  a, peak az_rate 0.000, el_rate 0.010
+      handoff    2027-01-07T10:01:40.000Z  a to b, both tracking from 2027-01-07T10:01:40.000Z
+      segment    2027-01-07T10:01:40.000Z to 2027-01-07T10:05:00.000Z  b, peak az_rate 0.000, el_rate 0.000
+      uncovered  2027-01-07T10:05:00.000Z to 2027-01-07T10:05:09.000Z  a: slew or margin, az_rate; b: el_rate, slew or margin, mask
+      segment    2027-01-07T10:05:09.000Z to 2027-01-07T10:08:20.000Z  a, peak az_rate 0.000, el_rate 0.000
+
+    """
+  with_plan(plan, () => { expect run_command("schedule plan").stdout == stdout })
+}
+
+test "an uncovered interval names the limit that stops each station" with scenarios {
+  plan = """
+    origin lat=48 lon=11
+    margin 1
+    station stiff_az lat=48 lon=11 az_rate=1.999 el_rate=3 mask=5
+    station stiff_el lat=48 lon=11 az_rate=2 el_rate=2.999 mask=5
+    station walled   lat=48 lon=11 az_rate=2 el_rate=3 mask=30.001
+    pass fast
+    2027-01-07T10:00:00Z 90 30
+    2027-01-07T10:00:01Z 92 33
+    """
+  stdout = """
+    pass fast: 0.000 s of 1.000 s covered
+      uncovered  2027-01-07T10:00:00.000Z to 2027-01-07T10:00:01.000Z  stiff_az: az_rate; stiff_el: el_rate; walled: mask
+
+    """
+  with_plan(plan, () => {
+    expect run_command("schedule plan") == CommandResult { stdout }
+  })
+}
+
+test "the pass that's listed first gets a station that two passes want" with scenarios {
+  plan = """
+    origin lat=48 lon=11
+    margin 1
+    station only lat=48 lon=11 az_rate=3 el_rate=3 mask=5
+    pass urgent
+    2027-01-07T10:00:05Z 90 30
+    2027-01-07T10:00:15Z 91 30
+    pass routine
+    2027-01-07T10:00:00Z 270 30
+    2027-01-07T10:00:10Z 271 30
+    """
+  stdout = """
+    pass urgent: 10.000 s of 10.000 s covered
+      segment    2027-01-07T10:00:05.000Z to 2027-01-07T10:00:15.000Z  only, peak az_rate 0.100, el_rate 0.000
+
+    pass routine: 0.000 s of 10.000 s covered
+      uncovered  2027-01-07T10:00:00.000Z to 2027-01-07T10:00:10.000Z  only: busy
+
+    """
+  with_plan(plan, () => {
+    expect run_command("schedule plan") == CommandResult { stdout }
+  })
+}
+
+test "looks may be exactly 30 minutes apart, and passes any time apart" with scenarios {
+  passes = """
+    pass geo
+    2027-01-09T19:00:00Z 170 34
+    2027-01-09T19:30:00Z 170.1 34.5
+    2027-01-09T20:00:00Z 170.2 35
+    pass later
+    2027-01-10T12:00:00Z 90 20
+    2027-01-10T12:00:10Z 91 21
+    """
+  stdout = """
+    pass geo: 3600.000 s of 3600.000 s covered
+      segment    2027-01-09T19:00:00.000Z to 2027-01-09T20:00:00.000Z  a, peak az_rate 0.001, el_rate 0.001
+
+    pass later: 10.000 s of 10.000 s covered
+      segment    2027-01-10T12:00:00.000Z to 2027-01-10T12:00:10.000Z  a, peak az_rate 0.100, el_rate 0.100
+
+    """
+  with_plan(one_station + passes, () => {
+    expect run_command("schedule plan") == CommandResult { stdout }
+  })
+}
+
+test "the earliest and latest times and the largest limits are scheduled" with scenarios {
+  plan = """
+    origin lat=90 lon=0 height=-1e15
+    margin 9223372036854775.807
+    station only lat=90 lon=0 height=-1e15 az_rate=9223372036854775.807 el_rate=0 mask=-90
+    pass first
+    0000-01-01T00:00:00Z 0 0
+    0000-01-01T00:00:00.001Z 0.5 0
+    0000-01-01T00:30:00.001Z 0 0
+    pass last
+    9999-12-31T23:29:59.999Z 0.5 0
+    9999-12-31T23:59:59.999Z 0 0
+    """
+  stdout = """
+    pass first: 1800.001 s of 1800.001 s covered
+      segment    0000-01-01T00:00:00.000Z to 0000-01-01T00:30:00.001Z  only, peak az_rate 500.000, el_rate 0.000
+
+    pass last: 1800.000 s of 1800.000 s covered
+      segment    9999-12-31T23:29:59.999Z to 9999-12-31T23:59:59.999Z  only, peak az_rate 0.001, el_rate 0.000
+
+    """
+  with_plan(plan, () => {
+    expect run_command("schedule plan") == CommandResult { stdout }
+  })
+}

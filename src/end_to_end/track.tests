@@ -1,0 +1,55 @@
+// What the track command prints.
+import server/scenarios { CommandResult, run_command }
+import ../main { across_north, needs_ranges, with_plan }
+
+test "track lists each mount's angles and rates" with scenarios {
+  stdout = """
+    pass north, station level
+    time                      azimuth  unwrapped  elevation  horizon  az_rate  el_rate
+    2027-01-07T10:00:00.000Z  358.000    358.000     30.000   30.000
+    2027-01-07T10:00:01.000Z    0.000    360.000     31.000   31.000    2.000    1.000
+    2027-01-07T10:00:04.000Z    2.000    362.000     30.000   30.000    0.667    0.334
+
+    pass north, station tilted
+    time                      azimuth  unwrapped  elevation  horizon  az_rate  el_rate
+    2027-01-07T10:00:00.000Z  358.207    358.207     15.008   30.000
+    2027-01-07T10:00:01.000Z    0.000    360.000     16.000   31.000    1.793    0.992
+    2027-01-07T10:00:04.000Z    1.793    361.793     15.008   30.000    0.598    0.331
+
+    """
+  with_plan(across_north, () => {
+    expect run_command("track plan") == CommandResult { stdout }
+    expect run_command("track -", input: across_north) == CommandResult { stdout }
+  })
+}
+
+test "track lists every pass, as it's seen from where the station is" with scenarios {
+  // The station is two degrees north, so its horizon leans that far from the origin's.
+  plan = """
+    origin lat=48 lon=11
+    margin 1
+    station far lat=50 lon=11 az_rate=3 el_rate=3 mask=5
+    pass north
+    2027-01-07T10:00:00Z 0 30
+    2027-01-07T10:00:01Z 0 31
+    pass south
+    2027-01-07T11:00:00Z 180 30
+    2027-01-07T11:00:01Z 180 28
+    """
+  stdout = """
+    pass north, station far
+    time                      azimuth  unwrapped  elevation  horizon  az_rate  el_rate
+    2027-01-07T10:00:00.000Z    0.000      0.000     32.000   32.000
+    2027-01-07T10:00:01.000Z    0.000      0.000     33.000   33.000    0.000    1.000
+
+    pass south, station far
+    time                      azimuth  unwrapped  elevation  horizon  az_rate  el_rate
+    2027-01-07T11:00:00.000Z  180.000    180.000     28.000   28.000
+    2027-01-07T11:00:01.000Z  180.000    180.000     26.000   26.000    0.000    2.000
+
+    """
+  stderr = needs_ranges("north", "far", 222_408) + needs_ranges("south", "far", 222_408)
+  with_plan(plan, () => {
+    expect run_command("track plan") == CommandResult { stdout, stderr }
+  })
+}
