@@ -6,6 +6,13 @@ pub fn with_plan(plan: Str, scene: fn()) {
   scenarios.run(main, autostart: false, files: [("plan", plan)], scene)
 }
 
+// The schedule command succeeds, and prints exactly this.
+pub fn expect_schedule(plan: Str, stdout: Str, stderr: Str = "") {
+  with_plan(plan, () => {
+    expect run_command("schedule plan") == CommandResult { stdout, stderr }
+  })
+}
+
 pub fn needs_ranges(pass: Str, station: Str, meters: Int) -> Text {
   "keyhole: warning: pass {pass} needs ranges: {station} is {meters} m from the origin\n"
 }
@@ -14,18 +21,22 @@ pub fn has_only_two(pass: Str) -> Text {
   "keyhole: warning: pass {pass} needs closer looks: it has only two\n"
 }
 
-pub const one_station = """
-  origin lat=48 lon=11
-  margin 10
-  station a lat=48 lon=11 az_rate=3 el_rate=2 mask=5
+// All that a station needs. These put a level mount at the origin.
+const usual_settings: List<Str> = ["lat=48", "lon=11", "az_rate=3", "el_rate=2", "mask=5"]
 
-  """
+// Returns a plan's lines as far as its first pass. Each station is given as its name, and any
+// settings that aren't the usual ones.
+pub fn opening(stations: [Str], margin: Int = 10) -> Text {
+  var lines = "origin lat=48 lon=11\nmargin {margin}\n"
+  for station in stations {
+    rest = usual_settings.filter(setting => not station.contains(" {setting.cut('=').0}="))
+    lines.add("station {station} {rest.join(" ")}\n")
+  }
 
-pub const across_north = """
-  origin lat=48 lon=11
-  margin 1
-  station level  lat=48 lon=11 az_rate=3 el_rate=3 mask=5
-  station tilted lat=48 lon=11 pitch=15 az_rate=3 el_rate=3 mask=5
+  lines
+}
+
+pub const across_north = opening(["level el_rate=3", "tilted pitch=15 el_rate=3"], margin: 1) + """
   pass north
   2027-01-07T10:00:00Z 358 30
   2027-01-07T10:00:01Z 0 31
@@ -34,23 +45,20 @@ pub const across_north = """
 
 // It rises in the south and goes straight overhead, where the level mount would have to turn half
 // a circle in one step. The tilted mount has a higher mask.
-pub const overhead = """
-  origin lat=48 lon=11
-  margin 15
-  station level  lat=48 lon=11 az_rate=3 el_rate=3 mask=5
-  station tilted lat=48 lon=11 roll=20 az_rate=3 el_rate=3 mask=25
-  pass overhead
-  2027-01-07T10:00:00.000Z 180 0
-  2027-01-07T10:00:20.001Z 180 10
-  2027-01-07T10:00:40.000Z 180 30
-  2027-01-07T10:01:00.000Z 180 50
-  2027-01-07T10:01:20.000Z 180 70
-  2027-01-07T10:01:40.000Z 0 90
-  2027-01-07T10:02:00.000Z 0 70
-  2027-01-07T10:02:20.000Z 0 50
-  2027-01-07T10:02:40.000Z 0 30
-  2027-01-07T10:03:00.000Z 0 10
-  """
+pub const overhead =
+  opening(["level el_rate=3", "tilted roll=20 el_rate=3 mask=25"], margin: 15) + """
+    pass overhead
+    2027-01-07T10:00:00.000Z 180 0
+    2027-01-07T10:00:20.001Z 180 10
+    2027-01-07T10:00:40.000Z 180 30
+    2027-01-07T10:01:00.000Z 180 50
+    2027-01-07T10:01:20.000Z 180 70
+    2027-01-07T10:01:40.000Z 0 90
+    2027-01-07T10:02:00.000Z 0 70
+    2027-01-07T10:02:20.000Z 0 50
+    2027-01-07T10:02:40.000Z 0 30
+    2027-01-07T10:03:00.000Z 0 10
+    """
 
 // Those looks are 20 degrees apart, which is too few for the turn that the tilted mount makes.
 pub const overhead_warning = "keyhole: warning: pass overhead needs closer looks: after 2027-01-07T10:01:40.000Z, tilted may point 2.4 degrees off\n"
@@ -75,9 +83,7 @@ test "the README's examples" with scenarios {
     (stops_plan, stops_schedule),
     (short_plan, short_schedule),
   )
-  with_plan(plan, () => {
-    expect run_command("schedule plan") == CommandResult { stdout }
-  })
+  expect_schedule(plan, stdout)
 }
 
 const example_files = embed "../examples/"

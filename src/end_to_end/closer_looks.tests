@@ -1,13 +1,10 @@
 // The warning that a pass needs closer looks.
 import random
 import server/scenarios { CommandResult, run_command }
-import ../main { has_only_two, one_station, with_plan }
+import ../main { expect_schedule, has_only_two, opening, with_plan }
 
 test "looks that are far enough apart to hide a keyhole get a warning" with scenarios {
-  plan = """
-    origin lat=48 lon=11
-    margin 1
-    station only lat=48 lon=11 az_rate=3 el_rate=3 mask=5
+  plan = opening(["only el_rate=3"], margin: 1) + """
     pass sparse
     2027-01-07T10:00:00Z 180 30
     2027-01-07T10:01:00Z 180 65
@@ -24,11 +21,7 @@ test "looks that are far enough apart to hide a keyhole get a warning" with scen
 
 test "the warning covers the overlap before a station takes over" with scenarios {
   // The level mount's only wide swing is while the other one still carries the pass.
-  plan = """
-    origin lat=48 lon=11
-    margin 60
-    station south lat=48 lon=11 pitch=80 az_rate=3 el_rate=3 mask=-20
-    station level lat=48 lon=11 az_rate=3 el_rate=3 mask=25
+  plan = opening(["south pitch=80 el_rate=3 mask=-20", "level el_rate=3 mask=25"], margin: 60) + """
     pass sparse
     2027-01-07T10:00:00Z 180 20
     2027-01-07T10:01:00Z 180 65
@@ -44,17 +37,12 @@ test "the warning covers the overlap before a station takes over" with scenarios
     """
   stderr = "keyhole: warning: pass sparse needs closer looks: "
     + "after 2027-01-07T10:01:00.000Z, level may point 25.4 degrees off\n"
-  with_plan(plan, () => {
-    expect run_command("schedule plan") == CommandResult { stdout, stderr }
-  })
+  expect_schedule(plan, stdout, stderr)
 }
 
 test "a satellite that speeds up between two looks gets a warning" with scenarios {
   // This orbit is 37 degrees up at 10:01, when a mount that turns evenly has reached 50.
-  plan = """
-    origin lat=48 lon=11
-    margin 1
-    station only lat=48 lon=11 az_rate=0.5 el_rate=3 mask=5
+  plan = opening(["only az_rate=0.5 el_rate=3"], margin: 1) + """
     pass sparse
     2027-01-07T10:00:00Z 179.634 19.768
     2027-01-07T10:02:00Z 175.309 79.706
@@ -68,10 +56,7 @@ test "a satellite that speeds up between two looks gets a warning" with scenario
 
 test "the warning starts at one degree" with scenarios {
   // Across the zenith, a level mount strays by as much as the two looks are below it.
-  plan = """
-    origin lat=48 lon=11
-    margin 1
-    station only lat=48 lon=11 az_rate=3 el_rate=3 mask=5
+  plan = opening(["only el_rate=3"], margin: 1) + """
     pass high
     2027-01-07T10:00:00Z 180 ELEVATION
     2027-01-07T10:01:00Z 0 ELEVATION
@@ -95,7 +80,7 @@ test "a pass of two looks that are far apart gets a warning" with scenarios {
       segment    2027-01-07T10:00:00.000Z to 2027-01-07T10:04:00.000Z  a, peak az_rate 0.006, el_rate 0.215
 
     """
-  with_plan(one_station.replace("mask=5", "mask=0") + passes, () => {
+  with_plan(opening(["a mask=0"]) + passes, () => {
     expect run_command("schedule plan") == CommandResult { stdout, stderr: has_only_two("two") }
     expect run_command("track plan").stderr == ""
   })
@@ -112,7 +97,7 @@ test "that warning starts over 10 degrees, and needs two looks, a segment and no
     ("90 4,90 40", ""),
     ("180 70,0 70", estimate),
   )
-  var plan = one_station + "pass p\n"
+  var plan = opening(["a"]) + "pass p\n"
   for minute, look in looks.split(',').list() { plan.add("2027-01-07T10:0{minute}:00Z {look}\n") }
   with_plan(plan, () => {
     ran = run_command("schedule plan")
@@ -134,10 +119,7 @@ test "two looks that get a segment are warned of once, if they're over 10 degree
   to = (from.0 + rng.float() * each(10.0, 60.0), from.1 + rng.float() * 15)
 
   // A station 1,000 km below the origin sees the looks closer together than they're given.
-  plan = """
-    origin lat=48 lon=11
-    margin 10
-    station a lat=48 lon=11 height={rng.below(2) * -1_000_000} az_rate=3 el_rate=2 mask=10
+  plan = opening(["a height={rng.below(2) * -1_000_000} mask=10"]) + """
     pass two
     2027-01-07T10:00:00Z {from.0} {from.1} 500
     2027-01-07T10:04:00Z {to.0} {to.1} 500

@@ -1,13 +1,10 @@
 // Plans with a min_segment line.
-import server/scenarios { CommandResult, run_command }
-import ../main { across_north, with_plan }
+import server/scenarios { run_command }
+import ../main { across_north, expect_schedule, opening, with_plan }
 
 // The satellite is below the mask for 20 s, between stretches of 30 s and 40 s.
-pub const dip = """
-  origin lat=48 lon=11
-  margin 10
+pub const dip = opening(["field"]) + """
   min_segment 30
-  station field lat=48 lon=11 az_rate=3 el_rate=2 mask=5
   pass dip
   2027-01-07T10:00:00Z 90 8
   2027-01-07T10:00:10Z 91 7
@@ -36,18 +33,12 @@ test "a segment may be exactly as long as min_segment" with scenarios {
       segment    2027-01-07T10:00:50.000Z to 2027-01-07T10:01:30.000Z  field, peak az_rate 0.100, el_rate 0.100
 
     """
-  with_plan(dip, () => {
-    expect run_command("schedule plan") == CommandResult { stdout }
-  })
+  expect_schedule(dip, stdout)
 }
 
 test "a handoff waits until the outgoing segment is as long as min_segment" with scenarios {
-  plan = """
-    origin lat=48 lon=11
-    margin 10
+  plan = opening(["field az_rate=0.5", "roof mask=11"]) + """
     min_segment 30
-    station field lat=48 lon=11 az_rate=0.5 el_rate=2 mask=5
-    station roof lat=48 lon=11 az_rate=3 el_rate=2 mask=11
     pass rise
     2027-01-07T10:00:00Z 100 10
     2027-01-07T10:00:10Z 101 11
@@ -66,18 +57,12 @@ test "a handoff waits until the outgoing segment is as long as min_segment" with
       segment    2027-01-07T10:00:30.000Z to 2027-01-07T10:01:20.000Z  roof, peak az_rate 0.800, el_rate 0.100
 
     """
-  with_plan(plan, () => {
-    expect run_command("schedule plan") == CommandResult { stdout }
-  })
+  expect_schedule(plan, stdout)
 }
 
 test "there's no handoff if the incoming segment would be too short" with scenarios {
-  plan = """
-    origin lat=48 lon=11
-    margin 10
+  plan = opening(["field az_rate=0.5", "roof mask=14"]) + """
     min_segment 30
-    station field lat=48 lon=11 az_rate=0.5 el_rate=2 mask=5
-    station roof lat=48 lon=11 az_rate=3 el_rate=2 mask=14
     pass late
     2027-01-07T10:00:00Z 100 10
     2027-01-07T10:00:10Z 101 11
@@ -94,9 +79,7 @@ test "there's no handoff if the incoming segment would be too short" with scenar
       uncovered  2027-01-07T10:01:00.000Z to 2027-01-07T10:01:10.000Z  field: az_rate; roof: slew or margin
 
     """
-  with_plan(plan, () => {
-    expect run_command("schedule plan") == CommandResult { stdout }
-  })
+  expect_schedule(plan, stdout)
 }
 
 test "a pass that one free station can follow is covered, though it's under min_segment"
@@ -106,9 +89,7 @@ test "a pass that one free station can follow is covered, though it's under min_
       segment    2027-01-07T10:00:00.000Z to 2027-01-07T10:00:04.000Z  level, peak az_rate 2.000, el_rate 1.000
 
     """
-  with_plan(across_north + "\nmin_segment 30", () => {
-    expect run_command("schedule plan") == CommandResult { stdout }
-  })
+  expect_schedule(across_north + "\nmin_segment 30", stdout)
 }
 
 test "a stretch that's a millisecond too short is uncovered, and says why" with scenarios {
@@ -118,17 +99,12 @@ test "a stretch that's a millisecond too short is uncovered, and says why" with 
       segment    2027-01-07T10:00:50.000Z to 2027-01-07T10:01:30.000Z  field, peak az_rate 0.100, el_rate 0.100
 
     """
-  with_plan(dip.replace("min_segment 30", "min_segment 30.001"), () => {
-    expect run_command("schedule plan") == CommandResult { stdout }
-  })
+  expect_schedule(dip.replace("min_segment 30", "min_segment 30.001"), stdout)
 }
 
 test "time that's given up books no antenna, and another pass can leave too little" with scenarios {
-  plan = """
-    origin lat=48 lon=11
-    margin 10
+  plan = opening(["field az_min=0 az_max=360"]) + """
     min_segment 30
-    station field lat=48 lon=11 az_rate=3 el_rate=2 mask=5 az_min=0 az_max=360
     pass low
     2027-01-07T10:00:00Z 340 6
     2027-01-07T10:00:10Z 341 5
@@ -160,34 +136,27 @@ test "time that's given up books no antenna, and another pass can leave too litt
       uncovered  2027-01-07T10:00:20.000Z to 2027-01-07T10:01:00.000Z  field: busy, min_segment
 
     """
-  with_plan(plan, () => {
-    expect run_command("schedule plan") == CommandResult { stdout }
-  })
+  expect_schedule(plan, stdout)
 }
 
 test "a stop can leave a stretch too short" with scenarios {
-  plan = """
-    origin lat=48 lon=11
-    margin 10
-    min_segment 30
-    station field lat=48 lon=11 az_rate=40 el_rate=2 mask=5 az_min=0 az_max=360
-    station roof lat=48 lon=11 az_rate=3 el_rate=2 mask=22 az_min=-90 az_max=90
-    pass north
-    2027-01-07T10:00:00Z 350 23
-    2027-01-07T10:00:10Z 355 22
-    2027-01-07T10:00:20Z 5 21
-    2027-01-07T10:00:30Z 10 20
-    2027-01-07T10:00:40Z 15 19
-    2027-01-07T10:00:50Z 20 18
-    2027-01-07T10:01:00Z 25 17
-    """
+  plan =
+    opening(["field az_rate=40 az_min=0 az_max=360", "roof mask=22 az_min=-90 az_max=90"]) + """
+      min_segment 30
+      pass north
+      2027-01-07T10:00:00Z 350 23
+      2027-01-07T10:00:10Z 355 22
+      2027-01-07T10:00:20Z 5 21
+      2027-01-07T10:00:30Z 10 20
+      2027-01-07T10:00:40Z 15 19
+      2027-01-07T10:00:50Z 20 18
+      2027-01-07T10:01:00Z 25 17
+      """
   stdout = """
     pass north: 40.000 s of 60.000 s covered
       uncovered  2027-01-07T10:00:00.000Z to 2027-01-07T10:00:20.000Z  field: min_segment, az_stop; roof: min_segment, mask
       segment    2027-01-07T10:00:20.000Z to 2027-01-07T10:01:00.000Z  field, peak az_rate 0.500, el_rate 0.100, azimuth 5.000 to 25.000
 
     """
-  with_plan(plan, () => {
-    expect run_command("schedule plan") == CommandResult { stdout }
-  })
+  expect_schedule(plan, stdout)
 }

@@ -2,13 +2,12 @@
 import random
 import model/plan { Location }
 import server/scenarios { CommandResult, run_command }
-import ../main { low_pass, needs_ranges, overhead, overhead_warning, with_plan }
+import ../main {
+  expect_schedule, low_pass, needs_ranges, opening, overhead, overhead_warning, with_plan,
+}
 
 // The satellite is 500 km up, so it's nearly overhead at the origin and not quite at the station.
-pub const off_origin = """
-  origin lat=48 lon=11
-  margin 1
-  station east lat=48 lon=11.134 az_rate=3 el_rate=2 mask=5
+pub const off_origin = opening(["east lon=11.134"], margin: 1) + """
   pass over
   2027-01-07T10:00:00Z 180 86.5
   2027-01-07T10:00:01Z 180 87.4
@@ -49,18 +48,13 @@ test "with its ranges, that pass is too fast for the mount, and gets no warning"
       uncovered  2027-01-07T10:00:00.000Z to 2027-01-07T10:00:03.000Z  east: az_rate
 
     """
-  with_plan(plan, () => {
-    expect run_command("schedule plan") == CommandResult { stdout }
-  })
+  expect_schedule(plan, stdout)
 }
 
 // Returns a plan of that pass, with stations straight above the origin at these heights.
 fn masts(heights: [(Str, Str)]) -> Text {
-  stations = heights.map(((name, height)) => {
-    "station {name} lat=48 lon=11 height={height} az_rate=3 el_rate=2 mask=5\n"
-  })
-
-  "origin lat=48 lon=11\nmargin 1\n{stations.join("")}{low_pass}"
+  stations = heights.map(((name, height)) => "{name} height={height}")
+  opening(stations.map(station => station[..]), margin: 1) + low_pass
 }
 
 fn low_schedule(station: Str) -> Text {
@@ -78,25 +72,18 @@ test "ranges are needed beyond 30 m, to the nearest meter, and the schedule is t
     ("30.6", needs_ranges("low", "mast", 31)),
     ("-1e15", needs_ranges("low", "mast", 1_000_000_000_000_000)),
   )
-  with_plan(masts([("mast", height)]), () => {
-    expect run_command("schedule plan") == CommandResult { stdout: low_schedule("mast"), stderr }
-  })
+  expect_schedule(masts([("mast", height)]), low_schedule("mast"), stderr)
 }
 
 test "the warning names the first of the farthest stations, even if it has no segment"
     with scenarios {
   plan = masts([("home", "0"), ("shed", "50"), ("tower", "79.8"), ("ridge", "80.2")])
   stderr = needs_ranges("low", "tower", 80)
-  with_plan(plan, () => {
-    expect run_command("schedule plan") == CommandResult { stdout: low_schedule("home"), stderr }
-  })
+  expect_schedule(plan, low_schedule("home"), stderr)
 }
 
 test "a rough range quiets the warning for its own pass alone" with scenarios {
-  plan = """
-    origin lat=48 lon=11
-    margin 1
-    station east lat=48 lon=11.134 az_rate=3 el_rate=2 mask=5
+  plan = opening(["east lon=11.134"], margin: 1) + """
     pass moon
     2027-01-07T10:00:00Z 100 40 384400
     2027-01-07T10:00:01Z 101 40 384400
@@ -115,9 +102,7 @@ test "a rough range quiets the warning for its own pass alone" with scenarios {
 
     """
   stderr = needs_ranges("cubesat", "east", 10_000)
-  with_plan(plan, () => {
-    expect run_command("schedule plan") == CommandResult { stdout, stderr }
-  })
+  expect_schedule(plan, stdout, stderr)
 }
 
 test "a pass that also needs closer looks gets both warnings, before the next pass's"

@@ -1,6 +1,6 @@
 // Plans that are refused. The parser's own tests have each mistake's message.
 import server/scenarios { CommandResult, run_command }
-import ../main { across_north, low_pass, one_station, with_plan }
+import ../main { across_north, low_pass, opening, with_plan }
 import ./min_segment { dip }
 import ./ranges { off_origin }
 import ./stops { one_turn }
@@ -49,7 +49,7 @@ test "a pass with over 30 minutes between two looks is a bad plan" with scenario
     2027-01-09T22:00:00Z 135.29 42.34
     """
   (passes, line) = each((two_passes_as_one, 7), (hourly, 9))
-  with_plan(one_station + passes, () => {
+  with_plan(opening(["a"]) + passes, () => {
     expect run_command("{each("schedule", "track")} plan")
       == refused("line {line}: each look must be at most 30 minutes after the one before it")
   })
@@ -65,7 +65,7 @@ test "a plan with a bad or repeated min_segment is refused" with scenarios {
   (plan, message) = each(
     (
       dip.replace("min_segment 30", "min_segment -30"),
-      `line 3: min_segment must be a number from 0 up, with at most 3 decimals, not "-30"`,
+      `line 4: min_segment must be a number from 0 up, with at most 3 decimals, not "-30"`,
     ),
     (dip + "\nmin_segment 30", "line 16: min_segment is given twice"),
   )
@@ -75,7 +75,7 @@ test "a plan with a bad or repeated min_segment is refused" with scenarios {
 }
 
 test "the error for a misspelled min_segment lists it among the kinds of line" with scenarios {
-  with_plan(one_station + "min_segmnt 3\n" + low_pass, () => {
+  with_plan(opening(["a"]) + "min_segmnt 3\n" + low_pass, () => {
     expect run_command("schedule plan") == refused(
       `line 4: expected origin, margin, min_segment, station, pass or a time, not "min_segmnt"`
     )

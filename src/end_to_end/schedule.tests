@@ -1,6 +1,6 @@
 // Segments, handoffs and uncovered intervals, and passes that want the same station.
-import server/scenarios { CommandResult, run_command }
-import ../main { one_station, overhead, overhead_warning, with_plan }
+import server/scenarios { run_command }
+import ../main { expect_schedule, opening, overhead, overhead_warning, with_plan }
 
 test "a tilted mount carries an overhead pass through the keyhole" with scenarios {
   stdout = """
@@ -13,9 +13,7 @@ test "a tilted mount carries an overhead pass through the keyhole" with scenario
       segment    2027-01-07T10:02:20.000Z to 2027-01-07T10:03:00.000Z  level, peak az_rate 0.000, el_rate 1.000
 
     """
-  with_plan(overhead, () => {
-    expect run_command("schedule plan") == CommandResult { stdout, stderr: overhead_warning }
-  })
+  expect_schedule(overhead, stdout, overhead_warning)
 }
 
 test "a level mount alone loses the keyhole, and the time that it takes to slew" with scenarios {
@@ -31,9 +29,7 @@ test "a level mount alone loses the keyhole, and the time that it takes to slew"
   // The satellite doubles its pace at the second look.
   stderr = "keyhole: warning: pass overhead needs closer looks: "
     + "after 2027-01-07T10:00:20.001Z, level may point 1.8 degrees off\n"
-  with_plan(overhead.replace("station tilted", "#"), () => {
-    expect run_command("schedule plan") == CommandResult { stdout, stderr }
-  })
+  expect_schedule(overhead.replace("station tilted", "#"), stdout, stderr)
 }
 
 test "with no room for the margin, one station carries what it can" with scenarios {
@@ -44,20 +40,20 @@ test "with no room for the margin, one station carries what it can" with scenari
       uncovered  2027-01-07T10:02:40.000Z to 2027-01-07T10:03:00.000Z  level: slew or margin; tilted: mask
 
     """
-  with_plan(overhead.replace("margin 15", "margin 81"), () => {
-    expect run_command("schedule plan") == CommandResult { stdout, stderr: overhead_warning }
-  })
+  expect_schedule(overhead.replace("margin 15", "margin 81"), stdout, overhead_warning)
 }
 
 test "a slow station is saved for the part that only it can see" with scenarios {
   // Only `high` can cross the zenith, and only `slow` can see the end. Turning around would take
   // `slow` three minutes, so it has to leave the start to `spare`, and wait on the far side.
-  plan = """
-    origin lat=48 lon=11
-    margin 20
-    station slow  lat=48 lon=11 az_rate=1 el_rate=3 mask=5
-    station spare lat=48 lon=11 az_rate=1 el_rate=3 mask=20
-    station high  lat=48 lon=11 roll=20 az_rate=3 el_rate=3 mask=40
+  plan = opening(
+    [
+      "slow az_rate=1 el_rate=3",
+      "spare az_rate=1 el_rate=3 mask=20",
+      "high roll=20 el_rate=3 mask=40",
+    ],
+    margin: 20,
+  ) + """
     pass overhead
     2027-01-07T10:00:00Z 180 25
     2027-01-07T10:00:20Z 180 45
@@ -89,11 +85,7 @@ test "the margin counts to the millisecond" with scenarios {
 }
 
 test "a few short stretches don't hide a handoff to a long one" with scenarios {
-  plan = """
-    origin lat=48 lon=11
-    margin 0
-    station a lat=48 lon=11 az_rate=1 el_rate=2 mask=5
-    station b lat=48 lon=11 az_rate=1 el_rate=0.5 mask=10
+  plan = opening(["a az_rate=1", "b az_rate=1 el_rate=0.5 mask=10"], margin: 0) + """
     pass p
     2027-01-07T10:00:00Z 0 9
     2027-01-07T10:01:40Z 0 10
@@ -122,12 +114,14 @@ test "a few short stretches don't hide a handoff to a long one" with scenarios {
 }
 
 test "an uncovered interval names the limit that stops each station" with scenarios {
-  plan = """
-    origin lat=48 lon=11
-    margin 1
-    station stiff_az lat=48 lon=11 az_rate=1.999 el_rate=3 mask=5
-    station stiff_el lat=48 lon=11 az_rate=2 el_rate=2.999 mask=5
-    station walled   lat=48 lon=11 az_rate=2 el_rate=3 mask=30.001
+  plan = opening(
+    [
+      "stiff_az az_rate=1.999 el_rate=3",
+      "stiff_el az_rate=2 el_rate=2.999",
+      "walled az_rate=2 el_rate=3 mask=30.001",
+    ],
+    margin: 1,
+  ) + """
     pass fast
     2027-01-07T10:00:00Z 90 30
     2027-01-07T10:00:01Z 92 33
@@ -137,16 +131,11 @@ test "an uncovered interval names the limit that stops each station" with scenar
       uncovered  2027-01-07T10:00:00.000Z to 2027-01-07T10:00:01.000Z  stiff_az: az_rate; stiff_el: el_rate; walled: mask
 
     """
-  with_plan(plan, () => {
-    expect run_command("schedule plan") == CommandResult { stdout }
-  })
+  expect_schedule(plan, stdout)
 }
 
 test "the pass that's listed first gets a station that two passes want" with scenarios {
-  plan = """
-    origin lat=48 lon=11
-    margin 1
-    station only lat=48 lon=11 az_rate=3 el_rate=3 mask=5
+  plan = opening(["only el_rate=3"], margin: 1) + """
     pass urgent
     2027-01-07T10:00:05Z 90 30
     2027-01-07T10:00:15Z 91 30
@@ -162,9 +151,7 @@ test "the pass that's listed first gets a station that two passes want" with sce
       uncovered  2027-01-07T10:00:00.000Z to 2027-01-07T10:00:10.000Z  only: busy
 
     """
-  with_plan(plan, () => {
-    expect run_command("schedule plan") == CommandResult { stdout }
-  })
+  expect_schedule(plan, stdout)
 }
 
 test "looks may be exactly 30 minutes apart, and passes any time apart" with scenarios {
@@ -185,9 +172,7 @@ test "looks may be exactly 30 minutes apart, and passes any time apart" with sce
       segment    2027-01-10T12:00:00.000Z to 2027-01-10T12:00:10.000Z  a, peak az_rate 0.100, el_rate 0.100
 
     """
-  with_plan(one_station + passes, () => {
-    expect run_command("schedule plan") == CommandResult { stdout }
-  })
+  expect_schedule(opening(["a"]) + passes, stdout)
 }
 
 test "the earliest and latest times and the largest limits are scheduled" with scenarios {
@@ -211,7 +196,5 @@ test "the earliest and latest times and the largest limits are scheduled" with s
       segment    9999-12-31T23:29:59.999Z to 9999-12-31T23:59:59.999Z  only, peak az_rate 0.001, el_rate 0.000
 
     """
-  with_plan(plan, () => {
-    expect run_command("schedule plan") == CommandResult { stdout }
-  })
+  expect_schedule(plan, stdout)
 }

@@ -1,11 +1,8 @@
 // Mounts with end stops, and the wraps that they take.
-import server/scenarios { CommandResult, run_command }
-import ../main { with_plan }
+import server/scenarios { run_command }
+import ../main { expect_schedule, opening, with_plan }
 
-pub const one_turn = """
-  origin lat=48 lon=11
-  margin 10
-  station field lat=48 lon=11 az_rate=11 el_rate=2 mask=5 az_min=0 az_max=360
+pub const one_turn = opening(["field az_rate=11 az_min=0 az_max=360"]) + """
   pass north
   2027-01-07T10:00:00Z 335 20
   2027-01-07T10:00:10Z 340 24
@@ -27,9 +24,7 @@ test "a mount that meets a stop unwinds, and takes the pass up again" with scena
       segment    2027-01-07T10:01:10.000Z to 2027-01-07T10:01:30.000Z  field, peak az_rate 1.000, el_rate 0.400, azimuth 25.000 to 45.000
 
     """
-  with_plan(one_turn, () => {
-    expect run_command("schedule plan") == CommandResult { stdout }
-  })
+  expect_schedule(one_turn, stdout)
 }
 
 test "track prints the same with or without stops" with scenarios {
@@ -40,12 +35,7 @@ test "track prints the same with or without stops" with scenarios {
 }
 
 test "stops are in the mount's own frame, and a station without them turns freely" with scenarios {
-  plan = """
-    origin lat=48 lon=11
-    margin 10
-    station field lat=48 lon=11 az_rate=3 el_rate=2 mask=5 az_min=0 az_max=360
-    station roof lat=48 lon=11 yaw=180 az_rate=3 el_rate=2 mask=5 az_min=0 az_max=360
-    station hill lat=48 lon=11 az_rate=3 el_rate=2 mask=5
+  plan = opening(["field az_min=0 az_max=360", "roof yaw=180 az_min=0 az_max=360", "hill"]) + """
     pass north
     2027-01-07T10:00:00Z 340 30
     2027-01-07T10:00:10Z 355 30
@@ -72,17 +62,11 @@ test "stops are in the mount's own frame, and a station without them turns freel
       segment    2027-01-07T11:00:00.000Z to 2027-01-07T11:00:20.000Z  field, peak az_rate 1.000, el_rate 0.000, azimuth 340.000 to 360.000
 
     """
-  with_plan(plan, () => {
-    expect run_command("schedule plan") == CommandResult { stdout }
-  })
+  expect_schedule(plan, stdout)
 }
 
 test "a mount hands off at a stop, and the next one's position is from its overlap" with scenarios {
-  plan = """
-    origin lat=48 lon=11
-    margin 10
-    station field lat=48 lon=11 az_rate=3 el_rate=2 mask=5 az_min=0 az_max=360
-    station roof lat=48 lon=11 az_rate=3 el_rate=2 mask=5 az_min=-20 az_max=200
+  plan = opening(["field az_min=0 az_max=360", "roof az_min=-20 az_max=200"]) + """
     pass north
     2027-01-07T10:00:00Z 315 30
     2027-01-07T10:00:10Z 325 30
@@ -100,16 +84,11 @@ test "a mount hands off at a stop, and the next one's position is from its overl
       segment    2027-01-07T10:00:40.000Z to 2027-01-07T10:01:10.000Z  roof, peak az_rate 1.000, el_rate 0.000, azimuth -15.000 to 25.000
 
     """
-  with_plan(plan, () => {
-    expect run_command("schedule plan") == CommandResult { stdout }
-  })
+  expect_schedule(plan, stdout)
 }
 
 test "a mount is busy while it unwinds from another pass" with scenarios {
-  plan = """
-    origin lat=48 lon=11
-    margin 10
-    station field lat=48 lon=11 az_rate=6 el_rate=2 mask=5 az_min=0 az_max=360
+  plan = opening(["field az_rate=6 az_min=0 az_max=360"]) + """
     pass first
     2027-01-07T10:00:00Z 330 30
     2027-01-07T10:00:10Z 340 30
@@ -132,16 +111,11 @@ test "a mount is busy while it unwinds from another pass" with scenarios {
       segment    2027-01-07T10:01:20.000Z to 2027-01-07T10:01:40.000Z  field, peak az_rate 1.000, el_rate 0.000, azimuth 50.000 to 70.000
 
     """
-  with_plan(plan, () => {
-    expect run_command("schedule plan") == CommandResult { stdout }
-  })
+  expect_schedule(plan, stdout)
 }
 
 test "a mount with under a turn of travel follows from stop to stop" with scenarios {
-  plan = """
-    origin lat=48 lon=11
-    margin 10
-    station wall lat=48 lon=11 az_rate=3 el_rate=2 mask=10 az_min=90.5 az_max=270
+  plan = opening(["wall mask=10 az_min=90.5 az_max=270"]) + """
     pass south
     2027-01-07T10:00:00Z 70 5
     2027-01-07T10:00:30Z 80 12
@@ -163,16 +137,11 @@ test "a mount with under a turn of travel follows from stop to stop" with scenar
   // These looks are 60 degrees apart.
   stderr = "keyhole: warning: pass south needs closer looks: "
     + "after 2027-01-07T10:02:00.000Z, wall may point 12.6 degrees off\n"
-  with_plan(plan, () => {
-    expect run_command("schedule plan") == CommandResult { stdout, stderr }
-  })
+  expect_schedule(plan, stdout, stderr)
 }
 
 test "a pass takes the wrap nearest the middle of the stops, of those that fit" with scenarios {
-  plan = """
-    origin lat=48 lon=11
-    margin 10
-    station field lat=48 lon=11 az_rate=3 el_rate=2 mask=5 az_min=-270 az_max=270
+  plan = opening(["field az_min=-270 az_max=270"]) + """
     pass north
     2027-01-07T10:00:00Z 340 30
     2027-01-07T10:00:10Z 355 30
@@ -206,16 +175,11 @@ test "a pass takes the wrap nearest the middle of the stops, of those that fit" 
       segment    2027-01-07T13:00:00.000Z to 2027-01-07T13:00:30.000Z  field, peak az_rate 1.500, el_rate 0.000, azimuth -120.000 to -75.000
 
     """
-  with_plan(plan, () => {
-    expect run_command("schedule plan") == CommandResult { stdout }
-  })
+  expect_schedule(plan, stdout)
 }
 
 test "a pass that's listed later takes a wrap that suits the earlier ones" with scenarios {
-  plan = """
-    origin lat=48 lon=11
-    margin 10
-    station field lat=48 lon=11 az_rate=3 el_rate=2 mask=5 az_min=-270 az_max=270
+  plan = opening(["field az_min=-270 az_max=270"]) + """
     pass main
     2027-01-07T10:01:40Z 200 30
     2027-01-07T10:01:50Z 215 30
@@ -240,7 +204,5 @@ test "a pass that's listed later takes a wrap that suits the earlier ones" with 
       segment    2027-01-07T10:00:40.000Z to 2027-01-07T10:01:00.000Z  field, peak az_rate 1.000, el_rate 0.000, azimuth -210.000 to -190.000
 
     """
-  with_plan(plan, () => {
-    expect run_command("schedule plan") == CommandResult { stdout }
-  })
+  expect_schedule(plan, stdout)
 }

@@ -1,6 +1,6 @@
 // What the track command prints.
 import server/scenarios { CommandResult, run_command }
-import ../main { across_north, needs_ranges, with_plan }
+import ../main { across_north, needs_ranges, opening, with_plan }
 
 test "track lists each mount's angles and rates" with scenarios {
   stdout = """
@@ -25,10 +25,7 @@ test "track lists each mount's angles and rates" with scenarios {
 
 test "track lists every pass, as it's seen from where the station is" with scenarios {
   // The station is two degrees north, so its horizon leans that far from the origin's.
-  plan = """
-    origin lat=48 lon=11
-    margin 1
-    station far lat=50 lon=11 az_rate=3 el_rate=3 mask=5
+  plan = opening(["far lat=50 el_rate=3"], margin: 1) + """
     pass north
     2027-01-07T10:00:00Z 0 30
     2027-01-07T10:00:01Z 0 31

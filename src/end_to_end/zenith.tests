@@ -1,6 +1,6 @@
 // Passes that stay on a mount's axis.
 import server/scenarios { CommandResult, run_command }
-import ../main { one_station, with_plan }
+import ../main { expect_schedule, opening, with_plan }
 
 const zenith = """
   pass zenith
@@ -21,7 +21,7 @@ test "a calibration at the zenith holds its given azimuth, between the stops" wi
     2027-01-07T10:05:00.000Z  180.000    180.000     90.000   90.000    0.000    0.000
 
     """
-  with_plan(one_station.replace("mask=5", "mask=5 az_min=90 az_max=270") + zenith, () => {
+  with_plan(opening(["a az_min=90 az_max=270"]) + zenith, () => {
     expect run_command("schedule plan") == CommandResult { stdout: schedule }
     expect run_command("track plan") == CommandResult { stdout: track }
   })
@@ -43,7 +43,5 @@ test "a calibration at the zenith needs no slew after a pass that ends just belo
       segment    2027-01-07T10:00:00.000Z to 2027-01-07T10:05:00.000Z  a, peak az_rate 0.000, el_rate 0.000
 
     """
-  with_plan(one_station + before + zenith, () => {
-    expect run_command("schedule plan") == CommandResult { stdout }
-  })
+  expect_schedule(opening(["a"]) + before + zenith, stdout)
 }
