@@ -17,9 +17,16 @@ pub fn needs_ranges(pass: Str, station: Str, meters: Int) -> Text {
   "keyhole: warning: pass {pass} needs ranges: {station} is {meters} m from the origin\n"
 }
 
-pub fn has_only_two(pass: Str) -> Text {
-  "keyhole: warning: pass {pass} needs closer looks: it has only two\n"
+// The warning about closer looks starts like this, and goes on in one of the two ways below.
+pub fn needs_closer_looks(pass: Str) -> Text {
+  "keyhole: warning: pass {pass} needs closer looks: "
 }
+
+pub fn may_point_off(pass: Str, time: Str, station: Str, degrees: Str) -> Text {
+  needs_closer_looks(pass) + "after 2027-01-07T{time}Z, {station} may point {degrees} degrees off\n"
+}
+
+pub fn has_only_two(pass: Str) -> Text { needs_closer_looks(pass) + "it has only two\n" }
 
 // All that a station needs. These put a level mount at the origin.
 const usual_settings: List<Str> = ["lat=48", "lon=11", "az_rate=3", "el_rate=2", "mask=5"]
@@ -61,7 +68,7 @@ pub const overhead =
     """
 
 // Those looks are 20 degrees apart, which is too few for the turn that the tilted mount makes.
-pub const overhead_warning = "keyhole: warning: pass overhead needs closer looks: after 2027-01-07T10:01:40.000Z, tilted may point 2.4 degrees off\n"
+pub const overhead_warning = may_point_off("overhead", "10:01:40.000", "tilted", "2.4")
 
 pub const low_pass = """
   pass low

@@ -1,7 +1,9 @@
 // The warning that a pass needs closer looks.
 import random
 import server/scenarios { CommandResult, run_command }
-import ../main { expect_schedule, has_only_two, opening, with_plan }
+import ../main {
+  expect_schedule, has_only_two, may_point_off, needs_closer_looks, opening, with_plan,
+}
 
 test "looks that are far enough apart to hide a keyhole get a warning" with scenarios {
   plan = opening(["only el_rate=3"], margin: 1) + """
@@ -13,13 +15,12 @@ test "looks that are far enough apart to hide a keyhole get a warning" with scen
   with_plan(plan, () => {
     ran = run_command("schedule plan")
     expect ran.exit_code == 0 and ran.stdout.starts_with("pass sparse: 120.000 s of 120.000 s")
-    expect ran.stderr
-      == "keyhole: warning: pass sparse needs closer looks: "
-        + "after 2027-01-07T10:01:00.000Z, only may point 25.1 degrees off\n"
+    expect ran.stderr == may_point_off("sparse", "10:01:00.000", "only", "25.1")
   })
 }
 
-test "the warning covers the overlap before a station takes over" with scenarios {
+test "the estimate of how far an antenna strays covers the overlap before a station takes over"
+    with scenarios {
   // The level mount's only wide swing is while the other one still carries the pass.
   plan = opening(["south pitch=80 el_rate=3 mask=-20", "level el_rate=3 mask=25"], margin: 60) + """
     pass sparse
@@ -35,8 +36,7 @@ test "the warning covers the overlap before a station takes over" with scenarios
       segment    2027-01-07T10:02:00.000Z to 2027-01-07T10:03:00.000Z  level, peak az_rate 0.000, el_rate 0.584
 
     """
-  stderr = "keyhole: warning: pass sparse needs closer looks: "
-    + "after 2027-01-07T10:01:00.000Z, level may point 25.4 degrees off\n"
+  stderr = may_point_off("sparse", "10:01:00.000", "level", "25.4")
   expect_schedule(plan, stdout, stderr)
 }
 
@@ -50,11 +50,11 @@ test "a satellite that speeds up between two looks gets a warning" with scenario
     """
   with_plan(plan, () => {
     expect run_command("schedule plan").stderr
-      .starts_with("keyhole: warning: pass sparse needs closer looks: after 2027-01-07T10:00:00")
+      .starts_with(needs_closer_looks("sparse") + "after 2027-01-07T10:00:00")
   })
 }
 
-test "the warning starts at one degree" with scenarios {
+test "an antenna may stray by up to a degree with no warning" with scenarios {
   // Across the zenith, a level mount strays by as much as the two looks are below it.
   plan = opening(["only el_rate=3"], margin: 1) + """
     pass high
@@ -64,8 +64,7 @@ test "the warning starts at one degree" with scenarios {
   with_plan("", () => {
     expect run_command("schedule -", input: plan.replace("ELEVATION", "89.001")).stderr == ""
     expect run_command("schedule -", input: plan.replace("ELEVATION", "88.999")).stderr
-      == "keyhole: warning: pass high needs closer looks: "
-        + "after 2027-01-07T10:00:00.000Z, only may point 1.0 degrees off\n"
+      == may_point_off("high", "10:00:00.000", "only", "1.0")
   })
 }
 
@@ -86,23 +85,32 @@ test "a pass of two looks that are far apart gets a warning" with scenarios {
   })
 }
 
-test "that warning starts over 10 degrees, and needs two looks, a segment and no estimate"
-    with scenarios {
-  estimate = "keyhole: warning: pass p needs closer looks: "
-    + "after 2027-01-07T10:00:00.000Z, a may point 20.0 degrees off\n"
-  (looks, stderr) = each(
-    ("90 20,90 30.0004", ""),
-    ("90 20,90 30.0005", has_only_two("p")),
-    ("90 20,90 31,90 42", ""),
-    ("90 4,90 40", ""),
-    ("180 70,0 70", estimate),
-  )
+// Expects a pass named p, with these looks a minute apart, to get just this warning.
+fn expect_warning(looks: [Str], stderr: Str) {
   var plan = opening(["a"]) + "pass p\n"
-  for minute, look in looks.split(',').list() { plan.add("2027-01-07T10:0{minute}:00Z {look}\n") }
+  for minute, look in looks { plan.add("2027-01-07T10:0{minute}:00Z {look}\n") }
   with_plan(plan, () => {
     ran = run_command("schedule plan")
-    expect (ran.exit_code, ran.stderr) == (0, stderr)
+    expect ran.exit_code == 0
+    expect ran.stderr == stderr
   })
+}
+
+test "two looks are too far apart at over 10 degrees, to the nearest millidegree" with scenarios {
+  (last, stderr) = each(("90 30.0004", ""), ("90 30.0005", has_only_two("p")))
+  expect_warning(["90 20", last], stderr)
+}
+
+test "three looks may be over 10 degrees apart" with scenarios {
+  expect_warning(["90 20", "90 31", "90 42"], "")
+}
+
+test "two looks that are far apart get no warning if they get no segment" with scenarios {
+  expect_warning(["90 4", "90 40"], "")
+}
+
+test "two looks that would take an antenna off the satellite get just the estimate" with scenarios {
+  expect_warning(["180 70", "0 70"], may_point_off("p", "10:00:00.000", "a", "20.0"))
 }
 
 // This is the law of haversines, which the program's geometry doesn't use.
@@ -126,7 +134,7 @@ test "two looks that get a segment are warned of once, if they're over 10 degree
     """
   with_plan(plan, () => {
     ran = run_command("schedule plan")
-    strays = ran.stderr.starts_with("keyhole: warning: pass two needs closer looks: after ")
+    strays = ran.stderr.starts_with(needs_closer_looks("two") + "after ")
     if strays {
       expect ran.stderr.lines().size == 1
     } else if ran.stdout.contains("  segment") and degrees_apart(from, to) >= 10.0005 {

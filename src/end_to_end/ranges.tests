@@ -37,7 +37,8 @@ test "a pass without ranges gets a warning if a station is away from the origin"
   })
 }
 
-test "with its ranges, that pass is too fast for the mount, and gets no warning" with scenarios {
+test "ranges can show that a pass is too fast for a mount, and it then gets no warning"
+    with scenarios {
   plan = off_origin
     .replace("86.5", "86.5 500.9")
     .replace("87.4", "87.4 500.5")
@@ -75,14 +76,14 @@ test "ranges are needed beyond 30 m, to the nearest meter, and the schedule is t
   expect_schedule(masts([("mast", height)]), low_schedule("mast"), stderr)
 }
 
-test "the warning names the first of the farthest stations, even if it has no segment"
+test "the warning about ranges names the first of the farthest stations, even if it has no segment"
     with scenarios {
   plan = masts([("home", "0"), ("shed", "50"), ("tower", "79.8"), ("ridge", "80.2")])
   stderr = needs_ranges("low", "tower", 80)
   expect_schedule(plan, low_schedule("home"), stderr)
 }
 
-test "a rough range quiets the warning for its own pass alone" with scenarios {
+test "a rough range quiets the warning about ranges for its own pass alone" with scenarios {
   plan = opening(["east lon=11.134"], margin: 1) + """
     pass moon
     2027-01-07T10:00:00Z 100 40 384400

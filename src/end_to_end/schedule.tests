@@ -1,6 +1,6 @@
 // Segments, handoffs and uncovered intervals, and passes that want the same station.
 import server/scenarios { run_command }
-import ../main { expect_schedule, opening, overhead, overhead_warning, with_plan }
+import ../main { expect_schedule, may_point_off, opening, overhead, overhead_warning, with_plan }
 
 test "a tilted mount carries an overhead pass through the keyhole" with scenarios {
   stdout = """
@@ -27,8 +27,7 @@ test "a level mount alone loses the keyhole, and the time that it takes to slew"
     """
 
   // The satellite doubles its pace at the second look.
-  stderr = "keyhole: warning: pass overhead needs closer looks: "
-    + "after 2027-01-07T10:00:20.001Z, level may point 1.8 degrees off\n"
+  stderr = may_point_off("overhead", "10:00:20.001", "level", "1.8")
   expect_schedule(overhead.replace("station tilted", "#"), stdout, stderr)
 }
 

@@ -1,6 +1,6 @@
 // Mounts with end stops, and the wraps that they take.
 import server/scenarios { run_command }
-import ../main { expect_schedule, opening, with_plan }
+import ../main { expect_schedule, may_point_off, opening, with_plan }
 
 pub const one_turn = opening(["field az_rate=11 az_min=0 az_max=360"]) + """
   pass north
@@ -135,8 +135,7 @@ test "a mount with under a turn of travel follows from stop to stop" with scenar
     """
 
   // These looks are 60 degrees apart.
-  stderr = "keyhole: warning: pass south needs closer looks: "
-    + "after 2027-01-07T10:02:00.000Z, wall may point 12.6 degrees off\n"
+  stderr = may_point_off("south", "10:02:00.000", "wall", "12.6")
   expect_schedule(plan, stdout, stderr)
 }
 
