@@ -95,23 +95,12 @@ test "the README's examples" with scenarios {
 
 const example_files = embed "../examples/"
 
-test "misspelling any keyword or key of any example gets an error that has the right spelling" {
+test "the parser's errors give the spelling of every keyword and key in the examples" {
   for (name, bytes) in example_files {
-    if not name.ends_with(".plan") { continue }
-    plan = bytes.utf8_lossy()
-    for line in plan.lines() {
-      for at, word in line.cut('#').0.words().list() {
-        if not (word.contains("=") or (at == 0 and word.bytes[0].is_letter())) { continue }
-        expect error_for(plan.replace(line, line.replace(word, "x{word}")))
-          .contains(" {word.cut('=').0}")
-      }
+    if name.ends_with(".plan") {
+      plan_file.expect_errors_to_give_spellings(bytes.utf8_lossy())
     }
   }
-}
-
-fn error_for(plan: Str) -> Text {
-  _ = plan_file.parse(plan) catch e { return e.message }
-  ""
 }
 
 test "a reader that goes away ends the tool with 141" with scenarios {

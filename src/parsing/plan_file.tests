@@ -9,10 +9,15 @@ const sample = """
   1970-01-01T01:00:01.001+01:00\t20 90
   """
 
+fn error_in(plan: Str) -> Error? {
+  _ = parse(plan) catch e { return e }
+  none
+}
+
 // Returns the message for the sample with one change.
 fn refusal(from: Str, to: Str) -> Text {
-  _ = parse(sample.replace(from, to)) catch e { return "{e.line else 0}: {e.message}" }
-  "accepted"
+  error = error_in(sample.replace(from, to)) else return "accepted"
+  "{error.line else 0}: {error.message}"
 }
 
 test "reads each part of a plan" {
@@ -136,6 +141,24 @@ test "refuses a line of the wrong shape" {
   expect refusal("hill", "h\u{1b}ill") == "5: a name can't have a control character"
   expect refusal("margin", "overlap")
     == `3: expected origin, margin, min_segment, station, pass or a time, not "overlap"`
+}
+
+// Misspells each keyword and key of the plan in turn. This folder can't embed the plans in
+// examples/, so main's tests pass those in.
+pub fn expect_errors_to_give_spellings(plan: Str) {
+  for line in plan.lines() {
+    for at, word in line.cut('#').0.words().list() {
+      if not (word.contains("=") or (at == 0 and word.bytes[0].is_letter())) { continue }
+      misspelled = plan.replace(line, line.replace(word, "x{word}"))
+      expect error_in(misspelled) is some(error) and error.message.contains(" {word.cut('=').0}")
+    }
+  }
+}
+
+test "misspelling any keyword or key gets an error that has the right spelling" {
+  expect_errors_to_give_spellings(
+    sample.replace("yaw=1", "yaw=1 height=2 az_min=0 az_max=360") + "\nmin_segment 30"
+  )
 }
 
 test "reads a mount's stops, which may be under a turn apart, or two whole turns" {
