@@ -54,6 +54,20 @@ test "a satellite that speeds up between two looks gets a warning" with scenario
   })
 }
 
+test "the warning about closer looks estimates how far off the antenna points" with scenarios {
+  plan = opening(["only"]) + """
+    pass sparse
+    2027-01-07T10:00:00Z 180 85
+    2027-01-07T10:01:00Z 0 85
+    """
+  stdout = """
+    pass sparse: 60.000 s of 60.000 s covered
+      segment    2027-01-07T10:00:00.000Z to 2027-01-07T10:01:00.000Z  only, peak az_rate 3.000, el_rate 0.000
+
+    """
+  expect_schedule(plan, stdout, may_point_off("sparse", "10:00:00.000", "only", "5.0"))
+}
+
 test "an antenna may stray by up to a degree with no warning" with scenarios {
   // Across the zenith, a level mount strays by as much as the two looks are below it.
   plan = opening(["only el_rate=3"], margin: 1) + """

@@ -92,6 +92,29 @@ test "a pass that one free station can follow is covered, though it's under min_
   expect_schedule(across_north + "\nmin_segment 30", stdout)
 }
 
+test "a whole pass may be shorter than min_segment, but a part of one may not" with scenarios {
+  plan = opening(["field"]) + """
+    min_segment 30
+    pass whole
+    2027-01-07T10:00:00Z 90 20
+    2027-01-07T10:00:10Z 91 21
+    2027-01-07T10:00:20Z 92 22
+    pass part
+    2027-01-07T10:10:00Z 90 6
+    2027-01-07T10:10:10Z 91 5
+    2027-01-07T10:10:20Z 92 4
+    """
+  stdout = """
+    pass whole: 20.000 s of 20.000 s covered
+      segment    2027-01-07T10:00:00.000Z to 2027-01-07T10:00:20.000Z  field, peak az_rate 0.100, el_rate 0.100
+
+    pass part: 0.000 s of 20.000 s covered
+      uncovered  2027-01-07T10:10:00.000Z to 2027-01-07T10:10:20.000Z  field: min_segment, mask
+
+    """
+  expect_schedule(plan, stdout)
+}
+
 test "a stretch that's a millisecond too short is uncovered, and says why" with scenarios {
   stdout = """
     pass dip: 40.000 s of 90.000 s covered
@@ -156,6 +179,41 @@ test "a stop can leave a stretch too short" with scenarios {
     pass north: 40.000 s of 60.000 s covered
       uncovered  2027-01-07T10:00:00.000Z to 2027-01-07T10:00:20.000Z  field: min_segment, az_stop; roof: min_segment, mask
       segment    2027-01-07T10:00:20.000Z to 2027-01-07T10:01:00.000Z  field, peak az_rate 0.500, el_rate 0.100, azimuth 5.000 to 25.000
+
+    """
+  expect_schedule(plan, stdout)
+}
+
+test "a chopped pass keeps its own margin, stops and min_segment" with scenarios {
+  plan = opening(
+    ["a az_rate=1 az_min=-270 az_max=270", "b az_rate=1 el_rate=0.5 mask=10"],
+    margin: 5,
+  ) + """
+    min_segment 0.5
+    pass p
+    2027-01-07T10:00:00Z 0 9
+    2027-01-07T10:01:40Z 0 10
+    2027-01-07T10:01:45Z 0 10
+    2027-01-07T10:02:00Z 0 10
+    2027-01-07T10:05:00Z 0 10
+    2027-01-07T10:05:01Z 0 11
+    2027-01-07T10:05:02Z 0 11
+    2027-01-07T10:05:03Z 0 12
+    2027-01-07T10:05:04Z 0 12
+    2027-01-07T10:05:05Z 0 13
+    2027-01-07T10:05:06Z 0 13
+    2027-01-07T10:05:07Z 0 14
+    2027-01-07T10:05:08Z 0 14
+    2027-01-07T10:05:09Z 180 9
+    2027-01-07T10:08:20Z 180 9
+    """
+  stdout = """
+    pass p: 491.000 s of 500.000 s covered
+      segment    2027-01-07T10:00:00.000Z to 2027-01-07T10:01:45.000Z  a, peak az_rate 0.000, el_rate 0.010, azimuth 0.000 to 0.000
+      handoff    2027-01-07T10:01:45.000Z  a to b, both tracking from 2027-01-07T10:01:40.000Z
+      segment    2027-01-07T10:01:45.000Z to 2027-01-07T10:05:00.000Z  b, peak az_rate 0.000, el_rate 0.000
+      uncovered  2027-01-07T10:05:00.000Z to 2027-01-07T10:05:09.000Z  a: slew or margin, az_rate; b: el_rate, slew or margin, mask
+      segment    2027-01-07T10:05:09.000Z to 2027-01-07T10:08:20.000Z  a, peak az_rate 0.000, el_rate 0.000, azimuth -180.000 to -180.000
 
     """
   expect_schedule(plan, stdout)

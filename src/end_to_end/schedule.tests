@@ -16,6 +16,39 @@ test "a tilted mount carries an overhead pass through the keyhole" with scenario
   expect_schedule(overhead, stdout, overhead_warning)
 }
 
+test "a tilted mount away from the origin bridges a keyhole, and hands back" with scenarios {
+  plan = """
+    origin lat=48 lon=11 height=600
+    margin 10
+    station field lat=48 lon=11 height=600 az_rate=6 el_rate=2 mask=5
+    station roof lat=48.004 lon=11.006 height=630 yaw=10 roll=20 az_rate=3 el_rate=2 mask=50
+    pass overhead
+    2027-01-07T10:00:00Z 198.483 49.61 702.441
+    2027-01-07T10:00:10Z 198.178 54.884 659.652
+    2027-01-07T10:00:20Z 197.723 60.796 622.452
+    2027-01-07T10:00:30Z 196.964 67.349 591.899
+    2027-01-07T10:00:40Z 195.45 74.482 569.069
+    2027-01-07T10:00:50Z 190.956 82.04 554.92
+    2027-01-07T10:01:00Z 110 88.742 550.122
+    2027-01-07T10:01:10Z 29.044 82.04 554.92
+    2027-01-07T10:01:20Z 24.55 74.482 569.069
+    2027-01-07T10:01:30Z 23.036 67.349 591.899
+    2027-01-07T10:01:40Z 22.277 60.796 622.452
+    2027-01-07T10:01:50Z 21.822 54.884 659.652
+    2027-01-07T10:02:00Z 21.517 49.61 702.441
+    """
+  stdout = """
+    pass overhead: 120.000 s of 120.000 s covered
+      segment    2027-01-07T10:00:00.000Z to 2027-01-07T10:00:30.000Z  field, peak az_rate 0.076, el_rate 0.656
+      handoff    2027-01-07T10:00:30.000Z  field to roof, both tracking from 2027-01-07T10:00:20.000Z
+      segment    2027-01-07T10:00:30.000Z to 2027-01-07T10:01:20.000Z  roof, peak az_rate 2.449, el_rate 0.539
+      handoff    2027-01-07T10:01:20.000Z  roof to field, both tracking from 2027-01-07T10:01:10.000Z
+      segment    2027-01-07T10:01:20.000Z to 2027-01-07T10:02:00.000Z  field, peak az_rate 0.152, el_rate 0.714
+
+    """
+  expect_schedule(plan, stdout)
+}
+
 test "a level mount alone loses the keyhole, and the time that it takes to slew" with scenarios {
   stdout = """
     pass overhead: 99.999 s of 180.000 s covered
@@ -40,6 +73,28 @@ test "with no room for the margin, one station carries what it can" with scenari
 
     """
   expect_schedule(overhead.replace("margin 15", "margin 81"), stdout, overhead_warning)
+}
+
+test "two stations that can't overlap for the margin leave a break" with scenarios {
+  plan = opening(["slow az_rate=0.5", "high mask=14"], margin: 20) + """
+    pass rise
+    2027-01-07T10:00:00Z 100 9.5
+    2027-01-07T10:00:20Z 102 11.5
+    2027-01-07T10:00:45Z 109 14
+    2027-01-07T10:00:50Z 111 14.5
+    2027-01-07T10:01:00Z 117 15.5
+    2027-01-07T10:01:10Z 124 16.5
+    2027-01-07T10:01:20Z 132 17.5
+    2027-01-07T10:01:40Z 151 19.5
+    """
+  stdout = """
+    pass rise: 80.000 s of 100.000 s covered
+      segment    2027-01-07T10:00:00.000Z to 2027-01-07T10:00:50.000Z  slow, peak az_rate 0.400, el_rate 0.100
+      uncovered  2027-01-07T10:00:50.000Z to 2027-01-07T10:01:10.000Z  slow: az_rate; high: slew or margin
+      segment    2027-01-07T10:01:10.000Z to 2027-01-07T10:01:40.000Z  high, peak az_rate 0.950, el_rate 0.100
+
+    """
+  expect_schedule(plan, stdout)
 }
 
 test "a slow station is saved for the part that only it can see" with scenarios {
@@ -133,6 +188,32 @@ test "an uncovered interval names the limit that stops each station" with scenar
   expect_schedule(plan, stdout)
 }
 
+test "the mask counts over both the mount's base and the horizon" with scenarios {
+  plan = opening(["lean pitch=15"]) + """
+    pass north
+    2027-01-07T10:00:00Z 0 19
+    2027-01-07T10:00:10Z 0 20
+    2027-01-07T10:00:20Z 0 21
+    2027-01-07T10:00:30Z 0 22
+    pass south
+    2027-01-07T10:10:00Z 180 4
+    2027-01-07T10:10:10Z 180 5
+    2027-01-07T10:10:20Z 180 6
+    2027-01-07T10:10:30Z 180 7
+    """
+  stdout = """
+    pass north: 20.000 s of 30.000 s covered
+      uncovered  2027-01-07T10:00:00.000Z to 2027-01-07T10:00:10.000Z  lean: mask
+      segment    2027-01-07T10:00:10.000Z to 2027-01-07T10:00:30.000Z  lean, peak az_rate 0.000, el_rate 0.100
+
+    pass south: 20.000 s of 30.000 s covered
+      uncovered  2027-01-07T10:10:00.000Z to 2027-01-07T10:10:10.000Z  lean: mask
+      segment    2027-01-07T10:10:10.000Z to 2027-01-07T10:10:30.000Z  lean, peak az_rate 0.000, el_rate 0.100
+
+    """
+  expect_schedule(plan, stdout)
+}
+
 test "the pass that's listed first gets a station that two passes want" with scenarios {
   plan = opening(["only el_rate=3"], margin: 1) + """
     pass urgent
@@ -148,6 +229,38 @@ test "the pass that's listed first gets a station that two passes want" with sce
 
     pass routine: 0.000 s of 10.000 s covered
       uncovered  2027-01-07T10:00:00.000Z to 2027-01-07T10:00:10.000Z  only: busy
+
+    """
+  expect_schedule(plan, stdout)
+}
+
+test "a pass fits around one that's listed earlier" with scenarios {
+  plan = opening(["only"]) + """
+    pass urgent
+    2027-01-07T10:00:40Z 350 30
+    2027-01-07T10:00:50Z 350 31
+    2027-01-07T10:01:00Z 350 32
+    pass routine
+    2027-01-07T10:00:00Z 20 30
+    2027-01-07T10:00:10Z 20 31
+    2027-01-07T10:00:20Z 20 32
+    2027-01-07T10:00:30Z 20 33
+    2027-01-07T10:00:40Z 20 34
+    2027-01-07T10:00:50Z 20 35
+    2027-01-07T10:01:00Z 20 36
+    2027-01-07T10:01:10Z 20 37
+    2027-01-07T10:01:20Z 20 38
+    2027-01-07T10:01:30Z 20 39
+    2027-01-07T10:01:40Z 20 40
+    """
+  stdout = """
+    pass urgent: 20.000 s of 20.000 s covered
+      segment    2027-01-07T10:00:40.000Z to 2027-01-07T10:01:00.000Z  only, peak az_rate 0.000, el_rate 0.100
+
+    pass routine: 60.000 s of 100.000 s covered
+      segment    2027-01-07T10:00:00.000Z to 2027-01-07T10:00:30.000Z  only, peak az_rate 0.000, el_rate 0.100
+      uncovered  2027-01-07T10:00:30.000Z to 2027-01-07T10:01:10.000Z  only: busy
+      segment    2027-01-07T10:01:10.000Z to 2027-01-07T10:01:40.000Z  only, peak az_rate 0.000, el_rate 0.100
 
     """
   expect_schedule(plan, stdout)

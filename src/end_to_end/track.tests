@@ -23,6 +23,43 @@ test "track lists each mount's angles and rates" with scenarios {
   })
 }
 
+test "track turns each look by the yaw, pitch and roll" with scenarios {
+  plan = opening(["turned yaw=30", "tilted yaw=40 pitch=12 roll=-5"], margin: 0) + """
+    pass west
+    2027-01-07T10:00:00Z 45 30
+    2027-01-07T10:00:03Z 35 31
+    2027-01-07T10:00:04.500Z 25 30.5
+    pass zenith
+    2027-01-07T10:10:00Z 10 90
+    2027-01-07T10:11:00Z 77 90
+    """
+  stdout = """
+    pass west, station turned
+    time                      azimuth  unwrapped  elevation  horizon  az_rate  el_rate
+    2027-01-07T10:00:00.000Z   15.000     15.000     30.000   30.000
+    2027-01-07T10:00:03.000Z    5.000      5.000     31.000   31.000    3.334    0.334
+    2027-01-07T10:00:04.500Z  355.000     -5.000     30.500   30.500    6.667    0.334
+
+    pass west, station tilted
+    time                      azimuth  unwrapped  elevation  horizon  az_rate  el_rate
+    2027-01-07T10:00:00.000Z    6.153      6.153     17.574   30.000
+    2027-01-07T10:00:03.000Z  357.206     -2.794     19.361   31.000    2.983    0.596
+    2027-01-07T10:00:04.500Z  348.089    -11.911     19.975   30.500    6.078    0.410
+
+    pass zenith, station turned
+    time                      azimuth  unwrapped  elevation  horizon  az_rate  el_rate
+    2027-01-07T10:10:00.000Z  340.000    340.000     90.000   90.000
+    2027-01-07T10:11:00.000Z  340.000    340.000     90.000   90.000    0.000    0.000
+
+    pass zenith, station tilted
+    time                      azimuth  unwrapped  elevation  horizon  az_rate  el_rate
+    2027-01-07T10:10:00.000Z   22.295     22.295     77.014   90.000
+    2027-01-07T10:11:00.000Z   22.295     22.295     77.014   90.000    0.000    0.000
+
+    """
+  with_plan(plan, () => { expect run_command("track plan") == CommandResult { stdout } })
+}
+
 test "track lists every pass, as it's seen from where the station is" with scenarios {
   // The station is two degrees north, so its horizon leans that far from the origin's.
   plan = opening(["far lat=50 el_rate=3"], margin: 1) + """
