@@ -1,10 +1,10 @@
 // Writes results as text for the operator.
 import time
 import unicode
+import handoff/pass_views { Obstacle, PassViews }
 import handoff/roster { PassSchedule }
 import handoff/segments { Segment }
 import handoff/timeline { Interval }
-import handoff/windows { Obstacle, PassViews }
 import model/motion { Pointing }
 import model/plan { Station }
 import model/units { Time }

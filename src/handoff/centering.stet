@@ -6,8 +6,8 @@
 part centering_proofs
 
 import model/motion { Stops, position_of }
+import ./pass_views { PassViews }
 import ./segments { Segment, has_time_for_slews, is_flyable, leaves_time_to_slew }
-import ./windows { PassViews }
 
 internal fn center(pass: PassViews, take chain: List<Segment>) -> List<Segment> {
   proved require (every segment in chain { is_flyable(pass, segment) })
@@ -130,7 +130,7 @@ fn on_each_wrap(pass: PassViews, segment: Segment) -> List<Segment> {
 }
 
 fn can_fly(pass: PassViews, segment: Segment) -> Bool {
-  proved require windows.has_wrap(pass, segment.station, segment.wrap)
+  proved require pass_views.has_wrap(pass, segment.station, segment.wrap)
   proved require segment.acquire <= segment.first < segment.last < pass.times.size
   claim never panics
   claim result == is_flyable(pass, segment)
@@ -212,8 +212,8 @@ internal spec fn is_centered(pass: PassViews, chain: [Segment], at: Int) -> Bool
 
 // The segment starts nearer the middle of the stops than the other does, or as near and no higher.
 spec fn is_as_central(pass: PassViews, segment: Segment, other: Segment) -> Bool {
-  if not (windows.is_spot(pass, segment.station, segment.start())
-      and windows.is_spot(pass, segment.station, other.start())) {
+  if not (pass_views.is_spot(pass, segment.station, segment.start())
+      and pass_views.is_spot(pass, segment.station, other.start())) {
     return false
   }
 

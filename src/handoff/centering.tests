@@ -1,11 +1,12 @@
 import model/units { Milliseconds }
 import ./planner
 import ./sketches { sketch_with_stops }
+import ./windows
 
 // Gives each segment's station and first position, in eighths of a turn.
 fn starts(margin: Milliseconds, stations: [(Int, Int, Str)]) -> List<(Int, Int)> {
   pass = sketch_with_stops(stations)
-  center(pass, planner.choose_segments(pass, margin, pass.windows())).map(segment => {
+  center(pass, planner.choose_segments(pass, margin, windows.find(pass))).map(segment => {
     (segment.station, pass.views[segment.station].pointing(segment.start()).position() / 45_000)
   })
 }

@@ -103,9 +103,9 @@ proof fn slews_join(pass: PassViews, from: Segment, via: Segment, to: Segment) {
   claim leaves_time_to_slew(pass, from, to)
 
   if from.station == to.station {
-    windows.following_reaches(pass, via.station, via.start(), via.end())
-    windows.reaches_join(pass, via.station, from.end(), via.start(), via.end())
-    windows.reaches_join(pass, via.station, from.end(), via.end(), to.start())
+    pass_views.following_reaches(pass, via.station, via.start(), via.end())
+    pass_views.reaches_join(pass, via.station, from.end(), via.start(), via.end())
+    pass_views.reaches_join(pass, via.station, from.end(), via.end(), to.start())
   }
 }
 

@@ -6,8 +6,9 @@
 part planner_retries, planner_proofs
 
 import model/units { Milliseconds }
+import ./pass_views { PassViews, Spot, can_reach, is_spot, times_rise }
 import ./segments { Segment, is_flyable, is_long_enough, leaves_time_to_slew, may_come_after }
-import ./windows { PassViews, Spot, Window, can_reach, is_open, is_spot, times_rise }
+import ./windows { Window, is_open }
 import ./wraps { most_wraps }
 
 // A satellite gives a station two or three windows, but noisy looks can give it thousands. These
@@ -392,8 +393,8 @@ fn first_ready_look(pass: PassViews, window: Window, release: Spot?) -> Size? {
   prove every look in ready..window.last {
     can_reach(pass, window.station, released, Spot { ..met, look })
   } by {
-    windows.following_reaches(pass, window.station, met, Spot { ..met, look })
-    windows.reaches_join(pass, window.station, released, met, Spot { ..met, look })
+    pass_views.following_reaches(pass, window.station, met, Spot { ..met, look })
+    pass_views.reaches_join(pass, window.station, released, met, Spot { ..met, look })
   }
 
   ready
@@ -471,6 +472,6 @@ internal spec fn beats_window(
   segment_count: Int,
   window: Window,
 ) -> Bool {
-  alone = windows.time_between(pass, window.first, window.last)
+  alone = pass_views.time_between(pass, window.first, window.last)
   covered > alone or (covered == alone and segment_count <= 1)
 }

@@ -11,7 +11,7 @@ fn drawn_with_stops(margin: Milliseconds, stations: [(Int, Int, Str)]) -> Text {
 
 fn drawing_of(pass: PassViews, margin: Milliseconds) -> Text {
   var steps = List.filled(pass.times.size - 1, u8('-'))
-  for segment in choose_segments(pass, margin, pass.windows()) {
+  for segment in choose_segments(pass, margin, windows.find(pass)) {
     for step in segment.first..segment.last { steps[step] = u8('a' + segment.station) }
   }
 

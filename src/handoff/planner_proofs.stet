@@ -126,9 +126,9 @@ proof fn stays_ready(pass: PassViews, releases: [Spot?], segment: Segment, later
   claim is_ready(pass, releases, later)
 
   if releases[segment.station] is some(released) {
-    windows.following_reaches(pass, segment.station, segment.start(), segment.end())
-    windows.reaches_join(pass, segment.station, released, segment.start(), segment.end())
-    windows.reaches_join(pass, segment.station, released, segment.end(), later.start())
+    pass_views.following_reaches(pass, segment.station, segment.start(), segment.end())
+    pass_views.reaches_join(pass, segment.station, released, segment.start(), segment.end())
+    pass_views.reaches_join(pass, segment.station, released, segment.end(), later.start())
   }
 }
 
@@ -136,13 +136,13 @@ proof fn stays_ready(pass: PassViews, releases: [Spot?], segment: Segment, later
 // They're bounded by the pass, so they can't overflow.
 spec fn is_tallied(pass: PassViews, routes: [Route], route: Route) -> Bool {
   0 <= segments.duration(pass, route.segment) <= route.covered
-    and route.covered <= windows.time_between(pass, 0, route.segment.last)
+    and route.covered <= pass_views.time_between(pass, 0, route.segment.last)
     and 1 <= route.segment_count <= route.segment.first + 1
     and if route.previous is some(previous) {
       previous < routes.size
         and route.segment_count == routes[previous].segment_count + 1
         and route.covered
-          == routes[previous].covered + windows.time_between(
+          == routes[previous].covered + pass_views.time_between(
             pass,
             max(route.segment.first, routes[previous].segment.last),
             route.segment.last,

@@ -4,9 +4,9 @@ pub module
 import model/motion { Limits, Pointing }
 import model/units { Milliseconds, Time }
 import ./diary { Diary, Visit, free_steps_join, is_free }
+import ./pass_views { PassViews, View, Wrap }
 import ./segments { Segment }
 import ./timeline { Interval }
-import ./windows { PassViews, View, Wrap }
 import ./wraps
 
 pub type Roster { margin: Milliseconds, min_segment: Milliseconds, diaries: List<Diary> }
@@ -122,7 +122,7 @@ fn book_segments(edit diaries: List<Diary>, seen: PassViews, intervals: [Interva
     segment = interval.segment else continue
     pointings = segments.pointings(seen, segment)
     visit = Visit { from: pointings[segment.acquire], to: pointings[segment.last] }
-    proof windows.following_reaches(seen, segment.station, segment.start(), segment.end())
+    proof pass_views.following_reaches(seen, segment.station, segment.start(), segment.end())
     diaries[segment.station].book(visit)
   }
 }
@@ -217,7 +217,7 @@ proof fn no_wrap_is_missed(
   }
 
   claim any wrap in 0..view.wraps.size {
-    every step in first..last { windows.can_follow_step(view, wrap, step) }
+    every step in first..last { pass_views.can_follow_step(view, wrap, step) }
   }
 
   paths = view.wraps.map(wrap => wrap.pointings)

@@ -1,7 +1,7 @@
 import random
 import model/motion { Stops }
+import ./pass_views { Obstacle }
 import ./sketches { limits, sketch }
-import ./windows { Obstacle }
 
 // Schedules the passes in order, and gives each one's segments as (station, start, end) in seconds.
 fn booked(margin: Milliseconds, passes: [List<Str>]) -> List<List<(Int, Int, Int)>> {

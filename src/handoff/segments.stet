@@ -3,7 +3,8 @@ pub module
 
 import model/motion { Pointing }
 import model/units { Milliseconds }
-import ./windows { PassViews, Spot, Window, is_worth_having }
+import ./pass_views { PassViews, Spot, is_worth_having }
+import ./windows { Window }
 
 // A station carries the pass from look `first` to look `last`. It's on the satellite from look
 // `acquire`, which is earlier than `first` only for the overlap of a handoff. It stays on one wrap.
@@ -21,7 +22,7 @@ pub fn pointings(pass: PassViews, segment: Segment) -> [Pointing] {
 
 pub spec fn is_flyable(pass: PassViews, segment: Segment) -> Bool {
   segment.acquire <= segment.first < segment.last
-    and windows.can_follow(pass, segment.station, segment.wrap, segment.acquire, segment.last)
+    and pass_views.can_follow(pass, segment.station, segment.wrap, segment.acquire, segment.last)
 }
 
 pub spec fn is_long_enough(pass: PassViews, segment: Segment) -> Bool {
@@ -63,7 +64,7 @@ pub spec fn is_chain(pass: PassViews, margin: Milliseconds, chain: [Segment]) ->
 // If two segments have the same station, it can slew from the end of one to the start of the other.
 pub spec fn leaves_time_to_slew(pass: PassViews, earlier: Segment, later: Segment) -> Bool {
   earlier.station != later.station
-    or windows.can_reach(pass, later.station, earlier.end(), later.start())
+    or pass_views.can_reach(pass, later.station, earlier.end(), later.start())
 }
 
 pub spec fn has_time_for_slews(pass: PassViews, chain: [Segment]) -> Bool {
@@ -98,9 +99,9 @@ internal fn continuation(
   claim every look in previous.first + 1..min(previous.last + 1, window.last) {
     if window.station != previous.station
         and ready <= look
-        and windows.time_between(pass, max(ready, previous.acquire), look) >= margin
-        and windows.time_between(pass, previous.first, look) >= pass.min_segment
-        and windows.time_between(pass, look, window.last) >= pass.min_segment {
+        and pass_views.time_between(pass, max(ready, previous.acquire), look) >= margin
+        and pass_views.time_between(pass, previous.first, look) >= pass.min_segment
+        and pass_views.time_between(pass, look, window.last) >= pass.min_segment {
       result is some(next) and next.first <= look
     }
   }
@@ -109,10 +110,10 @@ internal fn continuation(
   // starts at the last look that gives the whole margin.
   claim if result is some(next)
       and previous.first + 1 < next.first <= previous.last
-      and windows.time_between(pass, max(ready, previous.acquire), next.first - 1) >= margin
+      and pass_views.time_between(pass, max(ready, previous.acquire), next.first - 1) >= margin
       and max(ready, previous.acquire) < next.first {
     every look in next.acquire + 1..next.first + 1 {
-      windows.time_between(pass, look, next.first) < margin
+      pass_views.time_between(pass, look, next.first) < margin
     }
   }
 
@@ -161,7 +162,7 @@ fn look_before(pass: PassViews, look: Size, lead: Milliseconds) -> Size {
 }
 
 pub spec fn duration(pass: PassViews, segment: Segment) -> Int {
-  windows.time_between(pass, segment.first, segment.last)
+  pass_views.time_between(pass, segment.first, segment.last)
 }
 
 pub spec fn covered_time(pass: PassViews, chain: [Segment]) -> Int {

@@ -1,6 +1,6 @@
 // Builds passes for tests from a line of text for each station.
 import model/motion { Limits, Pointing, Stops }
-import ./windows { PassViews, View, Wrap }
+import ./pass_views { PassViews, View, Wrap }
 import ./wraps
 
 pub const limits = Limits { azimuth_rate: 10_000, elevation_rate: 10_000, mask: 5000 }

@@ -3,9 +3,10 @@ pub module
 
 import model/units { Milliseconds, Time }
 import ./centering
+import ./pass_views { PassViews, View, can_follow, can_follow_step, is_worth_having }
 import ./planner
 import ./segments { Segment, is_chain, is_flyable, leaves_time_to_slew }
-import ./windows { PassViews, View, Window, can_follow, can_follow_step, is_worth_having }
+import ./windows { Window }
 
 // This includes `start` and not `end`. It's uncovered if it has no segment.
 pub data Interval { start: Time, end: Time, segment: Segment? }
@@ -57,7 +58,7 @@ pub fn schedule(pass: PassViews, margin: Milliseconds) -> List<Interval> {
     }
   }
 
-  found = pass.windows()
+  found = windows.find(pass)
   chain = centering.center(pass, planner.choose_segments(pass, margin, found))
   intervals = fill_gaps(pass, margin, chain)
   spec covered = covered_time(intervals)
@@ -91,7 +92,7 @@ pub fn schedule(pass: PassViews, margin: Milliseconds) -> List<Interval> {
     is_safe_handoff(pass, margin, intervals[i - 1], intervals[i])
   } by {
     if intervals[i - 1].segment is some(outgoing) and intervals[i].segment is some(incoming) {
-      windows.times_rise(pass, outgoing.acquire, incoming.acquire)
+      pass_views.times_rise(pass, outgoing.acquire, incoming.acquire)
       tracks_between(pass, outgoing, pass.times[incoming.acquire], intervals[i].start)
       tracks_between(pass, incoming, pass.times[incoming.acquire], intervals[i].start)
     }
@@ -150,7 +151,9 @@ fn fill_gaps(pass: PassViews, margin: Milliseconds, chain: [Segment]) -> List<In
 
     // No segment starts before the last one has ended.
     prove reached <= start by {
-      if at > 0 { windows.times_rise(pass, chain[at - 1].last, segment.first) }
+      if at > 0 {
+        pass_views.times_rise(pass, chain[at - 1].last, segment.first)
+      }
     }
 
     if reached < start {
@@ -258,7 +261,7 @@ pub spec fn has_time_for_slews(pass: PassViews, intervals: [Interval]) -> Bool {
 // one segment to the start of another, so it can't meet one either.
 spec fn stays_between_stops(pass: PassViews, interval: Interval) -> Bool {
   if interval.segment is some(segment) {
-    windows.is_spot(pass, segment.station, segment.end())
+    pass_views.is_spot(pass, segment.station, segment.end())
       and if pass.views[segment.station].limits.stops is some(stops) {
         every look in segment.acquire..segment.last + 1 {
           at = pass.views[segment.station].wraps[segment.wrap].pointings[look]
@@ -330,7 +333,7 @@ proof fn beats_stretch(
   prove windows.has_every_stretch(pass, found, station, wrap, pass.times.size)
 
   if found.first_where(each => each.first <= first and last <= each.last) is some(window) {
-    windows.times_rise(pass, window.first, first)
-    windows.times_rise(pass, last, window.last)
+    pass_views.times_rise(pass, window.first, first)
+    pass_views.times_rise(pass, last, window.last)
   }
 }

@@ -1,0 +1,223 @@
+// A pass as the stations see it, and whether a station can follow each step of it.
+//
+// This layer names a moment of a pass by the position of its look. Step i goes from look i to look
+// i + 1.
+pub module
+
+import model/motion { Limits, Pointing }
+import model/units { Milliseconds, Time }
+import ./windows { Window }
+import ./wraps { most_wraps }
+
+// One way for a mount to be wound at each look. Along a stretch that it can follow, that's one
+// wrap.
+pub data Wrap {
+  pointings: List<Pointing>,
+  is_busy: List<Bool>,  // for each step, whether another pass has the station, or needs it to slew
+}
+
+// A pass as one station sees it. A mount with no stops has a single wrap.
+pub data View { limits: Limits, wraps: List<Wrap> }
+
+// A pass as all the stations see it. A station is named by its place in `views`, and a wrap by its
+// place in the station's `wraps`.
+pub data PassViews { times: List<Time>, views: List<View>, min_segment: Milliseconds = 0 }
+  where times.size >= 2
+    and (every i in 1..times.size { times[i - 1] < times[i] })
+    and every view in views {
+      view.wraps.size <= most_wraps and every wrap in view.wraps {
+        wrap.pointings.size == times.size
+          and wrap.is_busy.size == times.size - 1
+          and every i in 0..times.size { wrap.pointings[i].time == times[i] }
+      }
+    }
+
+// How short a segment may be. A pass that one station can follow from end to end is never left
+// uncovered, so a whole pass is always long enough.
+internal fn PassViews.shortest(self) -> Milliseconds {
+  min(@min_segment, @times[@times.size - 1] - @times[0])
+}
+
+internal fn PassViews.is_long_enough(self, first: Size, last: Size) -> Bool {
+  require first <= last < @times.size
+  claim result == is_worth_having(self, first, last)
+
+  @times[last] - @times[first] >= @shortest()
+}
+
+// These are in the order that they're looked for.
+pub type Obstacle =
+  | mask
+  | azimuth_rate
+  | elevation_rate
+  | azimuth_stop
+  | busy
+  | too_short   // It could follow the step, but not for as long as `min_segment`.
+  | changeover  // It could follow the step, but there's no time for a slew or for the margin.
+
+// Where a mount is when it's on the satellite at this look, on this wrap.
+pub data Spot { wrap: Size, look: Size }
+
+internal fn View.pointing(self, spot: Spot) -> Pointing {
+  require spot.wrap < @wraps.size, spot.look < @wraps[spot.wrap].pointings.size
+
+  @wraps[spot.wrap].pointings[spot.look]
+}
+
+// Returns why the station can't follow this step on this wrap, or none if it can.
+internal fn PassViews.obstacle(self, station: Size, wrap: Size, step: Size) -> Obstacle? {
+  require station < @views.size, wrap < @views[station].wraps.size, step + 1 < @times.size
+  claim (result is none) == can_follow_step(@views[station], wrap, step)
+
+  View { limits, wraps } = @views[station]
+  from = wraps[wrap].pointings[step]
+  to = wraps[wrap].pointings[step + 1]
+  if not (limits.can_see(from) and limits.can_see(to)) { return :mask }
+  if motion.azimuth_rate(from, to) > limits.azimuth_rate { return :azimuth_rate }
+  if motion.elevation_rate(from, to) > limits.elevation_rate { return :elevation_rate }
+  if not limits.has_travel_for(from, to) { return :azimuth_stop }
+  if wraps[wrap].is_busy[step] { return :busy }
+  none
+}
+
+// Returns what first stops the station at each step of an uncovered interval, with no repeats.
+pub fn PassViews.obstacles(self, station: Size, start: Time, end: Time) -> List<Obstacle> {
+  var found = List<Obstacle>()
+
+  // For each wrap, the last stretch that was measured. That answers for all of its steps.
+  var stretches: [Window?; most_wraps] = [none; most_wraps]
+  for step in @look_at(start)..@look_at(end) {
+    // The wrap that gets the furthest gives the reason.
+    var reason = Obstacle.mask
+    for wrap in 0..@views[station].wraps.size {
+      obstacle = @obstacle(station, wrap, step) else {
+        stretch = match stretches[wrap] {
+          some(known) if step < known.last => known
+          else => @stretch_around(station, wrap, step)
+        }
+
+        stretches[wrap] = stretch
+        if @is_long_enough(stretch.first, stretch.last) { :changeover } else { :too_short }
+      }
+
+      if Int(obstacle) > Int(reason) { reason = obstacle }
+    }
+
+    found.push_unique(reason)
+  }
+
+  found
+}
+
+// Widens a step that the station can follow, until it's long enough or can go no further.
+fn PassViews.stretch_around(self, station: Size, wrap: Size, step: Size) -> Window {
+  require station < @views.size, wrap < @views[station].wraps.size, step + 1 < @times.size
+  proved require can_follow_step(@views[station], wrap, step)
+  claim result.first <= step < result.last
+  claim can_follow(self, station, wrap, result.first, result.last)
+
+  // If it's too short, no stretch that has the step goes any further.
+  claim is_worth_having(self, result.first, result.last) or every last in step + 1..@times.size {
+    every first in 0..step + 1 {
+      if can_follow(self, station, wrap, first, last) {
+        result.first <= first and last <= result.last
+      }
+    }
+  }
+
+  var first = step, last = step + 1
+  while not @is_long_enough(first, last) {
+    invariant first <= step < last and can_follow(self, station, wrap, first, last)
+
+    if last + 1 < @times.size and @obstacle(station, wrap, last) is none {
+      last += 1
+    } else if first > 0 and @obstacle(station, wrap, first - 1) is none {
+      first -= 1
+    } else {
+      break
+    }
+  }
+
+  Window { station, wrap, first, last }
+}
+
+fn PassViews.look_at(self, time: Time) -> Size { @times.partition_point(each => each < time) }
+
+pub spec fn can_follow_step(view: View, wrap: Int, step: Int) -> Bool {
+  if not (0 <= wrap < view.wraps.size) { return false }
+  Wrap { pointings, is_busy } = view.wraps[wrap]
+  0 <= step < pointings.size - 1
+    and step < is_busy.size
+    and not is_busy[step]
+    and motion.is_above_mask(view.limits, pointings[step])
+    and motion.is_above_mask(view.limits, pointings[step + 1])
+    and motion.is_within_rates(view.limits, pointings[step], pointings[step + 1])
+    and motion.is_clear_of_stops(view.limits, pointings[step], pointings[step + 1])
+}
+
+// From look `first` to look `last`, the station is free, above its mask, within its rate limits and
+// between its stops.
+pub spec fn can_follow(pass: PassViews, station: Int, wrap: Int, first: Int, last: Int) -> Bool {
+  has_wrap(pass, station, wrap)
+    and 0 <= first < last < pass.times.size
+    and every step in first..last { can_follow_step(pass.views[station], wrap, step) }
+}
+
+pub spec fn has_wrap(pass: PassViews, station: Int, wrap: Int) -> Bool {
+  0 <= station < pass.views.size and 0 <= wrap < pass.views[station].wraps.size
+}
+
+// The stretch lasts for `min_segment`, or else for as long as the whole pass.
+pub spec fn is_worth_having(pass: PassViews, first: Int, last: Int) -> Bool {
+  time_between(pass, first, last) >= pass.min_segment
+    or time_between(pass, first, last) >= time_between(pass, 0, pass.times.size - 1)
+}
+
+pub proof fn times_rise(pass: PassViews, earlier: Int, later: Int) {
+  require 0 <= earlier <= later < pass.times.size
+  claim pass.times[later] - pass.times[earlier] >= later - earlier
+}
+
+pub spec fn is_spot(pass: PassViews, station: Int, spot: Spot) -> Bool {
+  has_wrap(pass, station, spot.wrap) and spot.look < pass.times.size
+}
+
+// The station's mount has time to turn from one spot to the other.
+pub spec fn can_reach(pass: PassViews, station: Int, from: Spot, to: Spot) -> Bool {
+  opaque
+
+  is_spot(pass, station, from)
+    and is_spot(pass, station, to)
+    and motion.is_within_rates(
+      pass.views[station].limits,
+      pass.views[station].wraps[from.wrap].pointings[from.look],
+      pass.views[station].wraps[to.wrap].pointings[to.look],
+    )
+}
+
+pub proof fn reaches_join(pass: PassViews, station: Int, from: Spot, via: Spot, to: Spot) {
+  require can_reach(pass, station, from, via), can_reach(pass, station, via, to)
+  claim can_reach(pass, station, from, to)
+
+  view = pass.views[station]
+  motion.moves_join(view.limits, view.pointing(from), view.pointing(via), view.pointing(to))
+}
+
+// A mount that can follow the satellite between two looks can also go straight there.
+pub proof fn following_reaches(pass: PassViews, station: Int, from: Spot, to: Spot) {
+  require is_spot(pass, station, to), from.wrap == to.wrap, from.look <= to.look
+  require every step in from.look..to.look { can_follow_step(pass.views[station], to.wrap, step) }
+  claim can_reach(pass, station, from, to)
+  decreases to.look - from.look
+
+  if from.look < to.look {
+    via = Spot { ..to, look: to.look - 1 }
+    following_reaches(pass, station, from, via)
+    reaches_join(pass, station, from, via, to)
+  }
+}
+
+// A spec has to have a value for any input, so a look that isn't in the pass counts as 0.
+pub spec fn time_between(pass: PassViews, first: Int, last: Int) -> Int {
+  (pass.times.get(last) else 0) - (pass.times.get(first) else 0)
+}
