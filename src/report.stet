@@ -1,7 +1,8 @@
 // Writes results as text for the operator.
 import time
 import unicode
-import handoff/pass_views { Obstacle, PassViews }
+import handoff/pass_views { PassViews }
+import handoff/reasons { Reason }
 import handoff/roster { PassSchedule }
 import handoff/segments { Segment }
 import handoff/timeline { Interval }
@@ -19,7 +20,7 @@ pub fn schedule(pass_name: Str, stations: [Station], pass: PassSchedule) -> Text
   for i, interval in pass.intervals {
     span = "{timestamp(interval.start)} to {timestamp(interval.end)}"
     some(segment) = interval.segment else {
-      text.add("  uncovered  {span}  {reasons(stations, pass.seen, interval)}\n")
+      text.add("  uncovered  {span}  {explanation(stations, pass.seen, interval)}\n")
       continue
     }
 
@@ -59,24 +60,24 @@ fn positions(seen: PassViews, segment: Segment) -> Text {
 }
 
 // Says what stands in each station's way.
-fn reasons(stations: [Station], seen: PassViews, interval: Interval) -> Text {
+fn explanation(stations: [Station], seen: PassViews, interval: Interval) -> Text {
   var parts = List<Text>()
   for at, station in stations {
-    obstacles = seen.obstacles(at, interval.start, interval.end)
-    parts.push("{station.name}: {obstacles.map(describe).join(", ")}")
+    found = reasons.between(seen, at, interval.start, interval.end)
+    parts.push("{station.name}: {found.map(describe).join(", ")}")
   }
 
   parts.join("; ")
 }
 
-table describe(obstacle: Obstacle) -> Str {
-  :mask           => "mask"
-  :azimuth_rate   => "az_rate"
-  :elevation_rate => "el_rate"
-  :azimuth_stop   => "az_stop"
-  :busy           => "busy"
-  :too_short      => "min_segment"
-  :changeover     => "slew or margin"
+table describe(reason: Reason) -> Str {
+  :blocked(:mask)           => "mask"
+  :blocked(:azimuth_rate)   => "az_rate"
+  :blocked(:elevation_rate) => "el_rate"
+  :blocked(:azimuth_stop)   => "az_stop"
+  :blocked(:busy)           => "busy"
+  :too_short                => "min_segment"
+  :changeover               => "slew or margin"
 }
 
 pub fn ranges_warning(pass_name: Str, stations: [Station], outlier: Outlier) -> Text {

@@ -6,7 +6,6 @@ pub module
 
 import model/motion { Limits, Pointing }
 import model/units { Milliseconds, Time }
-import ./windows { Window }
 import ./wraps { most_wraps }
 
 // One way for a mount to be wound at each look. Along a stretch that it can follow, that's one
@@ -45,16 +44,6 @@ internal fn PassViews.is_long_enough(self, first: Size, last: Size) -> Bool {
   @times[last] - @times[first] >= @shortest()
 }
 
-// These are in the order that they're looked for.
-pub type Obstacle =
-  | mask
-  | azimuth_rate
-  | elevation_rate
-  | azimuth_stop
-  | busy
-  | too_short   // It could follow the step, but not for as long as `min_segment`.
-  | changeover  // It could follow the step, but there's no time for a slew or for the margin.
-
 // Where a mount is when it's on the satellite at this look, on this wrap.
 pub data Spot { wrap: Size, look: Size }
 
@@ -63,6 +52,9 @@ internal fn View.pointing(self, spot: Spot) -> Pointing {
 
   @wraps[spot.wrap].pointings[spot.look]
 }
+
+// What can keep a station from following a step, in the order that they're looked for.
+pub type Obstacle = mask | azimuth_rate | elevation_rate | azimuth_stop | busy
 
 // Returns why the station can't follow this step on this wrap, or none if it can.
 internal fn PassViews.obstacle(self, station: Size, wrap: Size, step: Size) -> Obstacle? {
@@ -79,69 +71,6 @@ internal fn PassViews.obstacle(self, station: Size, wrap: Size, step: Size) -> O
   if wraps[wrap].is_busy[step] { return :busy }
   none
 }
-
-// Returns what first stops the station at each step of an uncovered interval, with no repeats.
-pub fn PassViews.obstacles(self, station: Size, start: Time, end: Time) -> List<Obstacle> {
-  var found = List<Obstacle>()
-
-  // For each wrap, the last stretch that was measured. That answers for all of its steps.
-  var stretches: [Window?; most_wraps] = [none; most_wraps]
-  for step in @look_at(start)..@look_at(end) {
-    // The wrap that gets the furthest gives the reason.
-    var reason = Obstacle.mask
-    for wrap in 0..@views[station].wraps.size {
-      obstacle = @obstacle(station, wrap, step) else {
-        stretch = match stretches[wrap] {
-          some(known) if step < known.last => known
-          else => @stretch_around(station, wrap, step)
-        }
-
-        stretches[wrap] = stretch
-        if @is_long_enough(stretch.first, stretch.last) { :changeover } else { :too_short }
-      }
-
-      if Int(obstacle) > Int(reason) { reason = obstacle }
-    }
-
-    found.push_unique(reason)
-  }
-
-  found
-}
-
-// Widens a step that the station can follow, until it's long enough or can go no further.
-fn PassViews.stretch_around(self, station: Size, wrap: Size, step: Size) -> Window {
-  require station < @views.size, wrap < @views[station].wraps.size, step + 1 < @times.size
-  proved require can_follow_step(@views[station], wrap, step)
-  claim result.first <= step < result.last
-  claim can_follow(self, station, wrap, result.first, result.last)
-
-  // If it's too short, no stretch that has the step goes any further.
-  claim is_worth_having(self, result.first, result.last) or every last in step + 1..@times.size {
-    every first in 0..step + 1 {
-      if can_follow(self, station, wrap, first, last) {
-        result.first <= first and last <= result.last
-      }
-    }
-  }
-
-  var first = step, last = step + 1
-  while not @is_long_enough(first, last) {
-    invariant first <= step < last and can_follow(self, station, wrap, first, last)
-
-    if last + 1 < @times.size and @obstacle(station, wrap, last) is none {
-      last += 1
-    } else if first > 0 and @obstacle(station, wrap, first - 1) is none {
-      first -= 1
-    } else {
-      break
-    }
-  }
-
-  Window { station, wrap, first, last }
-}
-
-fn PassViews.look_at(self, time: Time) -> Size { @times.partition_point(each => each < time) }
 
 pub spec fn can_follow_step(view: View, wrap: Int, step: Int) -> Bool {
   if not (0 <= wrap < view.wraps.size) { return false }

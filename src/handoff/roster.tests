@@ -1,6 +1,7 @@
 import random
 import model/motion { Stops }
 import ./pass_views { Obstacle }
+import ./reasons { Reason }
 import ./sketches { limits, sketch }
 
 // Schedules the passes in order, and gives each one's segments as (station, start, end) in seconds.
@@ -136,15 +137,13 @@ fn wound(path: [Place]) -> List<List<Place>> {
   List.filled_by(15, i => path.map(at => Place { ..at, position: at.position + (i - 7) * 360_000 }))
 }
 
-// This is written from the ticket. `day` has each stretch that the mount is already booked for.
-fn obstacle_to(stretch: [Place], stops: Stops, day: [(Place, Place)]) -> Obstacle {
+// Returns what keeps the mount from following the stretch, or none if it's free to. `day` has each
+// stretch that it's already booked for. This shares no code with the scheduler.
+fn obstacle_to(stretch: [Place], stops: Stops, day: [(Place, Place)]) -> Obstacle? {
   if not stretch.all(at => stops.low <= at.position <= stops.high) { return :azimuth_stop }
   (start, end) = (stretch[0], stretch[stretch.size - 1])
-  if day.all(((from, to)) => can_slew(to, start) or can_slew(end, from)) {
-    :changeover
-  } else {
-    :busy
-  }
+  if not day.all(((from, to)) => can_slew(to, start) or can_slew(end, from)) { return :busy }
+  none
 }
 
 // Whether the step is part of a stretch of so many steps that the mount is free to follow.
@@ -157,7 +156,7 @@ fn is_in_free_stretch(
 ) -> Bool {
   for first in max(step + 1 - length, 0)..min(step + 1, path.size - length) {
     stretches = wound(path[first..first + length + 1])
-    if stretches.any(stretch => obstacle_to(stretch, stops, day) == :changeover) { return true }
+    if stretches.any(stretch => obstacle_to(stretch, stops, day) is none) { return true }
   }
 
   false
@@ -183,17 +182,19 @@ test "a mount with stops gets a day that it can fly, and true reasons for the re
     pass = roster.add_pass(track.map(each => each.time), [track])
     shortest = min_steps.clamp(1, path.size - 1)
     for step in 0..path.size - 1 {
-      reasons = wound(path[step..step + 2]).map(stretch => obstacle_to(stretch, stops, day))
-      var expected = [Obstacle.changeover, :busy].first_where(each => reasons.has(each))
-      if expected == :changeover and not is_in_free_stretch(path, step, shortest, stops, day) {
-        expected = :too_short
+      obstacles = wound(path[step..step + 2]).map(stretch => obstacle_to(stretch, stops, day))
+      expected: Reason = if not obstacles.has(none) {
+        :blocked(if obstacles.has(:busy) { :busy } else { :azimuth_stop })
+      } else if is_in_free_stretch(path, step, shortest, stops, day) {
+        :changeover
+      } else {
+        :too_short
       }
 
-      expect pass.seen.obstacles(0, path[step].time, path[step + 1].time)
-        == [expected else :azimuth_stop]
+      expect reasons.between(pass.seen, 0, path[step].time, path[step + 1].time) == [expected]
     }
 
-    if wound(path).any(stretch => obstacle_to(stretch, stops, day) == :changeover) {
+    if wound(path).any(stretch => obstacle_to(stretch, stops, day) is none) {
       expect pass.intervals.size == 1 and pass.intervals[0].segment is not none
     }
 
@@ -201,7 +202,7 @@ test "a mount with stops gets a day that it can fly, and true reasons for the re
       flown = segments.pointings(pass.seen, segment)[segment.first..segment.last + 1]
         .map(each => Place { time: each.time, position: each.position() })
       expect wound(path[segment.first..segment.last + 1]).has(flown)
-      expect obstacle_to(flown, stops, day) == :changeover and flown.size > shortest
+      expect obstacle_to(flown, stops, day) is none and flown.size > shortest
       day.push((flown[0], flown[flown.size - 1]))
     }
   }

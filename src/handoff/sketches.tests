@@ -21,6 +21,13 @@ pub fn sketch_with_stops(stations: [(Int, Int, Str)]) -> PassViews {
   }))
 }
 
+// Returns the pass with its first station alone, which is busy all the time on this wrap.
+pub fn with_busy_wrap(pass: PassViews, wrap: Size) -> PassViews {
+  var view = pass.views[0]
+  view.wraps[wrap].is_busy = List.filled(pass.times.size - 1, true)
+  PassViews { ..pass, views: [view] }
+}
+
 fn pass_of(views: [View]) -> PassViews {
   PassViews { times: views[0].wraps[0].pointings.map(each => each.time), views }
 }
