@@ -31,17 +31,13 @@ pub data PassViews { times: List<Time>, views: List<View>, min_segment: Millisec
       }
     }
 
-// How short a segment may be. A pass that one station can follow from end to end is never left
-// uncovered, so a whole pass is always long enough.
-internal fn PassViews.shortest(self) -> Milliseconds {
-  min(@min_segment, @times[@times.size - 1] - @times[0])
-}
-
+// Whether a segment may run between these looks. A pass that one station can follow from end to end
+// is never left uncovered, so a whole pass is always long enough.
 internal fn PassViews.is_long_enough(self, first: Size, last: Size) -> Bool {
   require first <= last < @times.size
-  claim result == is_worth_having(self, first, last)
+  claim result == meets_min_segment(self, first, last)
 
-  @times[last] - @times[first] >= @shortest()
+  @times[last] - @times[first] >= min(@min_segment, @times[@times.size - 1] - @times[0])
 }
 
 // Where a mount is when it's on the satellite at this look, on this wrap.
@@ -97,7 +93,7 @@ pub spec fn has_wrap(pass: PassViews, station: Int, wrap: Int) -> Bool {
 }
 
 // The stretch lasts for `min_segment`, or else for as long as the whole pass.
-pub spec fn is_worth_having(pass: PassViews, first: Int, last: Int) -> Bool {
+pub spec fn meets_min_segment(pass: PassViews, first: Int, last: Int) -> Bool {
   time_between(pass, first, last) >= pass.min_segment
     or time_between(pass, first, last) >= time_between(pass, 0, pass.times.size - 1)
 }

@@ -7,7 +7,7 @@ part planner_retries, planner_proofs
 
 import model/units { Milliseconds }
 import ./pass_views { PassViews, Spot, can_reach, is_spot, times_rise }
-import ./segments { Segment, is_flyable, is_long_enough, leaves_time_to_slew, may_come_after }
+import ./segments { Segment, is_flyable, is_usable, leaves_time_to_slew, may_come_after }
 import ./windows { Window, is_open }
 import ./wraps { most_wraps }
 
@@ -158,7 +158,7 @@ fn first_route(pass: PassViews, windows: [Window], at: Size) -> Route {
   claim never panics
   claim result.previous is none and result.segment.acquire == result.segment.first
   claim result.window == at
-  claim is_flyable(pass, result.segment) and is_long_enough(pass, result.segment)
+  claim is_usable(pass, result.segment)
   claim is_tallied(pass, [], result)
   claim beats_window(pass, result.covered, result.segment_count, windows[at])
 
@@ -323,7 +323,7 @@ fn shortlist(
   windows: [Window],
   candidates: [Size],
 ) -> List<Size> {
-  proved require is_flyable(pass, from) and is_long_enough(pass, from) and are_spots(pass, releases)
+  proved require is_usable(pass, from) and are_spots(pass, releases)
   proved require every at in candidates { at < windows.size }
   proved require every w in windows { is_open(pass, w) }
   claim never panics
@@ -349,12 +349,11 @@ fn entry(
   releases: Releases,
   window: Window,
 ) -> Segment? {
-  proved require is_flyable(pass, from) and is_long_enough(pass, from) and are_spots(pass, releases)
+  proved require is_usable(pass, from) and are_spots(pass, releases)
   proved require is_open(pass, window)
   claim never panics
   claim if result is some(next) {
-    is_flyable(pass, next)
-      and is_long_enough(pass, next)
+    is_usable(pass, next)
       and may_come_after(pass, margin, from, next)
       and is_ready(pass, releases, next)
   }
@@ -422,7 +421,7 @@ fn trace_back(
     invariant at < routes.size and chain.size > 0
     invariant chain[chain.size - 1]
       == Segment { ..routes[at].segment, last: chain[chain.size - 1].last }
-    invariant every segment in chain { is_flyable(pass, segment) and is_long_enough(pass, segment) }
+    invariant every segment in chain { is_usable(pass, segment) }
     invariant every i in 1..chain.size {
       chain[i].last <= chain[i - 1].first and may_come_after(pass, margin, chain[i], chain[i - 1])
     }

@@ -27,8 +27,7 @@ spec fn is_offer(
     and offer.previous is some(previous)
     and previous < routes.size
     and previous < releases.size
-    and is_flyable(pass, offer.segment)
-    and is_long_enough(pass, offer.segment)
+    and is_usable(pass, offer.segment)
     and may_come_after(pass, margin, routes[previous].segment, offer.segment)
     and is_ready(pass, releases[previous], offer.segment)
     and is_tallied(pass, routes, offer)
@@ -57,8 +56,7 @@ spec fn are_positions(lists: [List<Size>], size: Int) -> Bool {
 
 spec fn are_linked(pass: PassViews, margin: Milliseconds, routes: [Route]) -> Bool {
   every route in routes {
-    is_flyable(pass, route.segment)
-      and is_long_enough(pass, route.segment)
+    is_usable(pass, route.segment)
       and if route.previous is some(previous) {
         previous < routes.size
           and may_come_after(pass, margin, routes[previous].segment, route.segment)

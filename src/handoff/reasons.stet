@@ -3,7 +3,7 @@
 pub module
 
 import model/units { Time }
-import ./pass_views { Obstacle, PassViews, can_follow, can_follow_step, is_worth_having }
+import ./pass_views { Obstacle, PassViews, can_follow, can_follow_step, meets_min_segment }
 import ./windows { Window }
 import ./wraps { most_wraps }
 
@@ -62,7 +62,7 @@ fn stretch_around(pass: PassViews, station: Size, wrap: Size, step: Size) -> Win
   claim can_follow(pass, station, wrap, result.first, result.last)
 
   // If it's too short, no stretch that has the step goes any further.
-  claim is_worth_having(pass, result.first, result.last)
+  claim meets_min_segment(pass, result.first, result.last)
     or every last in step + 1..pass.times.size {
       every first in 0..step + 1 {
         if can_follow(pass, station, wrap, first, last) {

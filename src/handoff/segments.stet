@@ -3,7 +3,7 @@ pub module
 
 import model/motion { Pointing }
 import model/units { Milliseconds }
-import ./pass_views { PassViews, Spot, is_worth_having }
+import ./pass_views { PassViews, Spot, meets_min_segment }
 import ./windows { Window }
 
 // A station carries the pass from look `first` to look `last`. It's on the satellite from look
@@ -25,8 +25,8 @@ pub spec fn is_flyable(pass: PassViews, segment: Segment) -> Bool {
     and pass_views.can_follow(pass, segment.station, segment.wrap, segment.acquire, segment.last)
 }
 
-pub spec fn is_long_enough(pass: PassViews, segment: Segment) -> Bool {
-  is_worth_having(pass, segment.first, segment.last)
+pub spec fn is_usable(pass: PassViews, segment: Segment) -> Bool {
+  is_flyable(pass, segment) and meets_min_segment(pass, segment.first, segment.last)
 }
 
 // Either `next` takes over after both stations have tracked for the margin, or it starts after a
@@ -44,7 +44,7 @@ pub spec fn may_come_after(
     next.station != previous.station
       and previous.acquire <= next.acquire
       and times[next.first] - times[next.acquire] >= margin
-      and is_worth_having(pass, previous.first, next.first)
+      and meets_min_segment(pass, previous.first, next.first)
   } else {
     next.acquire == next.first
       and (next.station == previous.station or times[next.first] - times[previous.last] >= margin)
@@ -55,7 +55,7 @@ pub spec fn may_come_after(
 // to overlap with.
 pub spec fn is_chain(pass: PassViews, margin: Milliseconds, chain: [Segment]) -> Bool {
   (chain.size == 0 or chain[0].acquire == chain[0].first)
-    and (every segment in chain { is_flyable(pass, segment) and is_long_enough(pass, segment) })
+    and (every segment in chain { is_usable(pass, segment) })
     and every i in 1..chain.size {
       chain[i - 1].last <= chain[i].first and may_come_after(pass, margin, chain[i - 1], chain[i])
     }
@@ -82,7 +82,7 @@ internal fn continuation(
   window: Window,
   ready: Size,
 ) -> Segment? {
-  proved require is_flyable(pass, previous) and is_long_enough(pass, previous)
+  proved require is_usable(pass, previous)
   proved require windows.is_open(pass, window)
   require window.first <= ready <= window.last
   claim if result is some(next) {
@@ -90,8 +90,7 @@ internal fn continuation(
       and next.wrap == window.wrap
       and ready <= next.acquire
       and next.last == window.last
-      and is_flyable(pass, next)
-      and is_long_enough(pass, next)
+      and is_usable(pass, next)
       and may_come_after(pass, margin, previous, next)
   }
 
@@ -124,8 +123,9 @@ internal fn continuation(
     var acquire = max(ready, previous.acquire)
     var handoff = max(look_after(pass, acquire, margin, acquire, too_late), previous.first + 1)
     if handoff <= previous.last and not pass.is_long_enough(previous.first, handoff) {
-      // The handoff waits, and its overlap is no longer than the margin needs.
-      handoff = look_after(pass, previous.first, pass.shortest(), handoff, too_late)
+      // The handoff waits, at most until `previous` ends, and its overlap is no longer than the
+      // margin needs.
+      handoff = look_after(pass, previous.first, pass.min_segment, handoff, previous.last)
       acquire = look_before(pass, handoff, margin)
     }
 

@@ -3,9 +3,9 @@ pub module
 
 import model/units { Milliseconds, Time }
 import ./centering
-import ./pass_views { PassViews, View, can_follow, can_follow_step, is_worth_having }
+import ./pass_views { PassViews, View, can_follow, can_follow_step, meets_min_segment }
 import ./planner
-import ./segments { Segment, is_chain, is_flyable, leaves_time_to_slew }
+import ./segments { Segment, is_chain, is_flyable, is_usable, leaves_time_to_slew }
 import ./windows { Window }
 
 // This includes `start` and not `end`. It's uncovered if it has no segment.
@@ -67,7 +67,7 @@ pub fn schedule(pass: PassViews, margin: Milliseconds) -> List<Interval> {
     every wrap in 0..view.wraps.size {
       every last in 0..pass.times.size {
         every first in 0..last {
-          if can_follow(pass, station, wrap, first, last) and is_worth_having(pass, first, last) {
+          if can_follow(pass, station, wrap, first, last) and meets_min_segment(pass, first, last) {
             alone = pass.times[last] - pass.times[first]
             covered > alone or (covered == alone and chain.size <= 1)
           }
@@ -179,8 +179,7 @@ fn fill_gaps(pass: PassViews, margin: Milliseconds, chain: [Segment]) -> List<In
 // enough apart.
 pub spec fn is_timed(pass: PassViews, interval: Interval) -> Bool {
   if interval.segment is some(segment) {
-    is_flyable(pass, segment)
-      and segments.is_long_enough(pass, segment)
+    is_usable(pass, segment)
       and interval.start == pass.times[segment.first]
       and interval.end == pass.times[segment.last]
   }
@@ -322,7 +321,7 @@ proof fn beats_stretch(
   last: Int,
 ) {
   require can_follow(pass, station, wrap, first, last), windows.has_every_wrap(pass, found, station)
-  require is_worth_having(pass, first, last)
+  require meets_min_segment(pass, first, last)
   require every window in found {
     windows.is_open(pass, window) and planner.beats_window(pass, covered, segment_count, window)
   }

@@ -1,5 +1,5 @@
 // Finds the stretches of a pass that each station can follow.
-import ./pass_views { PassViews, can_follow, can_follow_step, is_worth_having, times_rise }
+import ./pass_views { PassViews, can_follow, can_follow_step, meets_min_segment, times_rise }
 
 // Looks that a station can follow on one wrap without a break. `last` is one of them.
 internal data Window { station: Size, wrap: Size, first: Size, last: Size }
@@ -66,7 +66,7 @@ fn windows_on(pass: PassViews, station: Size, wrap: Size) -> List<Window> {
 
 internal spec fn is_open(pass: PassViews, window: Window) -> Bool {
   can_follow(pass, window.station, window.wrap, window.first, window.last)
-    and is_worth_having(pass, window.first, window.last)
+    and meets_min_segment(pass, window.first, window.last)
 }
 
 // If a stretch is too short, so is every part of it.
@@ -74,7 +74,7 @@ proof fn parts_are_no_longer(pass: PassViews, first: Int, last: Int) {
   require 0 <= first <= last < pass.times.size
   claim every end in first..last + 1 {
     every start in first..end {
-      if is_worth_having(pass, start, end) { is_worth_having(pass, first, last) }
+      if meets_min_segment(pass, start, end) { meets_min_segment(pass, first, last) }
     }
   } by {
     times_rise(pass, first, start)
@@ -99,7 +99,7 @@ internal spec fn has_every_stretch(
 ) -> Bool {
   every last in 0..end {
     every first in 0..last {
-      if can_follow(pass, station, wrap, first, last) and is_worth_having(pass, first, last) {
+      if can_follow(pass, station, wrap, first, last) and meets_min_segment(pass, first, last) {
         any window in found {
           window.station == station and window.first <= first and last <= window.last
         }
