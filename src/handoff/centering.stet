@@ -21,7 +21,7 @@ internal fn center(pass: PassViews, take chain: List<Segment>) -> List<Segment> 
   // No segment could move to a wrap that ranks better, with the others left as they are.
   claim every at in 0..result.size { is_centered(pass, result, at) }
 
-  if pass.views.all(view => view.wraps.size <= 1) { return chain }
+  if pass.views.all(view => view.paths.size <= 1) { return chain }
 
   var centered = List<Segment>()
   var latest: List<Size?> = List.filled(pass.views.size, none)
@@ -120,23 +120,23 @@ fn on_each_wrap(pass: PassViews, segment: Segment) -> List<Segment> {
     if is_rewrapped(pass, segment, option) { result.has(option) }
   }
 
-  count = pass.views[segment.station].wraps.size
-  all = List.filled_by(count, wrap => Segment { ..segment, wrap })
+  count = pass.views[segment.station].paths.size
+  all = List.filled_by(count, path => Segment { ..segment, path })
   prove every option: Segment {
-    if is_rewrapped(pass, segment, option) { all[option.wrap] == option }
+    if is_rewrapped(pass, segment, option) { all[option.path] == option }
   }
 
   all.filter(option => can_fly(pass, option))
 }
 
 fn can_fly(pass: PassViews, segment: Segment) -> Bool {
-  proved require pass_views.has_wrap(pass, segment.station, segment.wrap)
+  proved require pass_views.has_path(pass, segment.station, segment.path)
   proved require segment.acquire <= segment.first < segment.last < pass.times.size
   claim never panics
   claim result == is_flyable(pass, segment)
 
   for step in segment.acquire..segment.last {
-    if pass.obstacle(segment.station, segment.wrap, step) is not none { return false }
+    if pass.obstacle(segment.station, segment.path, step) is not none { return false }
   }
 
   true
@@ -196,7 +196,7 @@ fn most_central(pass: PassViews, options: [Segment]) -> Segment {
 
 // The option is the segment on a wrap where it can be flown, and nothing else has changed.
 internal spec fn is_rewrapped(pass: PassViews, segment: Segment, option: Segment) -> Bool {
-  option == Segment { ..segment, wrap: option.wrap } and is_flyable(pass, option)
+  option == Segment { ..segment, path: option.path } and is_flyable(pass, option)
 }
 
 // Of the wraps that would leave time for all of the chain's slews, this segment has the best.
@@ -219,8 +219,8 @@ spec fn is_as_central(pass: PassViews, segment: Segment, other: Segment) -> Bool
 
   view = pass.views[segment.station]
   stops = view.limits.stops else return true
-  own = position_of(view.wraps[segment.wrap].pointings[segment.acquire])
-  rival = position_of(view.wraps[other.wrap].pointings[other.acquire])
+  own = position_of(view.paths[segment.path].pointings[segment.acquire])
+  rival = position_of(view.paths[other.path].pointings[other.acquire])
   own_lean = ((own - stops.low) - (stops.high - own)).abs()
   rival_lean = ((rival - stops.low) - (stops.high - rival)).abs()
   own_lean < rival_lean or (own_lean == rival_lean and own <= rival)

@@ -6,28 +6,28 @@ pub module
 
 import model/motion { Limits, Pointing }
 import model/units { Milliseconds, Time }
-import ./wraps { most_wraps }
+import ./wraps { most_paths }
 
-// One way for a mount to be wound at each look. Along a stretch that it can follow, that's one
-// wrap.
-pub data Wrap {
+// One way for a mount to be wound at each look. Along a stretch that the mount can follow, a path
+// is one wrap, but between two stretches it may jump by whole turns. wraps.stet says why.
+pub data MountPath {
   pointings: List<Pointing>,
   is_busy: List<Bool>,  // for each step, whether another pass has the station, or needs it to slew
 }
 
-// A pass as one station sees it. A mount with no stops has a single wrap.
-pub data View { limits: Limits, wraps: List<Wrap> }
+// A pass as one station sees it. A mount with no stops has a single path.
+pub data View { limits: Limits, paths: List<MountPath> }
 
-// A pass as all the stations see it. A station is named by its place in `views`, and a wrap by its
-// place in the station's `wraps`.
+// A pass as all the stations see it. A station is named by its place in `views`, and a path by its
+// place in the station's `paths`.
 pub data PassViews { times: List<Time>, views: List<View>, min_segment: Milliseconds = 0 }
   where times.size >= 2
     and (every i in 1..times.size { times[i - 1] < times[i] })
     and every view in views {
-      view.wraps.size <= most_wraps and every wrap in view.wraps {
-        wrap.pointings.size == times.size
-          and wrap.is_busy.size == times.size - 1
-          and every i in 0..times.size { wrap.pointings[i].time == times[i] }
+      view.paths.size <= most_paths and every path in view.paths {
+        path.pointings.size == times.size
+          and path.is_busy.size == times.size - 1
+          and every i in 0..times.size { path.pointings[i].time == times[i] }
       }
     }
 
@@ -40,37 +40,37 @@ internal fn PassViews.is_long_enough(self, first: Size, last: Size) -> Bool {
   @times[last] - @times[first] >= min(@min_segment, @times[@times.size - 1] - @times[0])
 }
 
-// Where a mount is when it's on the satellite at this look, on this wrap.
-pub data Spot { wrap: Size, look: Size }
+// Where a mount is when it's on the satellite at this look, on this path.
+pub data Spot { path: Size, look: Size }
 
 internal fn View.pointing(self, spot: Spot) -> Pointing {
-  require spot.wrap < @wraps.size, spot.look < @wraps[spot.wrap].pointings.size
+  require spot.path < @paths.size, spot.look < @paths[spot.path].pointings.size
 
-  @wraps[spot.wrap].pointings[spot.look]
+  @paths[spot.path].pointings[spot.look]
 }
 
 // What can keep a station from following a step, in the order that they're looked for.
 pub type Obstacle = mask | azimuth_rate | elevation_rate | azimuth_stop | busy
 
-// Returns why the station can't follow this step on this wrap, or none if it can.
-internal fn PassViews.obstacle(self, station: Size, wrap: Size, step: Size) -> Obstacle? {
-  require station < @views.size, wrap < @views[station].wraps.size, step + 1 < @times.size
-  claim (result is none) == can_follow_step(@views[station], wrap, step)
+// Returns why the station can't follow this step on this path, or none if it can.
+internal fn PassViews.obstacle(self, station: Size, path: Size, step: Size) -> Obstacle? {
+  require station < @views.size, path < @views[station].paths.size, step + 1 < @times.size
+  claim (result is none) == can_follow_step(@views[station], path, step)
 
-  View { limits, wraps } = @views[station]
-  from = wraps[wrap].pointings[step]
-  to = wraps[wrap].pointings[step + 1]
+  View { limits, paths } = @views[station]
+  from = paths[path].pointings[step]
+  to = paths[path].pointings[step + 1]
   if not (limits.can_see(from) and limits.can_see(to)) { return :mask }
   if motion.azimuth_rate(from, to) > limits.azimuth_rate { return :azimuth_rate }
   if motion.elevation_rate(from, to) > limits.elevation_rate { return :elevation_rate }
   if not limits.has_travel_for(from, to) { return :azimuth_stop }
-  if wraps[wrap].is_busy[step] { return :busy }
+  if paths[path].is_busy[step] { return :busy }
   none
 }
 
-pub spec fn can_follow_step(view: View, wrap: Int, step: Int) -> Bool {
-  if not (0 <= wrap < view.wraps.size) { return false }
-  Wrap { pointings, is_busy } = view.wraps[wrap]
+pub spec fn can_follow_step(view: View, path: Int, step: Int) -> Bool {
+  if not (0 <= path < view.paths.size) { return false }
+  MountPath { pointings, is_busy } = view.paths[path]
   0 <= step < pointings.size - 1
     and step < is_busy.size
     and not is_busy[step]
@@ -82,14 +82,14 @@ pub spec fn can_follow_step(view: View, wrap: Int, step: Int) -> Bool {
 
 // From look `first` to look `last`, the station is free, above its mask, within its rate limits and
 // between its stops.
-pub spec fn can_follow(pass: PassViews, station: Int, wrap: Int, first: Int, last: Int) -> Bool {
-  has_wrap(pass, station, wrap)
+pub spec fn can_follow(pass: PassViews, station: Int, path: Int, first: Int, last: Int) -> Bool {
+  has_path(pass, station, path)
     and 0 <= first < last < pass.times.size
-    and every step in first..last { can_follow_step(pass.views[station], wrap, step) }
+    and every step in first..last { can_follow_step(pass.views[station], path, step) }
 }
 
-pub spec fn has_wrap(pass: PassViews, station: Int, wrap: Int) -> Bool {
-  0 <= station < pass.views.size and 0 <= wrap < pass.views[station].wraps.size
+pub spec fn has_path(pass: PassViews, station: Int, path: Int) -> Bool {
+  0 <= station < pass.views.size and 0 <= path < pass.views[station].paths.size
 }
 
 // The stretch lasts for `min_segment`, or else for as long as the whole pass.
@@ -104,7 +104,7 @@ pub proof fn times_rise(pass: PassViews, earlier: Int, later: Int) {
 }
 
 pub spec fn is_spot(pass: PassViews, station: Int, spot: Spot) -> Bool {
-  has_wrap(pass, station, spot.wrap) and spot.look < pass.times.size
+  has_path(pass, station, spot.path) and spot.look < pass.times.size
 }
 
 // The station's mount has time to turn from one spot to the other.
@@ -115,8 +115,8 @@ pub spec fn can_reach(pass: PassViews, station: Int, from: Spot, to: Spot) -> Bo
     and is_spot(pass, station, to)
     and motion.is_within_rates(
       pass.views[station].limits,
-      pass.views[station].wraps[from.wrap].pointings[from.look],
-      pass.views[station].wraps[to.wrap].pointings[to.look],
+      pass.views[station].paths[from.path].pointings[from.look],
+      pass.views[station].paths[to.path].pointings[to.look],
     )
 }
 
@@ -130,8 +130,8 @@ pub proof fn reaches_join(pass: PassViews, station: Int, from: Spot, via: Spot, 
 
 // A mount that can follow the satellite between two looks can also go straight there.
 pub proof fn following_reaches(pass: PassViews, station: Int, from: Spot, to: Spot) {
-  require is_spot(pass, station, to), from.wrap == to.wrap, from.look <= to.look
-  require every step in from.look..to.look { can_follow_step(pass.views[station], to.wrap, step) }
+  require is_spot(pass, station, to), from.path == to.path, from.look <= to.look
+  require every step in from.look..to.look { can_follow_step(pass.views[station], to.path, step) }
   claim can_reach(pass, station, from, to)
   decreases to.look - from.look
 

@@ -1,4 +1,4 @@
-import ./sketches { sketch, with_busy_wrap }
+import ./sketches { sketch, with_busy_path }
 
 test "names what stops a station at each step" {
   pass = sketch([".0130^"])
@@ -9,7 +9,7 @@ test "names what stops a station at each step" {
 }
 
 test "a station is only called busy if it could otherwise follow" {
-  pass = with_busy_wrap(sketch([".0130^"]), 0)
+  pass = with_busy_path(sketch([".0130^"]), 0)
   expect List.filled_by(5, step => pass.obstacle(0, 0, step))
     == [:mask, :busy, :azimuth_rate, :azimuth_rate, :elevation_rate]
 }

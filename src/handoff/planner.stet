@@ -9,7 +9,7 @@ import model/units { Milliseconds }
 import ./pass_views { PassViews, Spot, can_reach, is_spot, times_rise }
 import ./segments { Segment, is_flyable, is_usable, leaves_time_to_slew, may_come_after }
 import ./windows { Window, is_open }
-import ./wraps { most_wraps }
+import ./wraps { most_paths }
 
 // A satellite gives a station two or three windows, but noisy looks can give it thousands. These
 // two limits keep the work in proportion to the pass.
@@ -88,7 +88,7 @@ fn find_routes(
   claim beat_their_windows(pass, result.0, windows)
   claim every route in result.0 { route.window < windows.size }
 
-  by_wrap = windows_by_wrap(pass, windows)
+  by_path = windows_by_path(pass, windows)
   var routes = List.filled_by(windows.size, at => first_route(pass, windows, at))
   var releases = routes.map(route => releases_after(pass, [], [], route))
 
@@ -97,7 +97,7 @@ fn find_routes(
   for at in 0..routes.size {
     invariant are_offers(pass, margin, routes, releases, windows.size, offers)
 
-    add_offers(edit offers, pass, margin, windows, by_wrap, routes, releases, at)
+    add_offers(edit offers, pass, margin, windows, by_path, routes, releases, at)
   }
 
   // For each window, the best routes into it.
@@ -128,24 +128,24 @@ fn find_routes(
       rivals[offer.window].push(routes.size)
       routes.push(offer)
       releases.push(released)
-      add_offers(edit offers, pass, margin, windows, by_wrap, routes, releases, routes.size - 1)
+      add_offers(edit offers, pass, margin, windows, by_path, routes, releases, routes.size - 1)
     }
   }
 
   (routes, releases)
 }
 
-// Groups the windows by station, and then by wrap. No two of a group overlap.
-fn windows_by_wrap(pass: PassViews, windows: [Window]) -> List<List<Size>> {
+// Groups the windows by station, and then by path. No two of a group overlap.
+fn windows_by_path(pass: PassViews, windows: [Window]) -> List<List<Size>> {
   proved require every w in windows { is_open(pass, w) }
   claim never panics
   claim are_positions(result, windows.size)
 
-  var found = List.filled(pass.views.size * most_wraps, List<Size>())
+  var found = List.filled(pass.views.size * most_paths, List<Size>())
   for at, window in windows {
-    invariant found.size == pass.views.size * most_wraps and are_positions(found, windows.size)
+    invariant found.size == pass.views.size * most_paths and are_positions(found, windows.size)
 
-    found[window.station * most_wraps + window.wrap].push(at)
+    found[window.station * most_paths + window.path].push(at)
   }
 
   found.retain(group => not group.is_empty())
@@ -162,11 +162,11 @@ fn first_route(pass: PassViews, windows: [Window], at: Size) -> Route {
   claim is_tallied(pass, [], result)
   claim beats_window(pass, result.covered, result.segment_count, windows[at])
 
-  Window { station, wrap, first, last } = windows[at]
+  Window { station, path, first, last } = windows[at]
   proof times_rise(pass, 0, first)
   proof times_rise(pass, first, last)
   Route {
-    segment: Segment { station, wrap, acquire: first, first, last },
+    segment: Segment { station, path, acquire: first, first, last },
     window: at,
     previous: none,
     covered: pass.times[last] - pass.times[first],
@@ -180,20 +180,20 @@ fn add_offers(
   pass: PassViews,
   margin: Milliseconds,
   windows: [Window],
-  by_wrap: [List<Size>],
+  by_path: [List<Size>],
   routes: [Route],
   releases: [Releases],
   at: Size,
 ) {
   proved require every w in windows { is_open(pass, w) }
-  proved require are_positions(by_wrap, windows.size)
+  proved require are_positions(by_path, windows.size)
   proved require are_sound(pass, margin, routes, releases) and at < routes.size
   proved require are_offers(pass, margin, routes, releases, windows.size, offers)
   claim never panics
   claim are_offers(pass, margin, routes, releases, windows.size, offers)
 
   from = routes[at].segment
-  for candidates in by_wrap {
+  for candidates in by_path {
     invariant are_offers(pass, margin, routes, releases, windows.size, offers)
 
     for window in shortlist(pass, margin, from, releases[at], windows, candidates) {
@@ -304,7 +304,7 @@ fn releases_after(pass: PassViews, routes: [Route], earlier: [Releases], route: 
     outgoing = routes[previous].segment
     releases = earlier[previous]
     releases[outgoing.station] = Spot {
-      wrap: outgoing.wrap,
+      path: outgoing.path,
       look: min(outgoing.last, route.segment.first),
     }
   }
@@ -371,7 +371,7 @@ fn first_ready_look(pass: PassViews, window: Window, release: Spot?) -> Size? {
     window.first <= ready <= window.last
       and if release is some(released) {
         every look in ready..window.last {
-          can_reach(pass, window.station, released, Spot { wrap: window.wrap, look })
+          can_reach(pass, window.station, released, Spot { path: window.path, look })
         }
       }
   }
@@ -379,7 +379,7 @@ fn first_ready_look(pass: PassViews, window: Window, release: Spot?) -> Size? {
   some(released) = release else return window.first
   view = pass.views[window.station]
   from = view.pointing(released)
-  pointings = view.wraps[window.wrap].pointings
+  pointings = view.paths[window.path].pointings
 
   // Within a window the mount keeps up, so if it can reach one look, it can reach all later ones.
   if not view.limits.can_turn(from, pointings[window.last]) { return none }
@@ -387,7 +387,7 @@ fn first_ready_look(pass: PassViews, window: Window, release: Spot?) -> Size? {
     target => not view.limits.can_turn(from, target)
   )
   ready = window.first + too_soon
-  spec met = Spot { wrap: window.wrap, look: ready }
+  spec met = Spot { path: window.path, look: ready }
   prove can_reach(pass, window.station, released, met)
   prove every look in ready..window.last {
     can_reach(pass, window.station, released, Spot { ..met, look })

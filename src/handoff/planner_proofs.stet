@@ -105,7 +105,7 @@ spec fn are_releases_of(
         and station < earlier[previous].size
         and if station == routes[previous].segment.station {
           releases[station] == Spot {
-            wrap: routes[previous].segment.wrap,
+            path: routes[previous].segment.path,
             look: min(routes[previous].segment.last, route.segment.first),
           }
         } else {
@@ -160,7 +160,7 @@ spec fn beat_their_windows(pass: PassViews, routes: [Route], windows: [Window]) 
   }
 }
 
-// There's a release for each station, at one of the pass's looks and on one of its own wraps.
+// There's a release for each station, at one of the pass's looks and on one of its own paths.
 spec fn are_spots(pass: PassViews, releases: [Spot?]) -> Bool {
   releases.size == pass.views.size and every station, release in releases {
     if release is some(spot) { is_spot(pass, station, spot) }

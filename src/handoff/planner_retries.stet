@@ -21,7 +21,7 @@ fn retries(
   claim every itinerary in result { is_itinerary(pass, itinerary) }
 
   var found = List<Itinerary>()
-  if windows_by_wrap(pass, windows).all(group => group.size <= nearby_windows) { return found }
+  if windows_by_path(pass, windows).all(group => group.size <= nearby_windows) { return found }
 
   var strict = copy pass
   for min_segment in stricter_min_segments {

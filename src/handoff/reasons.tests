@@ -1,4 +1,4 @@
-import ./sketches { sketch, sketch_with_stops, with_busy_wrap }
+import ./sketches { sketch, sketch_with_stops, with_busy_path }
 
 test "lists each reason in an interval once" {
   pass = sketch(["..050^"])
@@ -8,7 +8,7 @@ test "lists each reason in an interval once" {
 }
 
 test "a stop is named after the mask and the rates, and before being busy" {
-  pass = with_busy_wrap(sketch_with_stops([(2, 4, ".0^0212")]), 0)
+  pass = with_busy_path(sketch_with_stops([(2, 4, ".0^0212")]), 0)
   expect between(pass, 0, 0, 6000) == [
     :blocked(:mask),
     :blocked(:elevation_rate),
@@ -20,8 +20,8 @@ test "a stop is named after the mask and the rates, and before being busy" {
 test "a step is only called busy if every wrap that it fits on is" {
   // Both wraps fit the first step, and only the lower one fits the second.
   pass = sketch_with_stops([(0, 9, "012")])
-  expect between(with_busy_wrap(pass, 0), 0, 0, 2000) == [:changeover, :blocked(:busy)]
-  expect between(with_busy_wrap(pass, 1), 0, 0, 2000) == [:changeover]
+  expect between(with_busy_path(pass, 0), 0, 0, 2000) == [:changeover, :blocked(:busy)]
+  expect between(with_busy_path(pass, 1), 0, 0, 2000) == [:changeover]
 }
 
 test "a stretch is measured beyond the interval that's asked about" {
@@ -35,5 +35,5 @@ test "a step is only called too short if it's so on every wrap that's free" {
   // The lower wrap fits all three steps, and the upper one only the first.
   pass = PassViews { ..sketch_with_stops([(0, 9, "0123")]), min_segment: 2000 }
   expect between(pass, 0, 0, 3000) == [:changeover]
-  expect between(with_busy_wrap(pass, 0), 0, 0, 3000) == [:too_short, :blocked(:busy)]
+  expect between(with_busy_path(pass, 0), 0, 0, 3000) == [:too_short, :blocked(:busy)]
 }

@@ -4,7 +4,7 @@ pub module
 import model/motion { Limits, Pointing }
 import model/units { Milliseconds, Time }
 import ./diary { Diary, Visit, free_steps_join, is_free }
-import ./pass_views { PassViews, View, Wrap }
+import ./pass_views { PassViews, View, MountPath }
 import ./segments { Segment }
 import ./timeline { Interval }
 import ./wraps
@@ -80,31 +80,31 @@ fn view_of(diary: Diary, take track: List<Pointing>) -> View {
   claim never panics
   claim is_view(diary, result) and shows_track(result, old track)
 
-  var found = List<Wrap>()
-  paths = wraps.paths(diary.limits.stops, track)
-  spec given = paths
-  for at, path in take paths {
+  var found = List<MountPath>()
+  wound = wraps.paths(diary.limits.stops, track)
+  spec given = wound
+  for at, pointings in take wound {
     invariant found.size == at
-    invariant every i, wrap in found { is_wrap(diary, wrap) and wrap.pointings == given[i] }
+    invariant every i, path in found { is_marked(diary, path) and path.pointings == given[i] }
 
-    found.push(wrap_of(diary, path))
+    found.push(mark_busy(diary, pointings))
   }
 
-  prove found.map(wrap => wrap.pointings) == given
-  View { limits: diary.limits, wraps: found }
+  prove found.map(path => path.pointings) == given
+  View { limits: diary.limits, paths: found }
 }
 
-fn wrap_of(diary: Diary, take pointings: List<Pointing>) -> Wrap {
+fn mark_busy(diary: Diary, take pointings: List<Pointing>) -> MountPath {
   proved require is_in_order(pointings)
   claim never panics
-  claim is_wrap(diary, result) and result.pointings == old pointings
+  claim is_marked(diary, result) and result.pointings == old pointings
 
   is_busy = List.filled_by(pointings.size - 1, step => not diary.has_room(Visit {
     from: pointings[step],
     to: pointings[step + 1],
   }))
 
-  Wrap { pointings, is_busy }
+  MountPath { pointings, is_busy }
 }
 
 fn book_segments(edit diaries: List<Diary>, seen: PassViews, intervals: [Interval]) {
@@ -131,20 +131,20 @@ spec fn is_in_order(pointings: [Pointing]) -> Bool {
   pointings.size >= 2 and every i in 1..pointings.size { pointings[i - 1].time < pointings[i].time }
 }
 
-// The view's wraps are the track's, and none is missing.
+// The view's paths are the track's, and none is missing.
 spec fn shows_track(view: View, track: [Pointing]) -> Bool {
-  wraps.are_paths(view.limits.stops, track, view.wraps.map(wrap => wrap.pointings))
+  wraps.are_paths(view.limits.stops, track, view.paths.map(path => path.pointings))
 }
 
-// A step is busy on a wrap exactly when some booking is in its way.
-spec fn is_wrap(diary: Diary, wrap: Wrap) -> Bool {
-  wrap.is_busy.size == wrap.pointings.size - 1 and every step, is_busy in wrap.is_busy {
-    is_busy == not is_free(diary, wrap.pointings[step], wrap.pointings[step + 1])
+// A step is busy on a path exactly when some booking is in its way.
+spec fn is_marked(diary: Diary, path: MountPath) -> Bool {
+  path.is_busy.size == path.pointings.size - 1 and every step, is_busy in path.is_busy {
+    is_busy == not is_free(diary, path.pointings[step], path.pointings[step + 1])
   }
 }
 
 spec fn is_view(diary: Diary, view: View) -> Bool {
-  view.limits == diary.limits and every wrap in view.wraps { is_wrap(diary, wrap) }
+  view.limits == diary.limits and every path in view.paths { is_marked(diary, path) }
 }
 
 spec fn are_views(diaries: [Diary], views: [View]) -> Bool {
@@ -196,8 +196,9 @@ spec fn are_tracks(times: [Time], tracks: [List<Pointing>]) -> Bool {
     }
 }
 
-// A schedule's claims speak of the wraps in a view, and those are all that there are. If a free
-// mount could fly a stretch of the track with any turns at all, it can follow one of the wraps.
+// A schedule's claims speak of the paths in a view, and those have every wrap that there is. If a
+// free mount could fly a stretch of the track with any turns at all, it can follow one of the
+// paths.
 proof fn no_wrap_is_missed(
   diary: Diary,
   view: View,
@@ -216,10 +217,10 @@ proof fn no_wrap_is_missed(
       and motion.is_clear_of_stops(view.limits, flown[step], flown[step + 1])
   }
 
-  claim any wrap in 0..view.wraps.size {
-    every step in first..last { pass_views.can_follow_step(view, wrap, step) }
+  claim any path in 0..view.paths.size {
+    every step in first..last { pass_views.can_follow_step(view, path, step) }
   }
 
-  paths = view.wraps.map(wrap => wrap.pointings)
+  paths = view.paths.map(path => path.pointings)
   wraps.some_path_matches(view.limits, track, paths, flown, first, last)
 }

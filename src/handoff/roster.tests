@@ -10,7 +10,7 @@ fn booked(margin: Milliseconds, passes: [List<Str>]) -> List<List<(Int, Int, Int
   var found = List<List<(Int, Int, Int)>>()
   for lines in passes {
     pass = sketch(lines)
-    tracks = pass.views.map(view => view.wraps[0].pointings)
+    tracks = pass.views.map(view => view.paths[0].pointings)
     intervals = roster.add_pass(pass.times, tracks).intervals
     found.push(intervals.filter_map(each => each.segment.map(s => (s.station, s.first, s.last))))
   }

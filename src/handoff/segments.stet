@@ -7,22 +7,23 @@ import ./pass_views { PassViews, Spot, meets_min_segment }
 import ./windows { Window }
 
 // A station carries the pass from look `first` to look `last`. It's on the satellite from look
-// `acquire`, which is earlier than `first` only for the overlap of a handoff. It stays on one wrap.
-pub data Segment { station: Size, wrap: Size, acquire: Size, first: Size, last: Size }
+// `acquire`, which is earlier than `first` only for the overlap of a handoff. It stays on one path,
+// and so on one wrap.
+pub data Segment { station: Size, path: Size, acquire: Size, first: Size, last: Size }
 
-pub fn Segment.start(self) -> Spot { Spot { wrap: @wrap, look: @acquire } }
-pub fn Segment.end(self) -> Spot { Spot { wrap: @wrap, look: @last } }
+pub fn Segment.start(self) -> Spot { Spot { path: @path, look: @acquire } }
+pub fn Segment.end(self) -> Spot { Spot { path: @path, look: @last } }
 
 // Returns where the segment's mount would point at every look of the pass.
 pub fn pointings(pass: PassViews, segment: Segment) -> [Pointing] {
-  require segment.station < pass.views.size, segment.wrap < pass.views[segment.station].wraps.size
+  require segment.station < pass.views.size, segment.path < pass.views[segment.station].paths.size
 
-  pass.views[segment.station].wraps[segment.wrap].pointings
+  pass.views[segment.station].paths[segment.path].pointings
 }
 
 pub spec fn is_flyable(pass: PassViews, segment: Segment) -> Bool {
   segment.acquire <= segment.first < segment.last
-    and pass_views.can_follow(pass, segment.station, segment.wrap, segment.acquire, segment.last)
+    and pass_views.can_follow(pass, segment.station, segment.path, segment.acquire, segment.last)
 }
 
 pub spec fn is_usable(pass: PassViews, segment: Segment) -> Bool {
@@ -87,7 +88,7 @@ internal fn continuation(
   require window.first <= ready <= window.last
   claim if result is some(next) {
     next.station == window.station
-      and next.wrap == window.wrap
+      and next.path == window.path
       and ready <= next.acquire
       and next.last == window.last
       and is_usable(pass, next)
@@ -116,7 +117,7 @@ internal fn continuation(
     }
   }
 
-  Window { station, wrap, last, .. } = window
+  Window { station, path, last, .. } = window
   too_late = previous.last + 1  // for a handoff
   var first = max(ready, too_late)
   if station != previous.station {
@@ -130,14 +131,14 @@ internal fn continuation(
     }
 
     if handoff <= previous.last and handoff < last and pass.is_long_enough(handoff, last) {
-      return Segment { station, wrap, acquire, first: handoff, last }
+      return Segment { station, path, acquire, first: handoff, last }
     }
 
     first = look_after(pass, previous.last, margin, first, last)
   }
 
   if first >= last or not pass.is_long_enough(first, last) { return none }
-  Segment { station, wrap, acquire: first, first, last }
+  Segment { station, path, acquire: first, first, last }
 }
 
 // Returns the first look from `start` on that's at least `wait` after `look`. It gives up at `end`,

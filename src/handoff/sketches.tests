@@ -1,6 +1,6 @@
 // Builds passes for tests from a line of text for each station.
 import model/motion { Limits, Pointing, Stops }
-import ./pass_views { PassViews, View, Wrap }
+import ./pass_views { PassViews, View, MountPath }
 import ./wraps
 
 pub const limits = Limits { azimuth_rate: 10_000, elevation_rate: 10_000, mask: 5000 }
@@ -21,22 +21,22 @@ pub fn sketch_with_stops(stations: [(Int, Int, Str)]) -> PassViews {
   }))
 }
 
-// Returns the pass with its first station alone, which is busy all the time on this wrap.
-pub fn with_busy_wrap(pass: PassViews, wrap: Size) -> PassViews {
+// Returns the pass with its first station alone, which is busy all the time on this path.
+pub fn with_busy_path(pass: PassViews, path: Size) -> PassViews {
   var view = pass.views[0]
-  view.wraps[wrap].is_busy = List.filled(pass.times.size - 1, true)
+  view.paths[path].is_busy = List.filled(pass.times.size - 1, true)
   PassViews { ..pass, views: [view] }
 }
 
 fn pass_of(views: [View]) -> PassViews {
-  PassViews { times: views[0].wraps[0].pointings.map(each => each.time), views }
+  PassViews { times: views[0].paths[0].pointings.map(each => each.time), views }
 }
 
 fn view_of(mount: Limits, line: Str, per_digit: Int) -> View {
   track = List.filled_by(line.size, i => pointing(i * 1000, line.bytes[i], per_digit))
   is_busy = List.filled(line.size - 1, false)
   paths = wraps.paths(mount.stops, track)
-  View { limits: mount, wraps: paths.map(pointings => Wrap { pointings, is_busy }) }
+  View { limits: mount, paths: paths.map(pointings => MountPath { pointings, is_busy }) }
 }
 
 fn pointing(time: Int, symbol: u8, per_digit: Int) -> Pointing {

@@ -37,10 +37,10 @@ pub fn schedule(pass: PassViews, margin: Milliseconds) -> List<Interval> {
   // At least as much is covered as any one station could follow on one wrap without a break, if
   // that's long enough for a segment.
   claim every station, view in pass.views {
-    every wrap in 0..view.wraps.size {
+    every path in 0..view.paths.size {
       every last in 0..pass.times.size {
         every first in 0..last {
-          if can_follow(pass, station, wrap, first, last)
+          if can_follow(pass, station, path, first, last)
               and pass.times[last] - pass.times[first] >= pass.min_segment {
             covered_time(result) >= pass.times[last] - pass.times[first]
           }
@@ -51,8 +51,8 @@ pub fn schedule(pass: PassViews, margin: Milliseconds) -> List<Interval> {
 
   // A pass that one free station can follow, on any one wrap, is neither split nor left uncovered.
   claim every station, view in pass.views {
-    every wrap in 0..view.wraps.size {
-      if can_follow(pass, station, wrap, 0, pass.times.size - 1) {
+    every path in 0..view.paths.size {
+      if can_follow(pass, station, path, 0, pass.times.size - 1) {
         result.size == 1 and result[0].segment is not none
       }
     }
@@ -64,10 +64,10 @@ pub fn schedule(pass: PassViews, margin: Milliseconds) -> List<Interval> {
   spec covered = covered_time(intervals)
   prove every window in found { planner.beats_window(pass, covered, chain.size, window) }
   prove every station, view in pass.views {
-    every wrap in 0..view.wraps.size {
+    every path in 0..view.paths.size {
       every last in 0..pass.times.size {
         every first in 0..last {
-          if can_follow(pass, station, wrap, first, last) and meets_min_segment(pass, first, last) {
+          if can_follow(pass, station, path, first, last) and meets_min_segment(pass, first, last) {
             alone = pass.times[last] - pass.times[first]
             covered > alone or (covered == alone and chain.size <= 1)
           }
@@ -75,7 +75,7 @@ pub fn schedule(pass: PassViews, margin: Milliseconds) -> List<Interval> {
       }
     }
   } by {
-    beats_stretch(pass, found, covered, chain.size, station, wrap, first, last)
+    beats_stretch(pass, found, covered, chain.size, station, path, first, last)
   }
 
   prove every interval in intervals { stays_between_stops(pass, interval) } by {
@@ -263,7 +263,7 @@ spec fn stays_between_stops(pass: PassViews, interval: Interval) -> Bool {
     pass_views.is_spot(pass, segment.station, segment.end())
       and if pass.views[segment.station].limits.stops is some(stops) {
         every look in segment.acquire..segment.last + 1 {
-          at = pass.views[segment.station].wraps[segment.wrap].pointings[look]
+          at = pass.views[segment.station].paths[segment.path].pointings[look]
           stops.low <= at.azimuth + 360_000 * at.turns <= stops.high
         }
       }
@@ -287,7 +287,7 @@ spec fn tracks_throughout(pass: PassViews, segment: Segment, start: Int, end: In
     and end <= times[times.size - 1]
     and every step in 0..times.size - 1 {
       if times[step] < end and start < times[step + 1] {
-        can_follow_step(pass.views[segment.station], segment.wrap, step)
+        can_follow_step(pass.views[segment.station], segment.path, step)
       }
     }
 }
@@ -304,7 +304,7 @@ proof fn timed_is_between_stops(pass: PassViews, interval: Interval) {
   claim stays_between_stops(pass, interval)
 
   if interval.segment is some(segment) {
-    prove can_follow_step(pass.views[segment.station], segment.wrap, segment.last - 1)
+    prove can_follow_step(pass.views[segment.station], segment.path, segment.last - 1)
   }
 }
 
@@ -316,11 +316,11 @@ proof fn beats_stretch(
   covered: Int,
   segment_count: Int,
   station: Int,
-  wrap: Int,
+  path: Int,
   first: Int,
   last: Int,
 ) {
-  require can_follow(pass, station, wrap, first, last), windows.has_every_wrap(pass, found, station)
+  require can_follow(pass, station, path, first, last), windows.has_every_path(pass, found, station)
   require meets_min_segment(pass, first, last)
   require every window in found {
     windows.is_open(pass, window) and planner.beats_window(pass, covered, segment_count, window)
@@ -329,7 +329,7 @@ proof fn beats_stretch(
   claim covered >= pass.times[last] - pass.times[first]
   claim covered > pass.times[last] - pass.times[first] or segment_count <= 1
 
-  prove windows.has_every_stretch(pass, found, station, wrap, pass.times.size)
+  prove windows.has_every_stretch(pass, found, station, path, pass.times.size)
 
   if found.first_where(each => each.first <= first and last <= each.last) is some(window) {
     pass_views.times_rise(pass, window.first, first)

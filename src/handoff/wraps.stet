@@ -1,12 +1,13 @@
 // Lists the ways that a mount could be wound as it follows a pass.
 //
-// A pass that circles many times has as many wraps, but at most three fit between the stops at any
-// one look. So they share a few paths: when one wrap has gone past a stop, its path jumps back and
-// carries the wrap that's coming in at the other.
+// A *wrap* is the unwrapped azimuth plus some whole turns, as in README.md, so it never jumps. A
+// pass that circles many times has as many wraps, but at most three fit between the stops at any
+// one look. So they share a few *paths*: when one wrap has gone past a stop, its path jumps back
+// and carries the wrap that's coming in at the other.
 import model/motion { Limits, Pointing, Stops, is_clear_of_stops, position_of }
 import model/units { Azimuth, Turns, full_turn }
 
-internal const most_wraps = 3
+internal const most_paths = 3
 
 // Returns copies of the track that differ only in their turns. A mount with no stops needs just
 // one.
@@ -17,7 +18,7 @@ internal fn paths(stops: Stops?, take track: List<Pointing>) -> List<List<Pointi
   travel = stops else return [track]
   count = path_count(travel)
   crossed = crossings(track)
-  found = List.filled_by(count, wrap => path(travel, track, crossed, wrap))
+  found = List.filled_by(count, number => path(travel, track, crossed, number))
   prove every look, here in track {
     every turns in -2..3 {
       if is_between(travel, here.azimuth + 360_000 * turns) {
@@ -31,22 +32,22 @@ internal fn paths(stops: Stops?, take track: List<Pointing>) -> List<List<Pointi
   found
 }
 
-fn path(stops: Stops, track: [Pointing], crossed: [Int], wrap: Size) -> List<Pointing> {
-  proved require are_crossings(track, crossed), wrap < most_wraps
+fn path(stops: Stops, track: [Pointing], crossed: [Int], number: Size) -> List<Pointing> {
+  proved require are_crossings(track, crossed), number < most_paths
   claim never panics
   claim is_copy(track, result) and is_smooth(stops, result)
   claim every look, each in result {
-    each.turns == fold(stops, track[look].azimuth, wrap + crossed[look])
+    each.turns == fold(stops, track[look].azimuth, number + crossed[look])
   }
 
   List.filled_by(track.size, look => Pointing {
     ..track[look],
-    turns: fold(stops, track[look].azimuth, wrap + crossed[look]),
+    turns: fold(stops, track[look].azimuth, number + crossed[look]),
   })
 }
 
 fn path_count(stops: Stops) -> Int {
-  claim 1 <= result <= most_wraps
+  claim 1 <= result <= most_paths
 
   (stops.high - stops.low) / full_turn + 1
 }
@@ -124,7 +125,7 @@ spec fn have_every_position(stops: Stops, track: [Pointing], found: [List<Pointi
 }
 
 internal spec fn are_paths(stops: Stops?, track: [Pointing], found: [List<Pointing>]) -> Bool {
-  1 <= found.size <= most_wraps
+  1 <= found.size <= most_paths
     and (every each in found { is_copy(track, each) })
     and if stops is some(travel) {
       have_every_position(travel, track, found) and every each in found { is_smooth(travel, each) }
