@@ -46,7 +46,7 @@ test "the warning says how far an antenna strays from a real orbit" (seed: u32) 
   start = rng.below(spacing)
   looks = List.filled_by(800_000 / spacing, i => orbit.look(start + i * spacing))
   pointings = mounts.track(here, station, looks)
-  var roster = Roster([limits], 0)
+  var roster = Roster([limits], margin: 0, min_segment: 0)
   pass = roster.add_pass(looks.map(look => look.time), [pointings])
 
   var farthest = 0.0

@@ -20,7 +20,7 @@ pub data View { limits: Limits, paths: List<MountPath> }
 
 // A pass as all the stations see it. A station is named by its place in `views`, and a path by its
 // place in the station's `paths`.
-pub data PassViews { times: List<Time>, views: List<View>, min_segment: Milliseconds = 0 }
+pub data PassViews { times: List<Time>, views: List<View>, min_segment: Milliseconds }
   where times.size >= 2
     and (every i in 1..times.size { times[i - 1] < times[i] })
     and every view in views {

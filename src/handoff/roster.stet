@@ -13,11 +13,7 @@ pub type Roster { margin: Milliseconds, min_segment: Milliseconds, diaries: List
 
 pub data PassSchedule { seen: PassViews, intervals: List<Interval> }
 
-pub fn Roster.new(
-  stations: [Limits],
-  margin: Milliseconds,
-  min_segment: Milliseconds = 0,
-) -> Roster {
+pub fn Roster.new(stations: [Limits], margin: Milliseconds, min_segment: Milliseconds) -> Roster {
   claim result.margin == margin and result.min_segment == min_segment
   claim result.diaries.size == stations.size
   claim every station, diary in result.diaries {

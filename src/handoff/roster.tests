@@ -6,7 +6,7 @@ import ./sketches { limits, sketch }
 
 // Schedules the passes in order, and gives each one's segments as (station, start, end) in seconds.
 fn booked(margin: Milliseconds, passes: [List<Str>]) -> List<List<(Int, Int, Int)>> {
-  var roster = Roster(passes[0].map(_ => limits), margin)
+  var roster = Roster(passes[0].map(_ => limits), margin, min_segment: 0)
   var found = List<List<(Int, Int, Int)>>()
   for lines in passes {
     pass = sketch(lines)

@@ -29,7 +29,7 @@ pub fn with_busy_path(pass: PassViews, path: Size) -> PassViews {
 }
 
 fn pass_of(views: [View]) -> PassViews {
-  PassViews { times: views[0].paths[0].pointings.map(each => each.time), views }
+  PassViews { times: views[0].paths[0].pointings.map(each => each.time), views, min_segment: 0 }
 }
 
 fn view_of(mount: Limits, line: Str, per_digit: Int) -> View {

@@ -7,7 +7,7 @@ import ./units { Milliseconds, Time }
 pub data Plan {
   origin: Location,  // The shared frame is the level horizon here.
   margin: Milliseconds,
-  min_segment: Milliseconds = 0,
+  min_segment: Milliseconds,
   stations: List<Station>,
   passes: List<Pass>,
 }

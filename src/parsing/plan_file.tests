@@ -35,6 +35,7 @@ test "reads each part of a plan" {
   expect parse(sample) == Plan {
     origin: Location { latitude: 48, longitude: 11 },
     margin: 2500,
+    min_segment: 0,
     stations: [hill],
     passes: [Pass { name: "one", looks }],
   }
