@@ -28,18 +28,19 @@ internal fn choose_segments(
   }
 
   // A retry never loses time.
-  claim every route in find_routes(pass, margin, windows).0 {
-    segments.covered_time(pass, result) >= route.covered
+  claim every route in find_routes(pass, margin, windows) {
+    segments.covered_time(pass, result) >= route.score.covered
   }
 
-  (routes, releases) = find_routes(pass, margin, windows)
+  routes = find_routes(pass, margin, windows)
   best = find_best(routes) else return []
-  var chain = trace_back(pass, margin, routes, proof_only(releases), best)
-  var covered = routes[best].covered
+  var chain = trace_back(pass, margin, routes, best)
+  var covered = routes[best].score.covered
   for itinerary in retries(pass, margin, windows, covered) {
     invariant segments.is_chain(pass, margin, chain) and segments.has_time_for_slews(pass, chain)
-    invariant covered == segments.covered_time(pass, chain) and covered >= routes[best].covered
-    invariant covered > routes[best].covered or chain.size == routes[best].segment_count
+    invariant covered == segments.covered_time(pass, chain)
+      and covered >= routes[best].score.covered
+    invariant covered > routes[best].score.covered or chain.size == routes[best].score.segment_count
 
     (other, other_covered) = fly(pass, margin, itinerary)
     if other_covered > covered {

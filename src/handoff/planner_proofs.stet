@@ -1,50 +1,86 @@
 // What the planner's loops keep true of its routes. Only its proofs use this.
 part of planner
 
-spec fn are_sound(
-  pass: PassViews,
-  margin: Milliseconds,
-  routes: [Route],
-  releases: [Releases],
-) -> Bool {
-  releases.size == routes.size
-    and are_linked(pass, margin, routes)
-    and are_releases(pass, routes, releases)
-    and are_tallied(pass, routes)
-    and every each in releases { are_spots(pass, each) }
+// Each route either starts the pass, or extends another in the list.
+spec fn are_sound(pass: PassViews, margin: Milliseconds, routes: [Route]) -> Bool {
+  every route in routes {
+    is_well_formed(pass, route)
+      and if route.previous is some(previous) {
+        previous < routes.size and is_extension(pass, margin, routes[previous], route)
+      } else {
+        is_first(pass, route)
+      }
+  }
 }
 
-// The routes would still be sound with this one added.
+// This much holds of a route by itself, whatever came before it.
+spec fn is_well_formed(pass: PassViews, route: Route) -> Bool {
+  is_usable(pass, route.segment)
+    and are_spots(pass, route.releases)
+    and is_bounded(pass, route.segment, route.score)
+}
+
+// The route is one segment, with no overlap, and has used no other station.
+spec fn is_first(pass: PassViews, route: Route) -> Bool {
+  route.segment.acquire == route.segment.first
+    and route.score.segment_count == 1
+    and route.score.covered == segments.duration(pass, route.segment)
+    and every station, release in route.releases {
+      if station == route.segment.station {
+        release == route.segment.end()
+      } else {
+        release is none
+      }
+    }
+}
+
+// The route is `earlier` and one more segment. It lets go of its own station at its end, and of the
+// one before when its own takes over.
+spec fn is_extension(pass: PassViews, margin: Milliseconds, earlier: Route, route: Route) -> Bool {
+  can_go_on(pass, margin, earlier, route.segment)
+    and is_tallied(pass, earlier, route.segment, route.score)
+    and route.releases.size == earlier.releases.size
+    and every station, release in route.releases {
+      if station == route.segment.station {
+        release == route.segment.end()
+      } else if station == earlier.segment.station {
+        release == Spot {
+          path: earlier.segment.path,
+          look: min(earlier.segment.last, route.segment.first),
+        }
+      } else {
+        release == earlier.releases[station]
+      }
+    }
+}
+
+spec fn can_go_on(pass: PassViews, margin: Milliseconds, route: Route, next: Segment) -> Bool {
+  is_usable(pass, next)
+    and may_come_after(pass, margin, route.segment, next)
+    and is_ready(pass, route.releases, next)
+}
+
 spec fn is_offer(
   pass: PassViews,
   margin: Milliseconds,
   routes: [Route],
-  releases: [Releases],
   window_count: Int,
-  offer: Route,
+  offer: Offer,
 ) -> Bool {
-  offer.window < window_count
-    and offer.previous is some(previous)
-    and previous < routes.size
-    and previous < releases.size
-    and is_usable(pass, offer.segment)
-    and may_come_after(pass, margin, routes[previous].segment, offer.segment)
-    and is_ready(pass, releases[previous], offer.segment)
-    and is_tallied(pass, routes, offer)
+  offer.window_at < window_count
+    and offer.previous < routes.size
+    and can_go_on(pass, margin, routes[offer.previous], offer.segment)
 }
 
 spec fn are_offers(
   pass: PassViews,
   margin: Milliseconds,
   routes: [Route],
-  releases: [Releases],
   window_count: Int,
-  offers: [List<Route>],
+  offers: [List<Offer>],
 ) -> Bool {
   offers.size == pass.times.size and every due in offers {
-    every offer in due {
-      is_offer(pass, margin, routes, releases, window_count, offer)
-    }
+    every offer in due { is_offer(pass, margin, routes, window_count, offer) }
   }
 }
 
@@ -54,67 +90,12 @@ spec fn are_positions(lists: [List<Size>], size: Int) -> Bool {
   }
 }
 
-spec fn are_linked(pass: PassViews, margin: Milliseconds, routes: [Route]) -> Bool {
-  every route in routes {
-    is_usable(pass, route.segment)
-      and if route.previous is some(previous) {
-        previous < routes.size
-          and may_come_after(pass, margin, routes[previous].segment, route.segment)
-      } else {
-        route.segment.acquire == route.segment.first
-      }
-  }
-}
-
 // The segment's station has time to slew to it from where it was released, if it has been used.
 spec fn is_ready(pass: PassViews, releases: [Spot?], segment: Segment) -> Bool {
   segment.station < releases.size
     and if releases[segment.station] is some(released) {
       can_reach(pass, segment.station, released, segment.start())
     }
-}
-
-// The first routes have their releases, and every route has time to slew from those of the route
-// that it extends.
-spec fn are_releases(pass: PassViews, routes: [Route], releases: [Releases]) -> Bool {
-  releases.size <= routes.size
-    and (every at in 0..releases.size {
-      are_releases_of(pass, routes, releases, routes[at], releases[at])
-    })
-    and every route in routes {
-      if route.previous is some(previous) {
-        previous < releases.size and is_ready(pass, releases[previous], route.segment)
-      }
-    }
-}
-
-// A route lets go of its own station at its end, and of the one before when its own takes over.
-spec fn are_releases_of(
-  pass: PassViews,
-  routes: [Route],
-  earlier: [Releases],
-  route: Route,
-  releases: [Spot?],
-) -> Bool {
-  releases.size == pass.views.size and every station in 0..releases.size {
-    if station == route.segment.station {
-      releases[station] == route.segment.end()
-    } else if route.previous is some(previous) {
-      previous < routes.size
-        and previous < earlier.size
-        and station < earlier[previous].size
-        and if station == routes[previous].segment.station {
-          releases[station] == Spot {
-            path: routes[previous].segment.path,
-            look: min(routes[previous].segment.last, route.segment.first),
-          }
-        } else {
-          releases[station] == earlier[previous][station]
-        }
-    } else {
-      releases[station] is none
-    }
-  }
 }
 
 // A station that's ready for one segment is also ready for any that it can go on to from there.
@@ -130,33 +111,24 @@ proof fn stays_ready(pass: PassViews, releases: [Spot?], segment: Segment, later
   }
 }
 
-// A route's totals are those of the route that it extends, plus what its own segment adds.
-// They're bounded by the pass, so they can't overflow.
-spec fn is_tallied(pass: PassViews, routes: [Route], route: Route) -> Bool {
-  0 <= segments.duration(pass, route.segment) <= route.covered
-    and route.covered <= pass_views.time_between(pass, 0, route.segment.last)
-    and 1 <= route.segment_count <= route.segment.first + 1
-    and if route.previous is some(previous) {
-      previous < routes.size
-        and route.segment_count == routes[previous].segment_count + 1
-        and route.covered
-          == routes[previous].covered + pass_views.time_between(
-            pass,
-            max(route.segment.first, routes[previous].segment.last),
-            route.segment.last,
-          )
-    } else {
-      route.segment_count == 1 and route.covered == segments.duration(pass, route.segment)
-    }
+// The score is the route's, plus what the next segment adds.
+spec fn is_tallied(pass: PassViews, route: Route, next: Segment, score: Score) -> Bool {
+  gained = pass_views.time_between(pass, max(next.first, route.segment.last), next.last)
+  score.covered == route.score.covered + gained
+    and score.segment_count == route.score.segment_count + 1
 }
 
-spec fn are_tallied(pass: PassViews, routes: [Route]) -> Bool {
-  every route in routes { is_tallied(pass, routes, route) }
+// The totals of a route that ends with this segment are bounded by the pass, so they can't
+// overflow.
+spec fn is_bounded(pass: PassViews, segment: Segment, score: Score) -> Bool {
+  0 <= segments.duration(pass, segment) <= score.covered
+    and score.covered <= pass_views.time_between(pass, 0, segment.last)
+    and 1 <= score.segment_count <= segment.first + 1
 }
 
 spec fn beat_their_windows(pass: PassViews, routes: [Route], windows: [Window]) -> Bool {
   routes.size >= windows.size and every at, window in windows {
-    beats_window(pass, routes[at].covered, routes[at].segment_count, window)
+    beats_window(pass, routes[at].score.covered, routes[at].score.segment_count, window)
   }
 }
 

@@ -33,9 +33,9 @@ fn retries(
     if kept.size == windows.size { continue }
     if time_within(pass, kept) <= covered { break }
 
-    (routes, _) = find_routes(strict, margin, kept)
+    routes = find_routes(strict, margin, kept)
     best = find_best(routes) else break
-    found.push(itinerary_of(strict, margin, kept, routes, best))
+    found.push(itinerary_of(strict, margin, routes, best))
   }
 
   found
@@ -63,25 +63,22 @@ fn time_within(pass: PassViews, windows: [Window]) -> Int {
   total
 }
 
-fn itinerary_of(
-  pass: PassViews,
-  margin: Milliseconds,
-  windows: [Window],
-  routes: [Route],
-  end: Size,
-) -> Itinerary {
-  proved require are_linked(pass, margin, routes) and end < routes.size
-  proved require every route in routes { route.window < windows.size }
+fn itinerary_of(pass: PassViews, margin: Milliseconds, routes: [Route], end: Size) -> Itinerary {
+  proved require are_sound(pass, margin, routes) and end < routes.size
   claim never panics
-  claim result.size > 0 and every window in result { windows.has(window) }
+  claim result.size > 0 and every window in result {
+    any route in routes { route.window == window }
+  }
 
-  var found: Itinerary = [windows[routes[end].window]], at = end
+  var found: Itinerary = [routes[end].window], at = end
   while routes[at].previous is some(previous) {
     decreases routes[at].segment.first
     invariant at < routes.size and found.size > 0
-    invariant every window in found { windows.has(window) }
+    invariant every window in found {
+      any route in routes { route.window == window }
+    }
 
-    found.push(windows[routes[previous].window])
+    found.push(routes[previous].window)
     at = previous
   }
 
@@ -97,17 +94,15 @@ fn fly(pass: PassViews, margin: Milliseconds, itinerary: [Window]) -> (List<Segm
   claim segments.is_chain(pass, margin, result.0) and segments.has_time_for_slews(pass, result.0)
   claim result.1 == segments.covered_time(pass, result.0)
 
-  var routes: List<Route> = [first_route(pass, itinerary, 0)]
-  var releases: List<Releases> = [releases_after(pass, [], [], routes[0])]
-  for window in 1..itinerary.size {
-    invariant routes.size > 0 and are_sound(pass, margin, routes, releases)
+  var routes: List<Route> = [first_route(pass, itinerary[0])]
+  for window in itinerary[1..] {
+    invariant routes.size > 0 and are_sound(pass, margin, routes)
 
-    next = extend(pass, margin, itinerary, routes, releases, routes.size - 1, window) else continue
-    released = releases_after(pass, routes, releases, next)
-    routes.push(next)
-    releases.push(released)
+    latest = routes.size - 1
+    next = entry(pass, margin, routes[latest], window) else continue
+    routes.push(extend(pass, margin, routes, latest, window, next))
   }
 
   end = routes.size - 1
-  (trace_back(pass, margin, routes, proof_only(releases), end), routes[end].covered)
+  (trace_back(pass, margin, routes, end), routes[end].score.covered)
 }

@@ -2,120 +2,87 @@
 // route by a segment, so routes are kept in a list, and name each other by their places in it.
 part of planner
 
-// A route's final segment, which runs to the end of its window, and totals for the whole route.
 type Route {
-  segment: Segment,
-  window: Size,
-  previous: Size?,  // the route that this one extends
-  covered: Int,     // in milliseconds
-  segment_count: Size,
+  window: Window,    // the last that it goes through
+  segment: Segment,  // its last, which runs to the end of that window
+  previous: Size?,   // the route that it extends
+  score: Score,
+  releases: Releases,
 }
 
-fn Route.rank(self) -> (Int, Int) { (@covered, -@segment_count) }
+// Totals for a whole route. `covered` is in milliseconds.
+type Score { covered: Int, segment_count: Size }
+
+// The higher is the better: more time covered, and then fewer segments.
+fn Score.rank(self) -> (Int, Int) { (@covered, -@segment_count) }
 
 // For each station, where a route last let go of it.
 type Releases = List<Spot?>
 
-fn first_route(pass: PassViews, windows: [Window], at: Size) -> Route {
-  proved require at < windows.size
-  proved require every w in windows { is_open(pass, w) }
+// Returns the route that's just this window.
+fn first_route(pass: PassViews, window: Window) -> Route {
+  proved require is_open(pass, window)
   claim never panics
-  claim result.previous is none and result.segment.acquire == result.segment.first
-  claim result.window == at
-  claim is_usable(pass, result.segment)
-  claim is_tallied(pass, [], result)
-  claim beats_window(pass, result.covered, result.segment_count, windows[at])
+  claim result.previous is none and result.window == window
+  claim is_first(pass, result) and is_well_formed(pass, result)
+  claim beats_window(pass, result.score.covered, result.score.segment_count, window)
 
-  Window { station, path, first, last } = windows[at]
+  Window { station, path, first, last } = window
   proof times_rise(pass, 0, first)
   proof times_rise(pass, first, last)
-  Route {
-    segment: Segment { station, path, acquire: first, first, last },
-    window: at,
-    previous: none,
-    covered: pass.times[last] - pass.times[first],
-    segment_count: 1,
-  }
+  segment = Segment { station, path, acquire: first, first, last }
+  var releases: Releases = List.filled(pass.views.size, none)
+  releases[station] = segment.end()
+  score = Score { covered: pass.times[last] - pass.times[first], segment_count: 1 }
+  Route { window, segment, previous: none, score, releases }
 }
 
-// Returns the route that goes on from the one at `at` into the window, if it can get there.
+// Returns the route that goes on from the one at `at` with `next`, which is its entry into
+// `window`.
 fn extend(
   pass: PassViews,
   margin: Milliseconds,
-  windows: [Window],
   routes: [Route],
-  releases: [Releases],
   at: Size,
-  window: Size,
-) -> Route? {
-  proved require window < windows.size and is_open(pass, windows[window])
-  proved require are_sound(pass, margin, routes, releases) and at < routes.size
+  window: Window,
+  next: Segment,
+) -> Route {
+  proved require at < routes.size and is_well_formed(pass, routes[at])
+  proved require can_go_on(pass, margin, routes[at], next)
   claim never panics
-  claim if result is some(offer) {
-    is_offer(pass, margin, routes, releases, windows.size, offer)
-  }
+  claim result.previous == at and result.window == window
+  claim is_extension(pass, margin, routes[at], result) and is_well_formed(pass, result)
 
   route = routes[at]
-  next = try entry(pass, margin, route.segment, releases[at], windows[window])
+  outgoing = route.segment
+  var releases = copy route.releases
+  releases[outgoing.station] = Spot { path: outgoing.path, look: min(outgoing.last, next.first) }
+  releases[next.station] = next.end()
+  Route { window, segment: next, previous: at, score: score_with(pass, route, next), releases }
+}
+
+// Returns the score that the route would have if it went on with `next`.
+fn score_with(pass: PassViews, route: Route, next: Segment) -> Score {
+  proved require is_well_formed(pass, route) and is_flyable(pass, next)
+  proved require route.segment.first < next.first
+  claim never panics
+  claim is_tallied(pass, route, next, result) and is_bounded(pass, next, result)
+
   proof times_rise(pass, route.segment.first, next.first)
   proof times_rise(pass, next.first, next.last)
   proof times_rise(pass, min(next.first, route.segment.last), next.first)
-  Route {
-    segment: next,
-    window,
-    previous: at,
-    covered: route.covered
-      + pass.times[next.last]
-      - pass.times[max(next.first, route.segment.last)],
-    segment_count: route.segment_count + 1,
-  }
+  gained = pass.times[next.last] - pass.times[max(next.first, route.segment.last)]
+  Score { covered: route.score.covered + gained, segment_count: route.score.segment_count + 1 }
 }
 
-// `earlier` has the releases of each route that this one may extend.
-fn releases_after(pass: PassViews, routes: [Route], earlier: [Releases], route: Route) -> Releases {
-  proved require every each in earlier { are_spots(pass, each) }
-  proved require is_flyable(pass, route.segment)
-  proved require if route.previous is some(previous) {
-    previous < earlier.size <= routes.size and is_flyable(pass, routes[previous].segment)
-  }
-
+// Returns the earliest way to go on from the route into the window.
+fn entry(pass: PassViews, margin: Milliseconds, route: Route, window: Window) -> Segment? {
+  proved require is_well_formed(pass, route) and is_open(pass, window)
   claim never panics
-  claim are_spots(pass, result)
-  claim are_releases_of(pass, routes, earlier, route, result)
+  claim if result is some(next) { can_go_on(pass, margin, route, next) }
 
-  var releases: Releases = List.filled(pass.views.size, none)
-  if route.previous is some(previous) {
-    outgoing = routes[previous].segment
-    releases = earlier[previous]
-    releases[outgoing.station] = Spot {
-      path: outgoing.path,
-      look: min(outgoing.last, route.segment.first),
-    }
-  }
-
-  releases[route.segment.station] = route.segment.end()
-  releases
-}
-
-// Returns the earliest way to go on from a route's final segment into the window.
-fn entry(
-  pass: PassViews,
-  margin: Milliseconds,
-  from: Segment,
-  releases: Releases,
-  window: Window,
-) -> Segment? {
-  proved require is_usable(pass, from) and are_spots(pass, releases)
-  proved require is_open(pass, window)
-  claim never panics
-  claim if result is some(next) {
-    is_usable(pass, next)
-      and may_come_after(pass, margin, from, next)
-      and is_ready(pass, releases, next)
-  }
-
-  ready = try first_ready_look(pass, window, releases[window.station])
-  segments.continuation(pass, margin, from, window, ready)
+  ready = try first_ready_look(pass, window, route.releases[window.station])
+  segments.continuation(pass, margin, route.segment, window, ready)
 }
 
 // Returns the first look of the window that the mount has time to slew to from its release.
@@ -156,20 +123,12 @@ fn first_ready_look(pass: PassViews, window: Window, release: Spot?) -> Size? {
 }
 
 // Lists a route's segments, with each one cut short where the next takes over.
-fn trace_back(
-  pass: PassViews,
-  margin: Milliseconds,
-  routes: [Route],
-  releases: ProofOnly<List<Releases>>,
-  end: Size,
-) -> List<Segment> {
-  proved require are_linked(pass, margin, routes) and end < routes.size
-  proved require releases.size == routes.size and are_releases(pass, routes, releases)
-  proved require are_tallied(pass, routes)
+fn trace_back(pass: PassViews, margin: Milliseconds, routes: [Route], end: Size) -> List<Segment> {
+  proved require are_sound(pass, margin, routes) and end < routes.size
   claim segments.is_chain(pass, margin, result)
   claim segments.has_time_for_slews(pass, result)
-  claim segments.covered_time(pass, result) == routes[end].covered
-  claim result.size == routes[end].segment_count
+  claim segments.covered_time(pass, result) == routes[end].score.covered
+  claim result.size == routes[end].score.segment_count
 
   var chain: List<Segment> = [routes[end].segment], at = end
   while routes[at].previous is some(previous) {
@@ -187,30 +146,30 @@ fn trace_back(
     }
 
     invariant every segment in chain {
-      segment.station == routes[at].segment.station or is_ready(pass, releases[at], segment)
+      segment.station == routes[at].segment.station or is_ready(pass, routes[at].releases, segment)
     }
 
-    invariant chain.size + routes[at].segment_count == routes[end].segment_count + 1
+    invariant chain.size + routes[at].score.segment_count == routes[end].score.segment_count + 1
     invariant segments.covered_time(pass, chain)
-        + routes[at].covered
+        + routes[at].score.covered
         - segments.duration(pass, routes[at].segment)
-      == routes[end].covered
+      == routes[end].score.covered
 
     outgoing = routes[previous].segment
     cut = Segment { ..outgoing, last: min(outgoing.last, routes[at].segment.first) }
     spec current = chain[chain.size - 1]
-    prove is_ready(pass, releases[previous], current)
+    prove is_ready(pass, routes[previous].releases, current)
     prove every i in 0..chain.size - 1 {
-      if chain[i].station == current.station { is_ready(pass, releases[previous], chain[i]) }
+      if chain[i].station == current.station { is_ready(pass, routes[previous].releases, chain[i]) }
     } by {
-      stays_ready(pass, releases[previous], current, chain[i])
+      stays_ready(pass, routes[previous].releases, current, chain[i])
     }
 
     prove every segment in chain { leaves_time_to_slew(pass, cut, segment) }
     prove segments.duration(pass, cut)
         + segments.duration(pass, routes[at].segment)
         - segments.duration(pass, outgoing)
-      == routes[at].covered - routes[previous].covered
+      == routes[at].score.covered - routes[previous].score.covered
     prove segments.covered_time(pass, chain + [cut])
       == segments.covered_time(pass, chain) + segments.duration(pass, cut)
     chain.push(cut)

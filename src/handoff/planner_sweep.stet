@@ -9,68 +9,65 @@ const nearby_windows = 4
 
 fn routes_per_window(window_count: Size) -> Int { (512 / max(window_count, 1)).clamp(1, 32) }
 
-fn find_best(routes: [Route]) -> Size? {
-  routes.find_min_by(route => (-route.covered, route.segment_count))
+// A way to extend a route, which waits until the sweep gets to its segment. Most offers are turned
+// down, so they leave out what a route needs to be extended in its turn.
+type Offer {
+  previous: Size,   // the route that it extends
+  window_at: Size,  // its window's place among those that are being swept
+  segment: Segment,
+  score: Score,
 }
 
-// Returns the routes that were worth extending, and their releases. The first ones are the windows
-// by themselves.
-fn find_routes(
-  pass: PassViews,
-  margin: Milliseconds,
-  windows: [Window],
-) -> (List<Route>, List<Releases>) {
+fn find_best(routes: [Route]) -> Size? { routes.find_max_by(route => route.score.rank()) }
+
+// Returns the routes that were worth extending. The first ones are the windows by themselves.
+fn find_routes(pass: PassViews, margin: Milliseconds, windows: [Window]) -> List<Route> {
   proved require every w in windows { is_open(pass, w) }
   claim never panics
-  claim are_sound(pass, margin, result.0, result.1)
-  claim beat_their_windows(pass, result.0, windows)
-  claim every route in result.0 { route.window < windows.size }
+  claim are_sound(pass, margin, result)
+  claim beat_their_windows(pass, result, windows)
+  claim every route in result { windows.has(route.window) }
 
   by_path = windows_by_path(pass, windows)
-  var routes = List.filled_by(windows.size, at => first_route(pass, windows, at))
-  var releases = routes.map(route => releases_after(pass, [], [], route))
+  var routes = windows.map(window => first_route(pass, window))
 
-  // For each look, the routes whose final segment would start there.
-  var offers = List.filled(pass.times.size, List<Route>())
+  // For each look, the offers whose segment would start there.
+  var offers = List.filled(pass.times.size, List<Offer>())
   for at in 0..routes.size {
-    invariant are_offers(pass, margin, routes, releases, windows.size, offers)
+    invariant are_offers(pass, margin, routes, windows.size, offers)
 
-    add_offers(edit offers, pass, margin, windows, by_path, routes, releases, at)
+    add_offers(edit offers, pass, margin, windows, by_path, routes, at)
   }
 
   // For each window, the best routes into it.
   var rivals: List<List<Size>> = List.filled_by(windows.size, at => [at])
   room = routes_per_window(windows.size)
   for look in 0..pass.times.size {
-    invariant are_sound(pass, margin, routes, releases)
+    invariant are_sound(pass, margin, routes)
     invariant beat_their_windows(pass, routes, windows)
-    invariant are_offers(pass, margin, routes, releases, windows.size, offers)
+    invariant are_offers(pass, margin, routes, windows.size, offers)
     invariant rivals.size == windows.size and are_positions(rivals, routes.size)
-    invariant every route in routes { route.window < windows.size }
+    invariant every route in routes { windows.has(route.window) }
 
     var due = replace(edit offers[look], [])
-    due.sort_with((a, b) => a.rank() > b.rank())
+    due.sort_with((a, b) => a.score.rank() > b.score.rank())
     for offer in due {
-      invariant are_sound(pass, margin, routes, releases)
+      invariant are_sound(pass, margin, routes)
       invariant beat_their_windows(pass, routes, windows)
-      invariant are_offers(pass, margin, routes, releases, windows.size, offers)
-      invariant every each in due { is_offer(pass, margin, routes, releases, windows.size, each) }
+      invariant are_offers(pass, margin, routes, windows.size, offers)
+      invariant every each in due { is_offer(pass, margin, routes, windows.size, each) }
       invariant rivals.size == windows.size and are_positions(rivals, routes.size)
-      invariant every route in routes { route.window < windows.size }
+      invariant every route in routes { windows.has(route.window) }
 
-      released = releases_after(pass, routes, releases, offer)
-      if not make_room(edit rivals[offer.window], room, pass, routes, releases, offer, released) {
-        continue
-      }
-
-      rivals[offer.window].push(routes.size)
-      routes.push(offer)
-      releases.push(released)
-      add_offers(edit offers, pass, margin, windows, by_path, routes, releases, routes.size - 1)
+      route = extend(pass, margin, routes, offer.previous, windows[offer.window_at], offer.segment)
+      if not make_room(edit rivals[offer.window_at], room, pass, routes, route) { continue }
+      rivals[offer.window_at].push(routes.size)
+      routes.push(route)
+      add_offers(edit offers, pass, margin, windows, by_path, routes, routes.size - 1)
     }
   }
 
-  (routes, releases)
+  routes
 }
 
 // Groups the windows by station, and then by path. No two of a group overlap.
@@ -92,82 +89,80 @@ fn windows_by_path(pass: PassViews, windows: [Window]) -> List<List<Size>> {
 
 // Offers to extend the route at `at` into each window that it can reach.
 fn add_offers(
-  edit offers: List<List<Route>>,
+  edit offers: List<List<Offer>>,
   pass: PassViews,
   margin: Milliseconds,
   windows: [Window],
   by_path: [List<Size>],
   routes: [Route],
-  releases: [Releases],
   at: Size,
 ) {
   proved require every w in windows { is_open(pass, w) }
   proved require are_positions(by_path, windows.size)
-  proved require are_sound(pass, margin, routes, releases) and at < routes.size
-  proved require are_offers(pass, margin, routes, releases, windows.size, offers)
+  proved require at < routes.size and is_well_formed(pass, routes[at])
+  proved require are_offers(pass, margin, routes, windows.size, offers)
   claim never panics
-  claim are_offers(pass, margin, routes, releases, windows.size, offers)
+  claim are_offers(pass, margin, routes, windows.size, offers)
 
-  from = routes[at].segment
+  route = routes[at]
   for candidates in by_path {
-    invariant are_offers(pass, margin, routes, releases, windows.size, offers)
+    invariant are_offers(pass, margin, routes, windows.size, offers)
 
-    for window in shortlist(pass, margin, from, releases[at], windows, candidates) {
-      invariant are_offers(pass, margin, routes, releases, windows.size, offers)
+    for window_at in shortlist(pass, margin, route, windows, candidates) {
+      invariant are_offers(pass, margin, routes, windows.size, offers)
 
-      offer = extend(pass, margin, windows, routes, releases, at, window) else continue
-      offers[offer.segment.first].push(offer)
+      segment = entry(pass, margin, route, windows[window_at]) else continue
+      score = score_with(pass, route, segment)
+      offers[segment.first].push(Offer { previous: at, window_at, segment, score })
     }
   }
 }
 
-// Returns those of one group's windows that are worth trying after `from`. They include ones
+// Returns those of one group's windows that are worth trying after the route. They include ones
 // that end before it does, since a handoff gives the outgoing mount a head start on its slew.
 fn shortlist(
   pass: PassViews,
   margin: Milliseconds,
-  from: Segment,
-  releases: Releases,
+  route: Route,
   windows: [Window],
   candidates: [Size],
 ) -> List<Size> {
-  proved require is_usable(pass, from) and are_spots(pass, releases)
+  proved require is_well_formed(pass, route)
   proved require every at in candidates { at < windows.size }
   proved require every w in windows { is_open(pass, w) }
   claim never panics
   claim every at in result { at < windows.size }
 
-  beyond = candidates.partition_point(at => windows[at].last <= from.last)
+  beyond = candidates.partition_point(at => windows[at].last <= route.segment.last)
   end = min(beyond + nearby_windows, candidates.size)
   var found = copy candidates[max(beyond - nearby_windows, 0)..end]
 
   // Add the first of the rest that's within reach. Time brings them closer, so bisection lands on
   // that one, or on one much like it.
   far = candidates[end..]
-  too_soon = far.partition_point(at => entry(pass, margin, from, releases, windows[at]) is none)
+  too_soon = far.partition_point(at => entry(pass, margin, route, windows[at]) is none)
   if far.get(too_soon) is some(at) { found.push(at) }
   found
 }
 
-// Returns whether the offer is worth keeping beside the other routes into its window. If they fill
-// the room, it has to displace the worst.
+// Returns whether a new route is worth keeping beside the others into its window. If they fill the
+// room, it has to displace the worst.
 fn make_room(
   edit rivals: List<Size>,
   room: Int,
   pass: PassViews,
   routes: [Route],
-  releases: [Releases],
-  offer: Route,
-  released: Releases,
+  newcomer: Route,
 ) -> Bool {
-  proved require releases.size == routes.size and every at in rivals { at < routes.size }
-  proved require are_spots(pass, released) and every each in releases { are_spots(pass, each) }
+  proved require every at in rivals { at < routes.size }
+  proved require are_spots(pass, newcomer.releases)
+  proved require every route in routes { are_spots(pass, route.releases) }
   claim never panics
   claim every at in rivals { at < routes.size }
 
-  if rivals.any(at => outdoes(pass, routes[at], releases[at], offer, released)) { return false }
-  if rivals.size >= room and rivals.find_min_by(at => routes[at].rank()) is some(worst) {
-    if offer.rank() <= routes[rivals[worst]].rank() { return false }
+  if rivals.any(at => outdoes(pass, routes[at], newcomer)) { return false }
+  if rivals.size >= room and rivals.find_min_by(at => routes[at].score.rank()) is some(worst) {
+    if newcomer.score.rank() <= routes[rivals[worst]].score.rank() { return false }
     _ = rivals.swap_remove(worst)
   }
 
@@ -176,20 +171,15 @@ fn make_room(
 
 // Of two routes into one window, whether the one that starts there no later is as good so far, and
 // can go on in any way that the other can.
-fn outdoes(
-  pass: PassViews,
-  route: Route,
-  releases: Releases,
-  other: Route,
-  other_releases: Releases,
-) -> Bool {
-  proved require are_spots(pass, releases) and are_spots(pass, other_releases)
+fn outdoes(pass: PassViews, route: Route, other: Route) -> Bool {
+  proved require are_spots(pass, route.releases) and are_spots(pass, other.releases)
   claim never panics
 
-  if route.rank() < other.rank() or route.segment.acquire > other.segment.acquire { return false }
+  if route.score.rank() < other.score.rank() { return false }
+  if route.segment.acquire > other.segment.acquire { return false }
   for station, view in pass.views {
-    released = releases[station] else continue
-    other_released = other_releases[station] else return false
+    released = route.releases[station] else continue
+    other_released = other.releases[station] else return false
     if not view.limits.can_turn(view.pointing(released), view.pointing(other_released)) {
       return false
     }
