@@ -60,6 +60,14 @@ spec fn can_go_on(pass: PassViews, margin: Milliseconds, route: Route, next: Seg
     and is_ready(pass, route.releases, next)
 }
 
+// The places start at `end`, and the route at each one extends the route at the next.
+spec fn leads_back(routes: [Route], end: Int, places: [Size]) -> Bool {
+  places.size > 0
+    and places[0] == end
+    and (every at in places { at < routes.size })
+    and every i in 1..places.size { routes[places[i - 1]].previous == places[i] }
+}
+
 spec fn is_offer(
   pass: PassViews,
   margin: Milliseconds,

@@ -35,7 +35,7 @@ fn retries(
 
     routes = find_routes(strict, margin, kept)
     best = find_best(routes) else break
-    found.push(itinerary_of(strict, margin, routes, best))
+    found.push(lineage(strict, margin, routes, best).reversed().map(at => routes[at].window))
   }
 
   found
@@ -61,28 +61,6 @@ fn time_within(pass: PassViews, windows: [Window]) -> Int {
   }
 
   total
-}
-
-fn itinerary_of(pass: PassViews, margin: Milliseconds, routes: [Route], end: Size) -> Itinerary {
-  proved require are_sound(pass, margin, routes) and end < routes.size
-  claim never panics
-  claim result.size > 0 and every window in result {
-    any route in routes { route.window == window }
-  }
-
-  var found: Itinerary = [routes[end].window], at = end
-  while routes[at].previous is some(previous) {
-    decreases routes[at].segment.first
-    invariant at < routes.size and found.size > 0
-    invariant every window in found {
-      any route in routes { route.window == window }
-    }
-
-    found.push(routes[previous].window)
-    at = previous
-  }
-
-  found.reversed()
 }
 
 // Returns the segments and the time that they cover. They go by the pass's own `min_segment`, so no

@@ -122,6 +122,24 @@ fn first_ready_look(pass: PassViews, window: Window, release: Spot?) -> Size? {
   ready
 }
 
+// Returns the place of the route at `end`, then of the one that it extends, and so on to the first.
+fn lineage(pass: PassViews, margin: Milliseconds, routes: [Route], end: Size) -> List<Size> {
+  proved require are_sound(pass, margin, routes) and end < routes.size
+  claim never panics
+  claim leads_back(routes, end, result) and routes[result[result.size - 1]].previous is none
+
+  var found: List<Size> = [end], at = end
+  while routes[at].previous is some(previous) {
+    decreases routes[at].segment.first
+    invariant leads_back(routes, end, found) and at == found[found.size - 1]
+
+    found.push(previous)
+    at = previous
+  }
+
+  found
+}
+
 // Lists a route's segments, with each one cut short where the next takes over.
 fn trace_back(pass: PassViews, margin: Milliseconds, routes: [Route], end: Size) -> List<Segment> {
   proved require are_sound(pass, margin, routes) and end < routes.size
@@ -130,10 +148,10 @@ fn trace_back(pass: PassViews, margin: Milliseconds, routes: [Route], end: Size)
   claim segments.covered_time(pass, result) == routes[end].score.covered
   claim result.size == routes[end].score.segment_count
 
+  places = lineage(pass, margin, routes, end)
   var chain: List<Segment> = [routes[end].segment], at = end
-  while routes[at].previous is some(previous) {
-    decreases routes[at].segment.first
-    invariant at < routes.size and chain.size > 0
+  for done, previous in places[1..] {
+    invariant at == places[done] and chain.size > 0
     invariant chain[chain.size - 1]
       == Segment { ..routes[at].segment, last: chain[chain.size - 1].last }
     invariant every segment in chain { is_usable(pass, segment) }
