@@ -1,8 +1,9 @@
 // Chooses which station carries each part of a pass.
 //
-// It sweeps through the pass, extending routes from window to window. The route that has covered
-// the most may leave a mount pointing the wrong way for later, so each window keeps every route
-// into it that no other outdoes.
+// A sweep through the pass finds the best route from window to window (planner_sweep). To stay
+// quick on a pass that's chopped into many windows, it tries only some of them, and can miss the
+// best. So such a pass is swept again without its shortest windows (planner_retries), and whichever
+// sweep covers the most is kept. planner_routes has the routes that both work with.
 part planner_routes, planner_sweep, planner_retries, planner_proofs
 
 import model/units { Milliseconds }
@@ -10,6 +11,9 @@ import ./pass_views { PassViews, Spot, can_reach, is_spot, times_rise }
 import ./segments { Segment, is_flyable, is_usable, leaves_time_to_slew, may_come_after }
 import ./windows { Window, is_open }
 import ./wraps { most_paths }
+
+// Segments in order of time, and the milliseconds that they cover.
+type Choice { chain: List<Segment>, covered: Int }
 
 // Returns the segments in order of time. `windows` are in the order that they end.
 internal fn choose_segments(
@@ -32,24 +36,7 @@ internal fn choose_segments(
     segments.covered_time(pass, result) >= route.score.covered
   }
 
-  routes = find_routes(pass, margin, windows)
-  best = find_best(routes) else return []
-  var chain = trace_back(pass, margin, routes, best)
-  var covered = routes[best].score.covered
-  for itinerary in retries(pass, margin, windows, covered) {
-    invariant segments.is_chain(pass, margin, chain) and segments.has_time_for_slews(pass, chain)
-    invariant covered == segments.covered_time(pass, chain)
-      and covered >= routes[best].score.covered
-    invariant covered > routes[best].score.covered or chain.size == routes[best].score.segment_count
-
-    (other, other_covered) = fly(pass, margin, itinerary)
-    if other_covered > covered {
-      chain = other
-      covered = other_covered
-    }
-  }
-
-  chain
+  retry(pass, margin, windows, sweep(pass, margin, windows)).chain
 }
 
 // So many segments cover more time than the window alone would, or else as much in one segment.

@@ -1,6 +1,13 @@
 // What the planner's loops keep true of its routes. Only its proofs use this.
 part of planner
 
+// The segments can be flown one after another, and the total is theirs.
+spec fn is_valid(pass: PassViews, margin: Milliseconds, choice: Choice) -> Bool {
+  segments.is_chain(pass, margin, choice.chain)
+    and segments.has_time_for_slews(pass, choice.chain)
+    and choice.covered == segments.covered_time(pass, choice.chain)
+}
+
 // Each route either starts the pass, or extends another in the list.
 spec fn are_sound(pass: PassViews, margin: Milliseconds, routes: [Route]) -> Bool {
   every route in routes {
@@ -145,8 +152,4 @@ spec fn are_spots(pass: PassViews, releases: [Spot?]) -> Bool {
   releases.size == pass.views.size and every station, release in releases {
     if release is some(spot) { is_spot(pass, station, spot) }
   }
-}
-
-spec fn is_itinerary(pass: PassViews, itinerary: [Window]) -> Bool {
-  itinerary.size > 0 and every window in itinerary { is_open(pass, window) }
 }

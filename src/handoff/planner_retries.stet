@@ -6,39 +6,53 @@ part of planner
 // line wins nothing. There's a fixed number, which keeps the work in proportion to the pass.
 const stricter_min_segments: List<Milliseconds> = [200, 500, 1000, 2000, 5000, 10_000, 30_000]
 
-// The windows that a route goes through, in order.
-type Itinerary = List<Window>
-
-// Returns the best route of each retry that has a chance of covering more than `covered`.
-fn retries(
+// Returns the first retry that covers the most, or `first_try` if none covers more than that.
+fn retry(
   pass: PassViews,
   margin: Milliseconds,
   windows: [Window],
-  covered: Int,
-) -> List<Itinerary> {
-  proved require every w in windows { is_open(pass, w) }
+  take first_try: Choice,
+) -> Choice {
+  proved require (every w in windows { is_open(pass, w) }) and is_valid(pass, margin, first_try)
   claim never panics
-  claim every itinerary in result { is_itinerary(pass, itinerary) }
+  claim is_valid(pass, margin, result)
+  claim result == old first_try or result.covered > (old first_try).covered
 
-  var found = List<Itinerary>()
-  if windows_by_path(pass, windows).all(group => group.size <= nearby_windows) { return found }
+  // With so few windows on each path, every shortlist had all of them, so none was crowded out.
+  if windows_by_path(pass, windows).all(group => group.size <= nearby_windows) { return first_try }
 
-  var strict = copy pass
+  var best = first_try, strict = copy pass
   for min_segment in stricter_min_segments {
     invariant strict.times == pass.times and strict.views == pass.views
-    invariant every itinerary in found { is_itinerary(pass, itinerary) }
+    invariant is_valid(pass, margin, best)
+    invariant best == old first_try or best.covered > (old first_try).covered
 
     strict.min_segment = min_segment
     kept = windows.filter(window => strict.is_long_enough(window.first, window.last))
     if kept.size == windows.size { continue }
-    if time_within(pass, kept) <= covered { break }
 
-    routes = find_routes(strict, margin, kept)
-    best = find_best(routes) else break
-    found.push(lineage(strict, margin, routes, best).reversed().map(at => routes[at].window))
+    // These windows can't cover more, and each later retry would have no more of them.
+    if time_within(pass, kept) <= best.covered { break }
+
+    itinerary = best_itinerary(strict, margin, kept) else break
+    choice = fly(pass, margin, itinerary)
+    if choice.covered > best.covered { best = choice }
   }
 
-  found
+  best
+}
+
+// Sweeps the pass, and returns the windows that its best route goes through, in order.
+fn best_itinerary(pass: PassViews, margin: Milliseconds, windows: [Window]) -> List<Window>? {
+  proved require every w in windows { is_open(pass, w) }
+  claim never panics
+  claim if result is some(itinerary) {
+    itinerary.size > 0 and every window in itinerary { windows.has(window) }
+  }
+
+  routes = find_routes(pass, margin, windows)
+  best = try find_best(routes)
+  lineage(pass, margin, routes, best).reversed().map(at => routes[at].window)
 }
 
 // Returns the time that's in any of the windows, which are in the order that they end.
@@ -63,24 +77,24 @@ fn time_within(pass: PassViews, windows: [Window]) -> Int {
   total
 }
 
-// Returns the segments and the time that they cover. They go by the pass's own `min_segment`, so no
-// handoff waits for a retry's, and each window is entered no later than the retry found it could
-// be.
-fn fly(pass: PassViews, margin: Milliseconds, itinerary: [Window]) -> (List<Segment>, Int) {
-  proved require is_itinerary(pass, itinerary)
+// Goes through a retry's windows by the pass's own `min_segment`, so that no handoff waits for the
+// retry's.
+fn fly(pass: PassViews, margin: Milliseconds, itinerary: [Window]) -> Choice {
+  proved require itinerary.size > 0 and every w in itinerary { is_open(pass, w) }
   claim never panics
-  claim segments.is_chain(pass, margin, result.0) and segments.has_time_for_slews(pass, result.0)
-  claim result.1 == segments.covered_time(pass, result.0)
+  claim is_valid(pass, margin, result)
 
   var routes: List<Route> = [first_route(pass, itinerary[0])]
   for window in itinerary[1..] {
     invariant routes.size > 0 and are_sound(pass, margin, routes)
 
+    // The pass's `min_segment` is the shorter, so each window should be entered no later than the
+    // retry found it could be. That isn't proved. Skipping a window is safe, since what's left is
+    // still a route, and it's only chosen if it covers the most.
     latest = routes.size - 1
     next = entry(pass, margin, routes[latest], window) else continue
     routes.push(extend(pass, margin, routes, latest, window, next))
   }
 
-  end = routes.size - 1
-  (trace_back(pass, margin, routes, end), routes[end].score.covered)
+  trace_back(pass, margin, routes, routes.size - 1)
 }

@@ -141,12 +141,11 @@ fn lineage(pass: PassViews, margin: Milliseconds, routes: [Route], end: Size) ->
 }
 
 // Lists a route's segments, with each one cut short where the next takes over.
-fn trace_back(pass: PassViews, margin: Milliseconds, routes: [Route], end: Size) -> List<Segment> {
+fn trace_back(pass: PassViews, margin: Milliseconds, routes: [Route], end: Size) -> Choice {
   proved require are_sound(pass, margin, routes) and end < routes.size
-  claim segments.is_chain(pass, margin, result)
-  claim segments.has_time_for_slews(pass, result)
-  claim segments.covered_time(pass, result) == routes[end].score.covered
-  claim result.size == routes[end].score.segment_count
+  claim is_valid(pass, margin, result)
+  claim result.covered == routes[end].score.covered
+  claim result.chain.size == routes[end].score.segment_count
 
   places = lineage(pass, margin, routes, end)
   var chain: List<Segment> = [routes[end].segment], at = end
@@ -194,5 +193,5 @@ fn trace_back(pass: PassViews, margin: Milliseconds, routes: [Route], end: Size)
     at = previous
   }
 
-  chain.reversed()
+  Choice { chain: chain.reversed(), covered: routes[end].score.covered }
 }

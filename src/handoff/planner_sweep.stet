@@ -18,6 +18,19 @@ type Offer {
   score: Score,
 }
 
+// Returns the segments of the best route that it finds.
+fn sweep(pass: PassViews, margin: Milliseconds, windows: [Window]) -> Choice {
+  proved require every w in windows { is_open(pass, w) }
+  claim never panics
+  claim is_valid(pass, margin, result)
+  claim every w in windows { beats_window(pass, result.covered, result.chain.size, w) }
+  claim every route in find_routes(pass, margin, windows) { result.covered >= route.score.covered }
+
+  routes = find_routes(pass, margin, windows)
+  best = find_best(routes) else return Choice { chain: [], covered: 0 }
+  trace_back(pass, margin, routes, best)
+}
+
 fn find_best(routes: [Route]) -> Size? { routes.find_max_by(route => route.score.rank()) }
 
 // Returns the routes that were worth extending. The first ones are the windows by themselves.
