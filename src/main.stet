@@ -6,9 +6,9 @@ import geometry/mounts
 import handoff/roster { Roster }
 import model/plan { Pass, Plan }
 import parsing/plan_file
+import ./closer_looks
 import ./ranges { Outlier }
 import ./report
-import ./sampling
 
 // Shares satellite passes among tracking antennas, within the limits of each mount. A plan is a
 // file of stations and passes, or - for standard input.
@@ -74,10 +74,8 @@ fn print_schedule(plan: Plan) {
     tracks = plan.stations.map(station => mounts.track(plan.origin, station, pass.looks))
     schedule = roster.add_pass(pass.looks.map(look => look.time), tracks)
     print(separator + report.schedule(pass.name, plan.stations, schedule))
-    if sampling.worst_detour(schedule) is some(detour) {
-      io.print_error("keyhole: {report.detour_warning(pass.name, plan.stations, detour)}")
-    } else if sampling.has_two_distant_looks(pass.looks, schedule) {
-      io.print_error("keyhole: {report.two_looks_warning(pass.name)}")
+    if closer_looks.warning(pass.looks, schedule) is some(warning) {
+      io.print_error("keyhole: {report.closer_looks_warning(pass.name, plan.stations, warning)}")
     }
 
     separator = "\n"

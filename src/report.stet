@@ -9,8 +9,8 @@ import handoff/timeline { Interval }
 import model/motion { Pointing }
 import model/plan { Station }
 import model/units { Time }
+import ./closer_looks
 import ./ranges { Outlier }
-import ./sampling { Detour }
 
 // Gives a line to each segment, handoff and uncovered interval.
 pub fn schedule(pass_name: Str, stations: [Station], pass: PassSchedule) -> Text {
@@ -85,13 +85,20 @@ pub fn ranges_warning(pass_name: Str, stations: [Station], outlier: Outlier) -> 
   "warning: pass {pass_name} needs ranges: {place}"
 }
 
-pub fn detour_warning(pass_name: Str, stations: [Station], detour: Detour) -> Text {
-  miss = "{stations[detour.station].name} may point {detour.degrees.to_fixed(1)} degrees off"
-  "warning: pass {pass_name} needs closer looks: after {timestamp(detour.start)}, {miss}"
-}
+pub fn closer_looks_warning(
+  pass_name: Str,
+  stations: [Station],
+  warning: closer_looks.Warning,
+) -> Text {
+  why: Text = match warning {
+    :detour(detour) => {
+      miss = "{stations[detour.station].name} may point {detour.degrees.to_fixed(1)} degrees off"
+      "after {timestamp(detour.start)}, {miss}"
+    }
+    :only_two_looks => "it has only two"
+  }
 
-pub fn two_looks_warning(pass_name: Str) -> Text {
-  "warning: pass {pass_name} needs closer looks: it has only two"
+  "warning: pass {pass_name} needs closer looks: {why}"
 }
 
 // Lists a station's pointings. Each rate is for the step that ends on its row.

@@ -1,4 +1,5 @@
-// Turns looks in the shared frame into the azimuth and elevation of a station's mount.
+// Turns looks in the shared frame into the azimuth and elevation of a station's mount, and
+// measures how far a station is from the origin.
 //
 // In each local frame, x is toward azimuth 0, y is toward azimuth 90, and z is down.
 pub module
@@ -49,47 +50,7 @@ pub fn track(origin: Location, station: Station, looks: [Look]) -> List<Pointing
 // Returns the length of the straight line between two places, to the nearest meter.
 pub fn distance_m(from: Location, to: Location) -> Int {
   meters = (position_km(to) - position_km(from)).length() * 1000
-
-  // The positions are off by nanometers, which mustn't keep half a meter from rounding up.
-  meters.round_to(6).round().to_int()
-    else panic("a plan's heights are far smaller than the largest Int")
-}
-
-// Returns the angle between two directions in the shared frame, to the nearest millidegree.
-pub fn millidegrees_apart(a: Look, b: Look) -> Int {
-  angle = space.angle_between(direction(a.azimuth, a.elevation), direction(b.azimuth, b.elevation))
-
-  // As with a distance, float error mustn't keep a half from rounding up.
-  (angle.to_degrees() * 1000).round_to(6).round().to_int() else panic("a plan's angles are finite")
-}
-
-// Returns the degrees between a mount that turns evenly on each axis and a satellite that goes
-// straight across the sky, halfway through the time between two pointings. `neighbor` is the one
-// just before or after them, and shows how the satellite's pace is changing.
-pub fn midway_error(from: Pointing, to: Pointing, neighbor: Pointing? = none) -> F64 {
-  azimuth = F64(from.azimuth) + F64(motion.azimuth_step(from.azimuth, to.azimuth)) / 2
-  elevation = F64(from.elevation + to.elevation) / 2
-  mount = direction(azimuth / 1000, elevation / 1000)
-
-  // A steady satellite sweeps out equal areas in equal times, so the two ranges are in inverse
-  // proportion to these sweeps. With no sweep to go by, they're taken to be the same.
-  var midpoint = boresight(from) + boresight(to)
-  if neighbor is some(other) and sweep(from, other) + sweep(to, other) > 0 {
-    midpoint = boresight(from) * sweep(to, other) + boresight(to) * sweep(from, other)
-  }
-
-  // Between opposite directions, the satellite could have gone any way around.
-  satellite = midpoint.normalize() else return 180
-  space.angle_between(mount, satellite).to_degrees()
-}
-
-// Returns the sine of the angle between two pointings, over the time between them.
-fn sweep(a: Pointing, b: Pointing) -> F64 {
-  boresight(a).cross(boresight(b)).length() / F64((a.time - b.time).abs())
-}
-
-fn boresight(pointing: Pointing) -> Vec3<F64> {
-  direction(F64(pointing.azimuth) / 1000, F64(pointing.elevation) / 1000)
+  units.round_half_up(meters) else panic("a plan's heights are far smaller than the largest Int")
 }
 
 // The earth's frame has x through latitude 0 and longitude 0, and z through the north pole.
@@ -119,7 +80,8 @@ fn mount_to_horizon(angles: Orientation) -> Quat<F64> {
   )
 }
 
-fn direction(azimuth: F64, elevation: F64) -> Vec3<F64> {
+// Returns the unit vector for these angles, which are in degrees.
+pub fn direction(azimuth: F64, elevation: F64) -> Vec3<F64> {
   around = space.direction_from_degrees(azimuth)
   up = space.direction_from_degrees(elevation)
   vec3(around.x * up.x, around.y * up.x, -up.y)

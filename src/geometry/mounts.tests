@@ -137,40 +137,3 @@ test "any mount that never leaves its axis holds the azimuth of a slightly lower
     expect motion.azimuth_step(lower, pointing.azimuth).abs() <= 1
   }
 }
-
-test "the angle between two looks goes across north and the zenith, and a half rounds up" {
-  expect millidegrees_apart(look(355, 0), look(6, 0)) == 11_000
-  expect millidegrees_apart(look(10, 85), look(190, 86)) == 9000
-  expect millidegrees_apart(look(10, 30), look(10, 30)) == 0
-  expect millidegrees_apart(look(10, 30), look(190, -30)) == 180_000
-  for low in 0..80 {
-    expect millidegrees_apart(look(123, F64(low)), look(123, F64(low) + 10.0005)) == 10_001
-  }
-}
-
-fn error_between(from: Look, to: Look) -> F64 {
-  pointings = track(here, station(here, level), [from, to])
-  midway_error(pointings[0], pointings[1])
-}
-
-test "a mount strays when it swings around its axis, and not along a great circle" {
-  expect error_between(look(180, 70), look(0, 70)).is_near(20, 1e-9)
-  expect error_between(look(180, 0), look(0, 0)) == 180
-  expect error_between(look(350, 0), look(40, 0)) < 1e-9
-  expect error_between(look(20, 10), look(20, 80)) < 1e-9
-}
-
-test "a neighboring look shows that the satellite's pace is changing" {
-  // It flies level at a height of 1, from over the station to 2 north of it, and then to 4. So it's
-  // at 45 degrees halfway through the first step, when the mount is at (90 + atan(1 / 2)) / 2.
-  looks =
-    [0, 2, 4].map(north => Look { ..look(0, 1.0.atan2(F64(north)).to_degrees()), time: north })
-  pointings = track(here, station(here, level), looks)
-  expect midway_error(pointings[0], pointings[1], pointings[2]).is_near(13.283, 0.002)
-}
-
-test "a satellite that stands still isn't missed" {
-  still = look(each(0.0, 123.456), 30)
-  pointings = track(here, station(here, level), [0, 1, 2].map(time => Look { ..still, time }))
-  expect midway_error(pointings[0], pointings[1], pointings[2]) < 1e-6
-}

@@ -23,3 +23,7 @@ pub type Rate = Int where it >= 0
 pub type Time = Int where time.min_millis <= it <= time.max_millis
 
 pub type Milliseconds = Int where it >= 0
+
+// Returns the nearest whole number to a measure that isn't negative, or none if no Int is near it.
+// A half rounds up, even if float error has left it a hair short.
+pub fn round_half_up(measure: F64) -> Int? { measure.round_to(6).round().to_int() }

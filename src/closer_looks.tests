@@ -7,6 +7,50 @@ import model/plan { Location, Look, Orientation, Station }
 const here = Location { latitude: 48, longitude: 11 }
 const limits = Limits { azimuth_rate: 1500, elevation_rate: 3000, mask: 5000 }
 
+fn look(azimuth: F64, elevation: F64) -> Look { Look { time: 0, azimuth, elevation } }
+
+fn level_track(looks: [Look]) -> List<Pointing> {
+  orientation = Orientation { yaw: 0, pitch: 0, roll: 0 }
+  mounts.track(here, Station { name: "a", location: here, orientation, limits }, looks)
+}
+
+test "the angle between two looks goes across north and the zenith, and a half rounds up" {
+  expect millidegrees_apart(look(355, 0), look(6, 0)) == 11_000
+  expect millidegrees_apart(look(10, 85), look(190, 86)) == 9000
+  expect millidegrees_apart(look(10, 30), look(10, 30)) == 0
+  expect millidegrees_apart(look(10, 30), look(190, -30)) == 180_000
+  for low in 0..80 {
+    expect millidegrees_apart(look(123, F64(low)), look(123, F64(low) + 10.0005)) == 10_001
+  }
+}
+
+fn error_between(from: Look, to: Look) -> F64 {
+  pointings = level_track([from, to])
+  midway_error(pointings[0], pointings[1])
+}
+
+test "a mount strays when it swings around its axis, and not along a great circle" {
+  expect error_between(look(180, 70), look(0, 70)).is_near(20, 1e-9)
+  expect error_between(look(180, 0), look(0, 0)) == 180
+  expect error_between(look(350, 0), look(40, 0)) < 1e-9
+  expect error_between(look(20, 10), look(20, 80)) < 1e-9
+}
+
+test "a neighboring look shows that the satellite's pace is changing" {
+  // It flies level at a height of 1, from over the station to 2 north of it, and then to 4. So it's
+  // at 45 degrees halfway through the first step, when the mount is at (90 + atan(1 / 2)) / 2.
+  looks =
+    [0, 2, 4].map(north => Look { ..look(0, 1.0.atan2(F64(north)).to_degrees()), time: north })
+  pointings = level_track(looks)
+  expect midway_error(pointings[0], pointings[1], pointings[2]).is_near(13.283, 0.002)
+}
+
+test "a satellite that stands still isn't missed" {
+  still = look(each(0.0, 123.456), 30)
+  pointings = level_track([0, 1, 2].map(time => Look { ..still, time }))
+  expect midway_error(pointings[0], pointings[1], pointings[2]) < 1e-6
+}
+
 // A circle around a round earth. It's nearest at 400 s, and `aside` radians from the zenith then.
 type Orbit { radius_km: F64, aside: F64 }
 
@@ -47,7 +91,7 @@ test "the warning says how far an antenna strays from a real orbit" (seed: u32) 
   looks = List.filled_by(800_000 / spacing, i => orbit.look(start + i * spacing))
   pointings = mounts.track(here, station, looks)
   var roster = Roster([limits], margin: 0, min_segment: 0)
-  pass = roster.add_pass(looks.map(look => look.time), [pointings])
+  pass = roster.add_pass(looks.map(each => each.time), [pointings])
 
   var farthest = 0.0
   for segment in pass.intervals.filter_map(interval => interval.segment) {
