@@ -35,17 +35,35 @@ pub fn track(origin: Location, station: Station, looks: [Look]) -> List<Pointing
     }
   })
 
-  // The mount starts at the first azimuth that it will need. If it never leaves its axis, that's
-  // the one for a first look that's slightly lower.
-  start = pointings.first_where(each => not is_at_pole(each))?.azimuth else {
-    first = looks.first() else return pointings
-    lower = earth_to_horizon.rotate(shared_to_earth.rotate(downward(first)))
-    azimuth_of(horizon_to_mount.rotate(lower))
-  }
+  hold_azimuth_on_axis(edit pointings, looks, shared => {
+    horizon_to_mount.rotate(earth_to_horizon.rotate(shared_to_earth.rotate(shared)))
+  })
 
-  hold_azimuth_at_poles(edit pointings, start)
   pointings
 }
+
+// Along the mount's own axis, any azimuth will do, and the computed one is only rounding noise. So
+// the mount keeps the azimuth that it had, and starts at the first one that it will need.
+// `to_mount` turns a direction from the shared frame into the mount's.
+fn hold_azimuth_on_axis(
+  edit pointings: List<Pointing>,
+  looks: [Look],
+  to_mount: fn(Vec3<F64>) -> Vec3<F64>,
+) {
+  first = looks.first() else return
+  var held = pointings.first_where(each => not is_on_axis(each))?.azimuth else {
+    // It never leaves its axis, so it goes by the way that the first look would move if it were
+    // lowered. One that's straight down can only be raised.
+    is_lowest = millidegrees(first.elevation.to_radians()) == -quarter_turn
+    azimuth_of(to_mount(direction(first.azimuth, if is_lowest { 0 } else { first.elevation - 90 })))
+  }
+
+  for edit pointing in pointings {
+    if is_on_axis(pointing) { pointing.azimuth = held } else { held = pointing.azimuth }
+  }
+}
+
+fn is_on_axis(pointing: Pointing) -> Bool { pointing.elevation.abs() == quarter_turn }
 
 // Returns the length of the straight line between two places, to the nearest meter.
 pub fn distance_m(from: Location, to: Location) -> Int {
@@ -87,12 +105,6 @@ pub fn direction(azimuth: F64, elevation: F64) -> Vec3<F64> {
   vec3(around.x * up.x, around.y * up.x, -up.y)
 }
 
-// Returns the way that a look moves as it's lowered. One that's straight down can only be raised.
-fn downward(look: Look) -> Vec3<F64> {
-  is_lowest = millidegrees(look.elevation.to_radians()) == -quarter_turn
-  direction(look.azimuth, if is_lowest { 0 } else { look.elevation - 90 })
-}
-
 fn azimuth_of(toward: Vec3<F64>) -> Azimuth {
   millidegrees(toward.y.atan2(toward.x)).floor_mod(full_turn)
 }
@@ -105,14 +117,3 @@ fn millidegrees(radians: F64) -> Int {
   (radians.to_degrees() * 1000).round().to_int(-half_turn, half_turn)
     else panic("a finite direction has angles within half a turn")
 }
-
-// Along the mount's own axis, any azimuth will do, and the computed one is only rounding noise. So
-// the mount keeps the azimuth that it had.
-fn hold_azimuth_at_poles(edit pointings: List<Pointing>, start: Azimuth) {
-  var held = start
-  for edit pointing in pointings {
-    if is_at_pole(pointing) { pointing.azimuth = held } else { held = pointing.azimuth }
-  }
-}
-
-fn is_at_pole(pointing: Pointing) -> Bool { pointing.elevation.abs() == quarter_turn }
