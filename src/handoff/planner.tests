@@ -3,13 +3,7 @@ import ./search
 import ./sketches { sketch, sketch_with_stops }
 
 // Draws the plan with a character for each step: the station's letter, or a dash if it's uncovered.
-fn drawn(margin: Milliseconds, stations: [Str]) -> Text { drawing_of(sketch(stations), margin) }
-
-fn drawn_with_stops(margin: Milliseconds, stations: [(Int, Int, Str)]) -> Text {
-  drawing_of(sketch_with_stops(stations), margin)
-}
-
-fn drawing_of(pass: PassViews, margin: Milliseconds) -> Text {
+fn drawn(pass: PassViews, margin: Milliseconds) -> Text {
   var steps = List.filled(pass.times.size - 1, u8('-'))
   for segment in choose_segments(pass, margin, windows.find(pass)) {
     for step in segment.first..segment.last { steps[step] = u8('a' + segment.station) }
@@ -19,117 +13,124 @@ fn drawing_of(pass: PassViews, margin: Milliseconds) -> Text {
 }
 
 test "a pass that one station can follow isn't split" {
-  expect drawn(1000, ["0000999", "0123456"]) == "bbbbbb"
+  expect drawn(sketch(["0000999", "0123456"]), margin: 1000) == "bbbbbb"
 }
 
-test "the station that's listed first wins a tie" { expect drawn(0, ["000", "000"]) == "aa" }
+test "the station that's listed first wins a tie" {
+  expect drawn(sketch(["000", "000"]), margin: 0) == "aa"
+}
 
-test "a pass that nobody can see is uncovered" { expect drawn(0, ["...", "..."]) == "--" }
+test "a pass that nobody can see is uncovered" {
+  expect drawn(sketch(["...", "..."]), margin: 0) == "--"
+}
 
 test "another station bridges a keyhole, and hands the pass back" {
-  expect drawn(1000, ["00002222222", "..00000000."]) == "aaabbbaaaa"
+  expect drawn(sketch(["00002222222", "..00000000."]), margin: 1000) == "aaabbbaaaa"
 }
 
 test "a mount resumes only when it has had time to slew" {
-  expect drawn(0, ["0000000555555555"]) == "aaaaaa-----aaaa"
+  expect drawn(sketch(["0000000555555555"]), margin: 0) == "aaaaaa-----aaaa"
 }
 
 test "a mount waits on the far side of a keyhole if that covers more" {
-  expect drawn(0, ["000555555555"]) == "---aaaaaaaa"
+  expect drawn(sketch(["000555555555"]), margin: 0) == "---aaaaaaaa"
 }
 
 test "a mount takes a pass back only when it has had time to slew" {
-  expect drawn(1000, ["000555555555", ".000000000.."]) == "aabbbbbbaaa"
+  expect drawn(sketch(["000555555555", ".000000000.."]), margin: 1000) == "aabbbbbbaaa"
 }
 
 test "a window that the mount can't reach in time is skipped" {
-  expect drawn(0, ["00009990000"]) == "aaa----aaa"
+  expect drawn(sketch(["00009990000"]), margin: 0) == "aaa----aaa"
 }
 
 test "a window is skipped if it would take the mount away from a better one" {
-  expect drawn(0, ["444943889"]) == "aa----aa"
-  expect drawn(2000, ["334411000878558."]) == "aaa------aa----"
+  expect drawn(sketch(["444943889"]), margin: 0) == "aa----aa"
+  expect drawn(sketch(["334411000878558."]), margin: 2000) == "aaa------aa----"
 }
 
 test "of two stations that could start, the one that's needed later is kept free" {
-  expect drawn(0, ["22.347638", "999989000", "345655.34"]) == "cccccabb"
+  expect drawn(sketch(["22.347638", "999989000", "345655.34"]), margin: 0) == "cccccabb"
 }
 
 test "a station hands over early, to one that stops sooner, for a head start on its slew" {
-  expect drawn(1000, ["00000000666666666", ".0000000........."]) == "aabbbbb-aaaaaaaa"
+  expect drawn(sketch(["00000000666666666", ".0000000........."]), margin: 1000)
+    == "aabbbbb-aaaaaaaa"
 }
 
 test "a window is found behind many that are too soon" {
   // The second station has a window at every third look, and the margin rules out the first ten.
   lines: List<Text> = ["0".repeat(16) + ".".repeat(45), ".".repeat(16) + "00.".repeat(15)]
-  expect drawn(30_000, lines.map(line => line[..]))
+  expect drawn(sketch(lines.map(line => line[..])), margin: 30_000)
     == "a".repeat(15) + "-".repeat(31) + "b--".repeat(4) + "b-"
 }
 
 test "stations that can't overlap for the margin leave a break" {
-  expect drawn(2000, ["00000.....", "..00000000"]) == "aaaabbbbb"
-  expect drawn(2000, ["00000.....", "...0000000"]) == "aaaa--bbb"
+  expect drawn(sketch(["00000.....", "..00000000"]), margin: 2000) == "aaaabbbbb"
+  expect drawn(sketch(["00000.....", "...0000000"]), margin: 2000) == "aaaa--bbb"
 }
 
 test "a short window is passed over if using it would lose more" {
-  expect drawn(3000, ["00......", ".0000000"]) == "-bbbbbb"
+  expect drawn(sketch(["00......", ".0000000"]), margin: 3000) == "-bbbbbb"
 }
 
 test "uses as few handoffs as it can" {
-  expect drawn(1000, ["00000....", ".00000...", "..00000..", "...000000"]) == "aaaadddd"
+  expect drawn(sketch(["00000....", ".00000...", "..00000..", "...000000"]), margin: 1000)
+    == "aaaadddd"
 }
 
 test "a pass isn't split if it fits on any one wrap" {
-  expect drawn_with_stops(0, [(0, 8, "67012"), (-2, 8, "67012")]) == "bbbb"
+  expect drawn(sketch_with_stops([(0, 8, "67012"), (-2, 8, "67012")]), margin: 0) == "bbbb"
 }
 
 test "a station that meets a stop hands off" {
-  expect drawn_with_stops(1000, [(0, 8, "5670123"), (-1, 4, "5670123")]) == "aaabbb"
+  expect drawn(sketch_with_stops([(0, 8, "5670123"), (-1, 4, "5670123")]), margin: 1000) == "aaabbb"
 }
 
 test "a station that meets a stop unwinds, and takes the pass up again" {
   // It has to go back from 8 to 2.
-  expect drawn_with_stops(0, [(0, 8, "1234567012222222222")]) == "aaaaaaa------aaaaa"
+  expect drawn(sketch_with_stops([(0, 8, "1234567012222222222")]), margin: 0)
+    == "aaaaaaa------aaaaa"
 }
 
 test "a station waits on the far side of a stop if that covers more" {
-  expect drawn_with_stops(0, [(0, 8, "567012222222")]) == "---aaaaaaaa"
+  expect drawn(sketch_with_stops([(0, 8, "567012222222")]), margin: 0) == "---aaaaaaaa"
 }
 
 test "a station unwinds while another carries the pass" {
-  expect drawn_with_stops(1000, [(0, 8, "123456701222"), (0, 8, "..11111111..")]) == "aaabbbbbaaa"
-}
-
-fn drawn_with_min(min_segment: Milliseconds, margin: Milliseconds, stations: [Str]) -> Text {
-  drawing_of(PassViews { ..sketch(stations), min_segment }, margin)
+  expect drawn(sketch_with_stops([(0, 8, "123456701222"), (0, 8, "..11111111..")]), margin: 1000)
+    == "aaabbbbbaaa"
 }
 
 test "a stretch is used only if it's as long as min_segment" {
-  expect drawn_with_min(2000, 0, ["000.0000.00"]) == "aa--aaa---"
-  expect drawn_with_min(2001, 0, ["000.0000.00"]) == "----aaa---"
+  expect drawn(sketch(["000.0000.00"], min_segment: 2000), margin: 0) == "aa--aaa---"
+  expect drawn(sketch(["000.0000.00"], min_segment: 2001), margin: 0) == "----aaa---"
 }
 
 test "a whole pass is one segment, even if it's shorter than min_segment" {
   min_segment = each(3001, Int.max_value())
-  expect drawn_with_min(min_segment, 0, ["000.", "0000"]) == "bbb"
-  expect drawn_with_min(min_segment, 0, ["000.", ".000"]) == "---"
+  expect drawn(sketch(["000.", "0000"], min_segment), margin: 0) == "bbb"
+  expect drawn(sketch(["000.", ".000"], min_segment), margin: 0) == "---"
 }
 
 test "each handoff waits until the outgoing segment is long enough" {
   lines: List<Str> = ["00002222222", "..00000000."]
-  expect drawn_with_min(3000, 1000, lines) == "aaabbbaaaa"
-  expect drawn_with_min(3000, 1000, ["000011333333", ".0000000000."]) == "aaabbbbaaaa"
-  expect drawn_with_min(4000, 1000, ["0000113333333", ".0000000000.."]) == "aaaabbbbaaaa"
+  expect drawn(sketch(lines, min_segment: 3000), margin: 1000) == "aaabbbaaaa"
+  expect drawn(sketch(["000011333333", ".0000000000."], min_segment: 3000), margin: 1000)
+    == "aaabbbbaaaa"
+  expect drawn(sketch(["0000113333333", ".0000000000.."], min_segment: 4000), margin: 1000)
+    == "aaaabbbbaaaa"
 }
 
 test "a mount doesn't resume if its slew leaves too little of the stretch" {
-  expect drawn_with_min(4000, 0, ["0000000555555555"]) == "aaaaaa-----aaaa"
-  expect drawn_with_min(4001, 0, ["0000000555555555"]) == "-------aaaaaaaa"
+  expect drawn(sketch(["0000000555555555"], min_segment: 4000), margin: 0) == "aaaaaa-----aaaa"
+  expect drawn(sketch(["0000000555555555"], min_segment: 4001), margin: 0) == "-------aaaaaaaa"
 }
 
 test "stretches that are too short don't crowd out one that's long enough" {
   line = "000" + ".00".repeat(20) + ".000" + ".00".repeat(20)
-  expect drawn_with_min(2000, 0, [line]) == "aa" + "-".repeat(62) + "aa" + "-".repeat(60)
+  expect drawn(sketch([line], min_segment: 2000), margin: 0)
+    == "aa" + "-".repeat(62) + "aa" + "-".repeat(60)
 }
 
 // Whether each station is above its mask at each look. Nobody has to slew.
@@ -164,11 +165,12 @@ test "covers the whole pass exactly when an exhaustive search can" (outages: [[u
 
   margin = each(0..4)
   is_possible = [0, 1, 2].any(station => can_finish(sky, margin, station, 0, 0))
-  expect drawn(margin * 1000, lines(sky).map(line => line[..])).contains("-") == not is_possible
+  expect drawn(sketch(lines(sky).map(line => line[..])), margin: margin * 1000).contains("-")
+    == not is_possible
 }
 
 test "with no margin, a step is uncovered only if nobody can follow it" (sky: Sky) {
-  for step, symbol in drawn(0, lines(sky).map(line => line[..])).bytes {
+  for step, symbol in drawn(sketch(lines(sky).map(line => line[..])), margin: 0).bytes {
     expect (symbol != '-') == sky.any(row => row[step] and row[step + 1])
   }
 }
@@ -197,7 +199,8 @@ test "with slews, the whole pass is covered exactly when a search can cover it" 
     stations = texts.map(line => line[..])
     mounts = search.mounts(stations)
     margin = rng.below(3)
-    expect drawn(margin * 1000, stations).contains("-") == not search.can_cover(mounts, margin)
+    expect drawn(sketch(stations), margin: margin * 1000).contains("-")
+      == not search.can_cover(mounts, margin)
   }
 }
 
@@ -209,7 +212,7 @@ test "no schedule covers more, unless it drops a satellite that it could still f
     stations = texts.map(line => line[..])
     mounts = search.mounts(stations)
     margin = rng.below(3)
-    drawing = drawn(margin * 1000, stations)
+    drawing = drawn(sketch(stations), margin: margin * 1000)
     expect search.is_allowed(mounts, margin, drawing)
     expect drawing.size - drawing.count("-") == search.most_covered(mounts, margin, may_drop: false)
   }
@@ -242,7 +245,7 @@ test "with stops, the planner covers as much as a search of every wrap" (seed: u
     stations = texts.map(each => (each.0, each.1, each.2[..]))
     mounts = search.mounts_with_stops(stations)
     margin = rng.below(3)
-    drawing = drawn_with_stops(margin * 1000, stations)
+    drawing = drawn(sketch_with_stops(stations), margin: margin * 1000)
     expect search.is_allowed(mounts, margin, drawing)
     expect drawing.contains("-") == not search.can_cover(mounts, margin)
     expect drawing.size - drawing.count("-") == search.most_covered(mounts, margin, may_drop: false)
@@ -251,7 +254,7 @@ test "with stops, the planner covers as much as a search of every wrap" (seed: u
 
 // Looks are a second apart, so `min_segment` and the margin are in both seconds and steps.
 fn expect_match(pass: PassViews, mounts: [search.Mount], margin: Int, min_segment: Int) {
-  drawing = drawing_of(PassViews { ..pass, min_segment: min_segment * 1000 }, margin * 1000)
+  drawing = drawn(PassViews { ..pass, min_segment: min_segment * 1000 }, margin * 1000)
   expect search.is_allowed(mounts, margin, drawing, min_segment)
   expect drawing.contains("-") == not search.can_cover(mounts, margin, min_segment)
   expect drawing.size - drawing.count("-")
@@ -292,7 +295,7 @@ test "a handoff that short stretches hid still comes as early as it can" {
     "0".repeat(31) + "2".repeat(21),
     ".".repeat(lead) + "0".repeat(19 - lead) + ".99".repeat(4) + ".".repeat(21),
   ])
-  expect drawing_of(pass, 0)
+  expect drawn(pass, margin: 0)
     == "a".repeat(lead) + "b".repeat(18 - lead) + "-".repeat(13) + "a".repeat(20)
 }
 
@@ -318,9 +321,9 @@ test "min_segment only takes choices away, so it wins no time for a chopped pass
   var rng = random.new(seed)
   pass = random_chopped(edit rng, each(1, 2, 3, 4))
   margin = rng.below(5) * 1000
-  uncovered = drawing_of(pass, margin).count("-")
+  uncovered = drawn(pass, margin).count("-")
   for min_segment in [2000, 5000, 10_000, 30_000] {
-    expect uncovered <= drawing_of(PassViews { ..pass, min_segment }, margin).count("-")
+    expect uncovered <= drawn(PassViews { ..pass, min_segment }, margin).count("-")
   }
 }
 
@@ -335,7 +338,7 @@ test "with slews, the planner stays close to the most that a search can cover" {
     stations = texts.map(line => line[..])
     mounts = search.mounts(stations)
     margin = rng.below(3)
-    drawing = drawn(margin * 1000, stations)
+    drawing = drawn(sketch(stations), margin: margin * 1000)
     expect search.is_allowed(mounts, margin, drawing)
     covered += drawing.size - drawing.count("-")
     most += search.most_covered(mounts, margin, may_drop: true)
@@ -348,11 +351,12 @@ test "with slews, the planner stays close to the most that a search can cover" {
 test "the planner misses a schedule that drops the satellite early" {
   // The satellite first moves away from where the mount will have to go.
   early: List<Str> = ["2210555555"]
-  expect drawn(0, early) == "----aaaaa" and search.is_allowed(search.mounts(early), 0, "a---aaaaa")
+  expect drawn(sketch(early), margin: 0) == "----aaaaa"
+    and search.is_allowed(search.mounts(early), 0, "a---aaaaa")
 }
 
 test "the planner misses an early break that would leave the next segment long enough" {
   lines: List<Str> = ["000000...", ".....0000"]
-  expect drawn_with_min(3000, 1000, lines) == "aaaaa---"
+  expect drawn(sketch(lines, min_segment: 3000), margin: 1000) == "aaaaa---"
   expect search.is_allowed(search.mounts(lines), 1, "aaaa-bbb", min_segment: 3)
 }

@@ -25,7 +25,7 @@ test "a step is only called busy if every wrap that it fits on is" {
 }
 
 test "a stretch is measured beyond the interval that's asked about" {
-  pass = PassViews { ..sketch(["0000.000"]), min_segment: 3000 }
+  pass = sketch(["0000.000"], min_segment: 3000)
   step = each(0..3)
   expect between(pass, 0, step * 1000, step * 1000 + 1000) == [:changeover]
   expect between(pass, 0, 0, 7000) == [:changeover, :blocked(:mask), :too_short]
@@ -33,7 +33,7 @@ test "a stretch is measured beyond the interval that's asked about" {
 
 test "a step is only called too short if it's so on every wrap that's free" {
   // The lower wrap fits all three steps, and the upper one only the first.
-  pass = PassViews { ..sketch_with_stops([(0, 9, "0123")]), min_segment: 2000 }
+  pass = sketch_with_stops([(0, 9, "0123")], min_segment: 2000)
   expect between(pass, 0, 0, 3000) == [:changeover]
   expect between(with_busy_path(pass, 0), 0, 0, 3000) == [:too_short, :blocked(:busy)]
 }

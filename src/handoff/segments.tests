@@ -8,7 +8,7 @@ fn entry(
   margin: Milliseconds,
   min_segment: Milliseconds = 0,
 ) -> (Int, Int)? {
-  pass = PassViews { ..sketch(["000009999", "000000000"]), min_segment }
+  pass = sketch(["000009999", "000000000"], min_segment)
   previous = Segment { station: 0, path: 0, acquire: 1, first: 1, last: 4 }
   window = Window { station, path: 0, first: ready, last: 8 }
   next = try continuation(pass, margin, previous, window, ready)
