@@ -1,4 +1,5 @@
-import random
+// Small passes that are drawn by hand. planner_sweep.tests compares the planner with searches, and
+// planner_retries.tests has passes that are chopped.
 import ./search
 import ./sketches { sketch, sketch_with_stops }
 
@@ -133,221 +134,7 @@ test "stretches that are too short don't crowd out one that's long enough" {
     == "aa" + "-".repeat(62) + "aa" + "-".repeat(60)
 }
 
-// Whether each station is above its mask at each look. Nobody has to slew.
-type Sky = [[Bool; 10]; 3]
-
-fn lines(sky: Sky) -> List<Text> {
-  sky.map(row => row.map(is_up => if is_up { "0" } else { "." }).join(""))
-}
-
-// Tries every way to carry the pass on from `look` with no break. The station has been on the
-// satellite since `since`, and looks are a second apart.
-fn can_finish(sky: Sky, margin: Int, station: Int, since: Int, look: Int) -> Bool {
-  if look == 9 { return true }
-  if not (sky[station][look] and sky[station][look + 1]) { return false }
-  now = look + 1
-  for next in 0..3 {
-    if next == station {
-      if can_finish(sky, margin, station, since, now) { return true }
-    } else if now - margin >= since and sky[next][now - margin..now + 1].all(is_up => is_up) {
-      if can_finish(sky, margin, next, now - margin, now) { return true }
-    }
-  }
-
-  false
-}
-
-test "covers the whole pass exactly when an exhaustive search can" (outages: [[u8; 2]; 3]) {
-  var sky: Sky = [[true; 10]; 3]
-  for station, looks in outages {
-    for look in looks { sky[station][look % 10] = false }
-  }
-
-  margin = each(0..4)
-  is_possible = [0, 1, 2].any(station => can_finish(sky, margin, station, 0, 0))
-  expect drawn(sketch(lines(sky).map(line => line[..])), margin: margin * 1000).contains("-")
-    == not is_possible
-}
-
-test "with no margin, a step is uncovered only if nobody can follow it" (sky: Sky) {
-  for step, symbol in drawn(sketch(lines(sky).map(line => line[..])), margin: 0).bytes {
-    expect (symbol != '-') == sky.any(row => row[step] and row[step + 1])
-  }
-}
-
-// Each mount drifts, and about every fourth look it has to jump, so slews decide what's possible.
-fn random_lines(edit rng: random.Rng, station_count: Int, look_count: Int) -> List<Text> {
-  var found = List<Text>()
-  for _ in 0..station_count {
-    var line = "", digit = rng.below(10)
-    for _ in 0..look_count {
-      digit = if rng.below(4) == 0 { rng.below(10) } else { (digit + rng.below(3) - 1).clamp(0, 9) }
-      line.add(if rng.below(12) == 0 { "." } else { "{digit}" })
-    }
-
-    found.push(line)
-  }
-
-  found
-}
-
-test "with slews, the whole pass is covered exactly when a search can cover it" (seed: u32) {
-  station_count = each(2, 3, 4)
-  var rng = random.new(seed)
-  for _ in 0..20 {
-    texts = random_lines(edit rng, station_count, 6 + rng.below(10))
-    stations = texts.map(line => line[..])
-    mounts = search.mounts(stations)
-    margin = rng.below(3)
-    expect drawn(sketch(stations), margin: margin * 1000).contains("-")
-      == not search.can_cover(mounts, margin)
-  }
-}
-
-test "no schedule covers more, unless it drops a satellite that it could still follow" (seed: u32) {
-  station_count = each(1, 2, 3, 4)
-  var rng = random.new(seed)
-  for _ in 0..10 {
-    texts = random_lines(edit rng, station_count, 9)
-    stations = texts.map(line => line[..])
-    mounts = search.mounts(stations)
-    margin = rng.below(3)
-    drawing = drawn(sketch(stations), margin: margin * 1000)
-    expect search.is_allowed(mounts, margin, drawing)
-    expect drawing.size - drawing.count("-") == search.most_covered(mounts, margin, may_drop: false)
-  }
-}
-
-// Each mount mostly turns one way, so it soon meets a stop. Now and then it jumps or loses sight.
-fn random_circling(edit rng: random.Rng, look_count: Int) -> (Int, Int, Text) {
-  width = 2 + rng.below(15)
-  low = rng.below(33 - width) - 16
-  drift = rng.below(2) * 2 - 1
-  var line = "", digit = rng.below(8)
-  for _ in 0..look_count {
-    digit = (if rng.below(8) == 0 {
-      rng.below(8)
-    } else {
-      digit + drift * min(rng.below(3), 1)
-    }).floor_mod(8)
-
-    line.add(if rng.below(12) == 0 { "." } else { "{digit}" })
-  }
-
-  (low, low + width, line)
-}
-
-test "with stops, the planner covers as much as a search of every wrap" (seed: u32) {
-  (station_count, look_count) = each((1, 20), (2, 11), (3, 9))
-  var rng = random.new(seed)
-  for _ in 0..5 {
-    texts = List.filled_by(station_count, _ => random_circling(edit rng, look_count))
-    stations = texts.map(each => (each.0, each.1, each.2[..]))
-    mounts = search.mounts_with_stops(stations)
-    margin = rng.below(3)
-    drawing = drawn(sketch_with_stops(stations), margin: margin * 1000)
-    expect search.is_allowed(mounts, margin, drawing)
-    expect drawing.contains("-") == not search.can_cover(mounts, margin)
-    expect drawing.size - drawing.count("-") == search.most_covered(mounts, margin, may_drop: false)
-  }
-}
-
-// Looks are a second apart, so `min_segment` and the margin are in both seconds and steps.
-fn expect_match(pass: PassViews, mounts: [search.Mount], margin: Int, min_segment: Int) {
-  drawing = drawn(PassViews { ..pass, min_segment: min_segment * 1000 }, margin * 1000)
-  expect search.is_allowed(mounts, margin, drawing, min_segment)
-  expect drawing.contains("-") == not search.can_cover(mounts, margin, min_segment)
-  expect drawing.size - drawing.count("-")
-    == search.most_covered(mounts, margin, may_drop: false, min_segment: min_segment)
-}
-
-test "with min_segment, the planner covers as much as a search" (seed: u32) {
-  station_count = each(1, 2, 3, 4)
-  var rng = random.new(seed)
-  for _ in 0..10 {
-    texts = random_lines(edit rng, station_count, 3 + rng.below(11))
-    stations = texts.map(line => line[..])
-    expect_match(sketch(stations), search.mounts(stations), rng.below(3), 2 + rng.below(3))
-  }
-}
-
-test "with min_segment and stops, the planner covers as much as a search" (seed: u32) {
-  (station_count, look_count) = each((1, 20), (2, 13), (3, 11))
-  var rng = random.new(seed)
-  for _ in 0..5 {
-    texts = List.filled_by(station_count, _ => random_circling(edit rng, look_count))
-    stations = texts.map(each => (each.0, each.1, each.2[..]))
-    mounts = search.mounts_with_stops(stations)
-    expect_match(sketch_with_stops(stations), mounts, rng.below(3), 2 + rng.below(3))
-  }
-}
-
-// These mounts take ten seconds to turn by a digit.
-fn slow_sketch(lines: [Text]) -> PassViews {
-  var pass = sketch(lines.map(line => line[..]))
-  for edit view in pass.views { view.limits.azimuth_rate = 1000 }
-  pass
-}
-
-test "a handoff that short stretches hid still comes as early as it can" {
-  lead = each(1, 3, 7)
-  pass = slow_sketch([
-    "0".repeat(31) + "2".repeat(21),
-    ".".repeat(lead) + "0".repeat(19 - lead) + ".99".repeat(4) + ".".repeat(21),
-  ])
-  expect drawn(pass, margin: 0)
-    == "a".repeat(lead) + "b".repeat(18 - lead) + "-".repeat(13) + "a".repeat(20)
-}
-
-// Each mount has spells that it can't see, long ones that it can follow, and ones that are chopped
-// into single steps.
-fn random_chopped(edit rng: random.Rng, station_count: Int) -> PassViews {
-  var texts = List<Text>()
-  for _ in 0..station_count {
-    var line = ""
-    while line.size < 300 {
-      digit = "{rng.below(10)}"
-      line.add(".".repeat(rng.below(20)) + digit.repeat(rng.below(80)))
-      line.add(".{digit}{digit}".repeat(rng.below(10)))
-    }
-
-    texts.push(line[..300])
-  }
-
-  slow_sketch(texts)
-}
-
-test "min_segment only takes choices away, so it wins no time for a chopped pass" (seed: u32) {
-  var rng = random.new(seed)
-  pass = random_chopped(edit rng, each(1, 2, 3, 4))
-  margin = rng.below(5) * 1000
-  uncovered = drawn(pass, margin).count("-")
-  for min_segment in [2000, 5000, 10_000, 30_000] {
-    expect uncovered <= drawn(PassViews { ..pass, min_segment }, margin).count("-")
-  }
-}
-
-// The planner doesn't always find the best schedule, so this holds it to what it finds today. If a
-// change covers more, raise the third number.
-test "with slews, the planner stays close to the most that a search can cover" {
-  (station_count, possible, expected) =
-    each((1, 1566, 1553), (2, 2255, 2250), (3, 2478, 2478), (4, 2576, 2575))
-  var rng = random.new(station_count), covered = 0, most = 0
-  for _ in 0..300 {
-    texts = random_lines(edit rng, station_count, 10)
-    stations = texts.map(line => line[..])
-    mounts = search.mounts(stations)
-    margin = rng.below(3)
-    drawing = drawn(sketch(stations), margin: margin * 1000)
-    expect search.is_allowed(mounts, margin, drawing)
-    covered += drawing.size - drawing.count("-")
-    most += search.most_covered(mounts, margin, may_drop: true)
-  }
-
-  expect most == possible and covered == expected
-}
-
-// This is the way that it's known to fall short, which NOTES.md describes.
+// These two are the ways that it's known to fall short on a small pass, which NOTES.md describes.
 test "the planner misses a schedule that drops the satellite early" {
   // The satellite first moves away from where the mount will have to go.
   early: List<Str> = ["2210555555"]

@@ -119,7 +119,7 @@ fn can_slew(from: Place, to: Place) -> Bool {
 }
 
 // A satellite that mostly circles one way, by multiples of 30 degrees so that it lands on stops.
-fn random_circling(edit rng: random.Rng) -> List<Place> {
+fn random_circling_path(edit rng: random.Rng) -> List<Place> {
   var path: List<Place> = [Place { time: rng.below(60) * 1000, position: rng.below(12) * 30_000 }]
   direction = rng.below(2) * 2 - 1
   for i in 0..1 + rng.below(20) {
@@ -171,7 +171,7 @@ test "a mount with stops gets a day that it can fly, and true reasons for the re
   var roster = Roster([Limits { ..quick, stops }], 0, min_steps * 1000)
   var day = List<(Place, Place)>()
   for _ in 0..5 {
-    path = random_circling(edit rng)
+    path = random_circling_path(edit rng)
     track = path.map(at => Pointing {
       time: at.time,
       azimuth: at.position.floor_mod(360_000),
