@@ -59,6 +59,13 @@ def look(position, axes, satellite):
     return degrees(atan2(y, x)), degrees(atan2(z, hypot(x, y))), sqrt(x * x + y * y + z * z)
 
 
+def frame(name):
+    """Returns the station's position, the axes of its horizon, and the axes of its mount."""
+    place, angles = STATIONS[name]
+    position, horizon = site(*place)
+    return position, horizon, tilt(horizon, *angles)
+
+
 def orbit(rng):
     """Returns the satellite's position by time in ms, for a pass that goes nearly overhead."""
     position, (north, east, up) = site(*ORIGIN)
@@ -124,9 +131,7 @@ def check_figures(positions, heading, lines):
             continue
         start, end = times_in(line)
         covered += end - start
-        place, angles = STATIONS[peaks[1]]
-        position, horizon = site(*place)
-        mount = tilt(horizon, *angles)
+        position, _, mount = frame(peaks[1])
         path = [(ms, *look(position, mount, at)) for ms, at in positions.items() if start <= ms <= end]
         for axis, limit in (1, AZ_RATE), (2, EL_RATE):
             steps = [(b[axis] - a[axis], b[0] - a[0]) for a, b in zip(path, path[1:])]
@@ -141,9 +146,7 @@ def check_figures(positions, heading, lines):
 
 def check_station(name, duty):
     """Checks the station's whole day as one path, which includes its slews."""
-    place, angles = STATIONS[name]
-    position, horizon = site(*place)
-    mount = tilt(horizon, *angles)
+    position, horizon, mount = frame(name)
     before = None
     for ms, satellite in sorted(each for path, _ in duty for each in path):
         azimuth, elevation, _ = look(position, mount, satellite)
@@ -158,9 +161,7 @@ def check_station(name, duty):
 
 def check_stops(name, duty, low, high):
     """Follows the mount from each printed position, and checks its stops and its slews."""
-    place, angles = STATIONS[name]
-    position, horizon = site(*place)
-    mount = tilt(horizon, *angles)
+    position, _, mount = frame(name)
     before = None
     for path, (first, last) in sorted(duty):
         start = path[0][0]
