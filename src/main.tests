@@ -77,23 +77,26 @@ pub const low_pass = """
   2027-01-07T10:00:02Z 102 40
   """
 
-const example_plan: Str = embed "../examples/overhead.plan"
-const example_schedule: Str = embed "../examples/overhead.schedule"
-const stops_plan: Str = embed "../examples/stops.plan"
-const stops_schedule: Str = embed "../examples/stops.schedule"
-const short_plan: Str = embed "../examples/short.plan"
-const short_schedule: Str = embed "../examples/short.schedule"
+const readme: Str = embed "../README.md"
+const example_files = embed "../examples/"
 
-test "the README's examples" with scenarios {
-  (plan, stdout) = each(
-    (example_plan, example_schedule),
-    (stops_plan, stops_schedule),
-    (short_plan, short_schedule),
-  )
-  expect_schedule(plan, stdout)
+fn example(file_name: Str) -> Text {
+  (_, bytes) = example_files.first_where(((name, _)) => name == file_name)
+    else panic("there's no {file_name} in examples/")
+  bytes.utf8_lossy()
 }
 
-const example_files = embed "../examples/"
+test "each example gets the schedule that's beside it" with scenarios {
+  name = each("bridge", "overhead", "stops", "short")
+  expect_schedule(example("{name}.plan"), example("{name}.schedule"))
+}
+
+test "the README shows each of its examples' plans, commands and schedules" {
+  name = each("bridge", "stops", "short")
+  expect readme.contains("```text\n{example("{name}.plan")}```")
+  expect readme.contains("./keyhole schedule examples/{name}.plan")
+  expect readme.contains("```text\n{example("{name}.schedule")}```")
+}
 
 test "the parser's errors give the spelling of every keyword and key in the examples" {
   for (name, bytes) in example_files {
