@@ -115,7 +115,7 @@ NOTES.md has the finer rules, which were chosen where the spec is silent.
 ## Warnings
 
 There are three warnings. Each goes to standard error, and means that a real antenna may not be able
-to follow the schedule. None of them changes what's printed, or the exit code.
+to follow the schedule. None of them changes a schedule, a track or the exit code.
 
 **The pass needs ranges.** Without them the satellite is taken to be infinitely far away, which for a
 low orbit is wrong by about 0.1 degrees per km from the origin. Near a keyhole, that's enough for a
@@ -129,7 +129,7 @@ a segment. For a distant satellite, a rough range is enough to quiet the warning
 satellite between two looks. That's an estimate from the looks on either side, which on simulated
 orbits is right to within a third.
 
-    keyhole: warning: pass sparse needs closer looks: after 2027-01-07T10:00:00.000Z, only may point 5.0 degrees off
+    keyhole: warning: pass sparse needs closer looks: after 2027-01-07T10:00:00.000Z, roof may point 5.0 degrees off
 
 **The pass has only two looks.** Such a pass is taken to cross the sky at an even pace, so that estimate
 can miss a lot. If it gives no warning, `schedule` still warns if the pass gets a segment and its looks
