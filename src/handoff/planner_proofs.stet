@@ -85,6 +85,7 @@ spec fn is_offer(
   offer.window_at < window_count
     and offer.previous < routes.size
     and can_go_on(pass, margin, routes[offer.previous], offer.segment)
+    and is_tallied(pass, routes[offer.previous], offer.segment, offer.score)
 }
 
 spec fn are_offers(
